@@ -1,0 +1,67 @@
+// Turns the user's arguments, such as "web: npm start", into commands with distinct names.
+
+const name_characters =
+  ascii_set_where(c => c is 'a'..='z' | 'A'..='Z' | '0'..='9' | '_' | '-' | '.')
+
+// A name labels lines and names log files, so it has no spaces, slashes or control characters.
+pub type Name = Text where is_name(it)
+
+pub data Job { name: Name, shell_line: Text }
+
+pub type Problem = empty_command(position: Int) | repeated_name(Name)
+
+pub fn Problem.message(self) -> Text {
+  match self {
+    :empty_command(position) => "command {position} is empty"
+    :repeated_name(name) => "two commands are named {name}"
+  }
+}
+
+fn is_name(text: Str) -> Bool {
+  not text.is_empty() and text.bytes.all(byte => name_characters.has(byte))
+}
+
+// A command that the user didn't name is named after its program, with a number if that's taken.
+pub fn parse(arguments: [Text]) -> List<Job> {
+  var taken = Set<Text>()
+  for argument in arguments {
+    (some(name), _) = split_name(argument) else continue
+    if taken.has(name) { fail Problem.repeated_name(name) }
+    taken.add(name)
+  }
+
+  var jobs = List<Job>()
+  for index, argument in arguments {
+    (given_name, shell_line) = split_name(argument)
+    if shell_line.is_blank() { fail Problem.empty_command(index + 1) }
+    name = given_name else free_name(program_name(shell_line), taken)
+    taken.add(name)
+    jobs.push(Job { name, shell_line })
+  }
+
+  jobs
+}
+
+fn split_name(argument: Str) -> (Name?, Text) {
+  if argument.cut(':') is (prefix, some(rest)) and Name.of(prefix) is some(name) {
+    return (name, rest.trim_start())
+  }
+
+  (none, argument)
+}
+
+// Looks past leading variables, as in `PORT=80 ./bin/serve`.
+fn program_name(shell_line: Str) -> Name {
+  program = shell_line.words().first_where(word => not word.contains("=")) else ""
+  Name.of(program.split('/').last() else "") else "command"
+}
+
+fn free_name(wanted: Name, taken: Set<Text>) -> Name {
+  var name = wanted, number = 1
+  while taken.has(name) {
+    number += 1
+    name = "{wanted}-{number}"
+  }
+
+  name
+}
