@@ -1,0 +1,64 @@
+import ./decoder { Decoder }
+
+// Returns the line that the chunks leave unfinished.
+fn drawn(chunks: [List<u8>]) -> List<Cell> {
+  var reader = Decoder.new(), line = Line.new()
+  for chunk in chunks {
+    reader.decode(chunk, (action, style) => line.apply(action, style))
+  }
+
+  reader.finish((action, style) => line.apply(action, style))
+  line.cells
+}
+
+fn seen(bytes: [u8]) -> Text {
+  var text = ""
+  for cell in drawn([copy bytes]) { text.push_char(cell.glyph) }
+  text
+}
+
+test "a redrawn line collapses to its last state" {
+  expect seen("10%\r50%\r100%") == "100%"
+  expect seen("Downloading\rDone") == "Done"
+  expect seen("50%\r") == "50%"
+  expect seen("wait |\u{8}/\u{8}-") == "wait -"
+  expect seen("\u{8}\u{8}a") == "a"
+  expect seen("old\u{1b}[2K\u{1b}[1Gnew") == "new"
+  expect seen("old\r\u{1b}[K") == ""
+  expect seen("got 10%\u{1b}[3D20%") == "got 20%"
+  expect seen("kept\u{1b}[K") == "kept"
+  expect seen("a\u{1b}[60000Cb") == "a b"
+}
+
+test "tabs line up from the start of the command's text" {
+  expect seen("\ta\tbc\td") == "        a       bc      d"
+}
+
+test "sequences that would reach beyond the line are dropped" {
+  expect seen("a\u{1b}[2J\u{1b}[H\u{1b}[3A\u{1b}[?25l\u{1b}[?1049h\u{1b}c\u{1b}(0b") == "ab"
+  expect seen("a\u{1b}]0;title\u{7}b\u{1b}]8;;file:x\u{1b}\\c\u{1b}Pq#0\u{1b}\\d") == "abcd"
+  expect seen("a\u{7}\u{0}\u{b}\u{c}\u{e}\u{9b}\u{202e}b") == "ab"
+  expect seen("a\u{1b}[{"1;".repeat(1000)}mb") == "ab"
+}
+
+test "a broken sequence ends with its line" {
+  expect seen("\u{1b}]0;never closed\nnext") == "next"
+  expect seen("\u{1b}[31\nnext") == "next"
+}
+
+test "bytes that aren't UTF-8 show as replacement characters" {
+  expect seen([0x61, 0xff, 0x62]) == "a\u{fffd}b"
+  expect seen([0x61, 0xe2, 0x82]) == "a\u{fffd}"
+}
+
+test "a color lasts past the end of its line" {
+  cells = drawn([copy "\u{1b}[31mone\nt\u{1b}[>4;2m\u{1b}[mw".bytes])
+  expect cells.map(cell => cell.style) == [Style { color: :basic(1) }, styles.plain]
+}
+
+test "it makes no difference where the reads end" (noise: List<u8>, position: u8) {
+  bytes = concat(["é\u{1b}[38;5;9m€\u{1b}]0;t\u{7}😀x\u{1b}[1D", noise])
+  at = Int(position) % bytes.size
+  expect drawn([copy bytes[..at], copy bytes[at..]]) == drawn([bytes])
+  expect drawn(bytes.map(byte => List.filled(1, byte))) == drawn([bytes])
+}
