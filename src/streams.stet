@@ -1,0 +1,96 @@
+// Turns one pipe's bytes into blocks: runs of rows that nothing else may come between.
+//
+// Whether a line has continuations is only known when the next one arrives, so the latest group of
+// lines is held back for a short wait. Times here are readings of the command's own clock.
+import ./decoder { Action, Decoder }
+import ./lines { Line }
+import ./rows { Label, Mark }
+import ./styles { Style }
+import ./traces { Trace }
+
+// A command can write one endless line, or indented lines without end. These limits keep it from
+// holding the screen or filling memory. A Java stack overflow's 1,024 frames fit in one group.
+const max_line_size = 65_536
+const max_group_bytes = 256 << 10
+const max_group_waits = 10
+
+pub type Source = output | error
+
+pub data Block { text: Text, began: Duration }
+
+type Group { block: Block, trace: Trace, grew: Duration }
+
+pub type Stream {
+  label: Label,
+  mark: Mark,
+  wait: Duration,
+  reader: Decoder = Decoder.new(),
+  line: Line = Line.new(),
+  group: Group? = none,
+  ready: Deque<Block> = Deque(),
+}
+
+pub fn Stream.new(label: Label, source: Source, wait: Duration) -> Stream {
+  Stream { label, mark: if source is :output { :output } else { :error }, wait }
+}
+
+pub fn Stream.push(edit self, bytes: [u8], now: Duration) {
+  var reader = replace(edit @reader, Decoder.new())
+  reader.decode(bytes, (action, style) => @apply(action, style, now))
+  @reader = reader
+}
+
+// The pipe has closed, so there's nothing left to wait for.
+pub fn Stream.close(edit self, now: Duration) {
+  var reader = replace(edit @reader, Decoder.new())
+  reader.finish((action, style) => @apply(action, style, now))
+  if not lines.is_blank(@line.cells) { @end_line(:unfinished, now) }
+  @release_group()
+}
+
+fn Stream.apply(edit self, action: Action, style: Style, now: Duration) {
+  if action is :newline {
+    @end_line(@mark, now)
+    return
+  }
+
+  if action is :print(_) | :tab and @line.cells.size >= max_line_size { @end_line(:cut, now) }
+  @line.apply(action, style)
+}
+
+fn Stream.end_line(edit self, mark: Mark, now: Duration) {
+  row = @label.row(mark, @line.cells)
+  if edit @group is some(group)
+      and group.block.text.size + row.size <= max_group_bytes
+      and group.trace.continued_by(@line.cells) is some(trace) {
+    group.block.text.add(row)
+    group.trace = trace
+    group.grew = now
+  } else {
+    @release_group()
+    @group = Group {
+      block: Block { text: row, began: now },
+      trace: traces.begun_by(@line.cells),
+      grew: now,
+    }
+  }
+
+  @line.clear()
+}
+
+fn Stream.release_group(edit self) {
+  if @group.take() is some(group) { @ready.push_back(group.block) }
+}
+
+// Returns the time at which `catch_up` will next have something to release.
+pub fn Stream.due(self) -> Duration? {
+  group = try @group
+  min(group.grew + @wait, group.block.began + @wait * max_group_waits)
+}
+
+// Releases whatever has waited long enough.
+pub fn Stream.catch_up(edit self, now: Duration) {
+  if @due() is some(due) and due <= now { @release_group() }
+}
+
+pub fn Stream.next_block(edit self) -> Block? { @ready.pop_front() }
