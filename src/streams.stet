@@ -3,7 +3,7 @@
 // Whether a line has continuations is only known when the next one arrives, so the latest group of
 // lines is held back for a short wait. Times here are readings of the command's own clock.
 import ./decoder { Action, Decoder }
-import ./lines { Line }
+import ./lines { Cell, Line }
 import ./rows { Label, Mark }
 import ./styles { Style }
 import ./traces { Trace }
@@ -14,18 +14,27 @@ const max_line_size = 65_536
 const max_group_bytes = 256 << 10
 const max_group_waits = 10
 
+// A line that keeps changing, such as a progress bar, gets a new row no more often than this.
+const preview_interval = 1s
+
 pub type Source = output | error
 
 pub data Block { text: Text, began: Duration }
 
 type Group { block: Block, trace: Trace, grew: Duration }
 
+// An unfinished line as it was last shown. The line is shown again, whole, when it ends.
+type Preview { cells: List<Cell>, at: Duration }
+
+// `changed` is when the line first changed after it was last looked at.
 pub type Stream {
   label: Label,
   mark: Mark,
   wait: Duration,
   reader: Decoder = Decoder.new(),
   line: Line = Line.new(),
+  changed: Duration? = none,
+  preview: Preview? = none,
   group: Group? = none,
   ready: Deque<Block> = Deque(),
 }
@@ -44,7 +53,8 @@ pub fn Stream.push(edit self, bytes: [u8], now: Duration) {
 pub fn Stream.close(edit self, now: Duration) {
   var reader = replace(edit @reader, Decoder.new())
   reader.finish((action, style) => @apply(action, style, now))
-  if not lines.is_blank(@line.cells) { @end_line(:unfinished, now) }
+  if @has_unseen_text() { @end_line(:unfinished, now) }
+  @changed = none
   @release_group()
 }
 
@@ -56,6 +66,7 @@ fn Stream.apply(edit self, action: Action, style: Style, now: Duration) {
 
   if action is :print(_) | :tab and @line.cells.size >= max_line_size { @end_line(:cut, now) }
   @line.apply(action, style)
+  if @changed is none { @changed = now }
 }
 
 fn Stream.end_line(edit self, mark: Mark, now: Duration) {
@@ -76,21 +87,48 @@ fn Stream.end_line(edit self, mark: Mark, now: Duration) {
   }
 
   @line.clear()
+  @changed = none
+  @preview = none
 }
 
 fn Stream.release_group(edit self) {
   if @group.take() is some(group) { @ready.push_back(group.block) }
 }
 
-// Returns the time at which `catch_up` will next have something to release.
-pub fn Stream.due(self) -> Duration? {
+fn Stream.has_unseen_text(self) -> Bool {
+  not lines.is_blank(@line.cells)
+    and not (@preview is some(preview) and preview.cells == @line.cells)
+}
+
+fn Stream.show_preview(edit self, now: Duration) {
+  @changed = none
+  if not @has_unseen_text() { return }
+  @release_group()
+  @ready.push_back(Block { text: @label.row(:unfinished, @line.cells), began: now })
+  @preview = Preview { cells: @line.cells, at: now }
+}
+
+fn Stream.group_due(self) -> Duration? {
   group = try @group
   min(group.grew + @wait, group.block.began + @wait * max_group_waits)
 }
 
+fn Stream.preview_due(self) -> Duration? {
+  due = (try @changed) + @wait
+  if @preview is some(preview) { max(due, preview.at + preview_interval) } else { due }
+}
+
+// Returns the time at which `catch_up` will next have something to release.
+pub fn Stream.due(self) -> Duration? { earlier(@group_due(), @preview_due()) }
+
+pub fn earlier(a: Duration?, b: Duration?) -> Duration? {
+  if a is some(first) and b is some(second) { min(first, second) } else { a else b }
+}
+
 // Releases whatever has waited long enough.
 pub fn Stream.catch_up(edit self, now: Duration) {
-  if @due() is some(due) and due <= now { @release_group() }
+  if @group_due() is some(due) and due <= now { @release_group() }
+  if @preview_due() is some(due) and due <= now { @show_preview(now) }
 }
 
 pub fn Stream.next_block(edit self) -> Block? { @ready.pop_front() }

@@ -46,3 +46,46 @@ test "closing releases everything, and marks a last line that has no end" {
   stream.close(0ms)
   expect stream.blocks_at(0ms) == ["a | one\n", "a ~ two\n"]
 }
+
+test "an unfinished line is shown after the wait, and again whole when it ends" {
+  var stream = new_stream()
+  stream.push("first\nCompiling", 0ms)
+  stream.push("...", 150ms)
+  expect stream.blocks_at(199ms) == []
+  expect stream.blocks_at(200ms) == ["a | first\n", "a ~ Compiling...\n"]
+  expect stream.due() is none
+  stream.push(" done\n", 5s)
+  expect stream.blocks_at(6s) == ["a | Compiling... done\n"]
+}
+
+test "a line that ends within the wait is shown once" {
+  var stream = new_stream()
+  stream.push("10%\r50%", 0ms)
+  expect stream.blocks_at(100ms) == []
+  stream.push("\r100%\n", 150ms)
+  expect stream.blocks_at(1h) == ["a | 100%\n"]
+}
+
+test "a progress bar gets a row each second" {
+  var stream = new_stream(), shown = List<Text>()
+  for tick in 0..=25 {
+    stream.push("\r{tick * 4}%", 100ms * tick)
+    shown.append(stream.blocks_at(100ms * tick))
+  }
+
+  stream.close(2.5s)
+  shown.append(stream.blocks_at(2.5s))
+  expect shown == ["a ~ 8%\n", "a ~ 48%\n", "a ~ 88%\n", "a ~ 100%\n"]
+}
+
+test "an unfinished line isn't shown if it's blank or unchanged" {
+  var stream = new_stream()
+  stream.push("  \u{1b}[0m", 0ms)
+  expect stream.blocks_at(1s) == []
+  stream.push("\rsame", 1s)
+  expect stream.blocks_at(2s) == ["a ~ same\n"]
+  stream.push("\rsame", 2s)
+  expect stream.blocks_at(4s) == []
+  stream.close(4s)
+  expect stream.blocks_at(4s) == []
+}
