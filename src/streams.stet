@@ -37,6 +37,7 @@ pub type Stream {
   preview: Preview? = none,
   group: Group? = none,
   ready: Deque<Block> = Deque(),
+  pub readonly ready_bytes: Int = 0,
 }
 
 pub fn Stream.new(label: Label, source: Source, wait: Duration) -> Stream {
@@ -92,7 +93,12 @@ fn Stream.end_line(edit self, mark: Mark, now: Duration) {
 }
 
 fn Stream.release_group(edit self) {
-  if @group.take() is some(group) { @ready.push_back(group.block) }
+  if @group.take() is some(group) { @release(group.block) }
+}
+
+fn Stream.release(edit self, take block: Block) {
+  @ready_bytes += block.text.size
+  @ready.push_back(block)
 }
 
 fn Stream.has_unseen_text(self) -> Bool {
@@ -104,7 +110,7 @@ fn Stream.show_preview(edit self, now: Duration) {
   @changed = none
   if not @has_unseen_text() { return }
   @release_group()
-  @ready.push_back(Block { text: @label.row(:unfinished, @line.cells), began: now })
+  @release(Block { text: @label.row(:unfinished, @line.cells), began: now })
   @preview = Preview { cells: @line.cells, at: now }
 }
 
@@ -131,4 +137,14 @@ pub fn Stream.catch_up(edit self, now: Duration) {
   if @preview_due() is some(due) and due <= now { @show_preview(now) }
 }
 
-pub fn Stream.next_block(edit self) -> Block? { @ready.pop_front() }
+// When the oldest block that's ready began.
+pub fn Stream.ready_since(self) -> Duration? { @ready.first()?.began }
+
+// When the group that's being held back began.
+pub fn Stream.holding_since(self) -> Duration? { (try @group).block.began }
+
+pub fn Stream.next_block(edit self) -> Block? {
+  block = try @ready.pop_front()
+  @ready_bytes -= block.text.size
+  block
+}

@@ -1,0 +1,138 @@
+const names: List<Name> = ["a", "b", "c"]
+
+fn new_screen() -> Screen { Screen.new(names, Options { wait: 200ms }) }
+
+// Returns all that's shown after this much time.
+fn Screen.after(edit self, elapsed: Duration) -> Text {
+  @pass_time(elapsed)
+  @catch_up()
+  var shown = ""
+  while @next_frame() is some(frame) { shown.add(frame) }
+  shown
+}
+
+test "another job's lines don't come between a trace's" {
+  var screen = new_screen(), shown = ""
+  for line in ["Error\n", "  at f\n", "  at g\n"] {
+    screen.push(0, :error, line)
+    screen.push(0, :output, "busy\n")
+    screen.push(1, :output, "tick\n")
+    shown.add(screen.after(100ms))
+  }
+
+  shown.add(screen.after(1s))
+  expect shown.contains("a ! Error\na !   at f\na !   at g\n")
+  expect shown.count("b | tick\n") == 3 and shown.count("a | busy\n") == 3
+}
+
+test "a job's two pipes are shown in the order that they were read" {
+  var screen = new_screen()
+  screen.push(0, :output, "first\n")
+  expect screen.after(10ms) == ""
+  screen.push(0, :error, "second\nthird\n")
+  expect screen.after(10ms) == ""
+  expect screen.time_until_due() == 180ms
+  expect screen.after(1s) == "a | first\na ! second\na ! third\n"
+  expect screen.time_until_due() is none
+}
+
+test "a flood on one pipe doesn't pile up behind the other" {
+  var screen = new_screen()
+  screen.push(0, :output, "held\n")
+  expect screen.after(1ms) == ""
+  screen.push(0, :error, "x\n".repeat(50_000))
+  expect screen.after(1ms).size > 200_000
+}
+
+test "a job that isn't being read isn't taken to have gone quiet" {
+  var screen = new_screen()
+  screen.push(0, :output, "x\n".repeat(20_000) + "Error\n  at")
+  screen.catch_up()
+  expect not screen.has_room(0) and screen.has_room(1)
+  expect screen.after(1h) == "a | x\n".repeat(20_000)
+  screen.push(0, :output, " f\n")
+  expect screen.after(1s) == "a | Error\na |   at f\n"
+}
+
+test "a color is remembered for its own job" {
+  var screen = Screen.new(names, Options { wait: 200ms, has_colors: true })
+  screen.push(0, :output, "\u{1b}[31mred\n")
+  screen.push(1, :output, "plain\n")
+  expect screen.after(1s).ends_with("b |\u{1b}[0m plain\n")
+  screen.push(0, :output, "still\n")
+  expect screen.after(1s) == "\u{1b}[0;36ma |\u{1b}[0m \u{1b}[0;31mstill\u{1b}[0m\n"
+}
+
+// Each job writes only its own digit, so a row shows whose text it holds.
+type Piece = digit | indent | newline | redraw | color
+type Job = Size where it < 3
+type Step = write(Job, Source, List<Piece>) | wait(u8) | show
+
+// The plain model: the finished rows of one pipe, which don't depend on any timing.
+fn finished_rows(job: Job, source: Source, steps: [Step]) -> List<Text> {
+  var done = List<Text>(), line = "", is_redrawn = false
+  for step in steps {
+    :write(writer, pipe, pieces) = step else continue
+    if writer != job or pipe != source { continue }
+    for piece in pieces {
+      if piece is :digit | :indent and replace(edit is_redrawn, false) { line = "" }
+      match piece {
+        :digit => line.add("{job}")
+        :indent => line.add(" ")
+        :redraw => is_redrawn = true
+        :color => {}
+        :newline => {
+          done.push(prefix(job, source) + if line.is_empty() { "" } else { " {line}" })
+          line = ""
+        }
+      }
+    }
+  }
+
+  done
+}
+
+fn prefix(job: Job, source: Source) -> Text {
+  "{names[job]} {if source is :output { "|" } else { "!" }}"
+}
+
+fn Piece.text(self, job: Job) -> Text {
+  match self {
+    :digit => "{job}"
+    :indent => " "
+    :newline => "\n"
+    :redraw => "\r"
+    :color => "\u{1b}[31m"
+  }
+}
+
+test "whatever the timing, each line is shown once, in order, under its own name" (
+  steps: List<Step>,
+) {
+  var screen = new_screen(), shown = ""
+  for step in steps {
+    match step {
+      :write(job, source, pieces) => for piece in pieces {
+        screen.push(job, source, piece.text(job))
+      }
+      :wait(ticks) => screen.pass_time(10ms * Int(ticks))
+      :show => shown.add(screen.next_frame() else "")
+    }
+
+    screen.catch_up()
+    if screen.time_until_due() is some(left) { expect 0s < left <= 1s }
+  }
+
+  shown.add(screen.after(1s))
+  for job in 0..3 {
+    for source in Source.all {
+      expect shown.lines().filter(row => row.starts_with(prefix(job, source))).map(row => "{row}")
+        == finished_rows(job, source, steps)
+    }
+  }
+
+  for row in shown.lines() {
+    job = names.find_where(name => row.starts_with("{name} ")) else panic("a row has no name")
+    expect row[3..].replace("{job}", "").is_blank()
+  }
+}
