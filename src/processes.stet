@@ -1,0 +1,74 @@
+// A running command and its two pipes.
+import exec
+import net
+import system
+import unix
+import ./streams { Source }
+
+// One read is about as much as a turn shows, so that a flood's share of the loop is small too.
+const max_read_bytes = 16 << 10
+
+// A pipe is none once it has closed.
+pub type Running { child: exec.Child, output: net.ConnId?, error: net.ConnId? }
+
+pub type Read = bytes(List<u8>) | nothing | closed | broken
+
+pub type Ending = exited(Int) | killed(Int) | not_started(system.FsError)
+
+pub fn Ending.message(self) -> Text {
+  match self {
+    :exited(code) => "exited with {code}"
+    :killed(number) => if unix.SignalKind.of_number(number) is some(signal) {
+      "ended by SIG{signal.name.upper_ascii()}"
+    } else {
+      "ended by signal {number}"
+    }
+    :not_started(reason) => "couldn't start: {reason}"
+  }
+}
+
+// In a session of its own, a command can't open the terminal and write to it around the runner.
+pub fn start(shell_line: Str) -> Running {
+  options = exec.Start { output: :pipe, error: :pipe, group: :new_session }
+  child = match exec.start(exec.any_program("/bin/sh", ["-c", "--", shell_line]), options) {
+    :started(started) => started
+    :not_runnable => fail Ending.not_started(:invalid)
+    :failed(reason) => fail Ending.not_started(reason)
+  }
+
+  output = Exec.stream(child, :output) else panic("the output is a pipe")
+  error = Exec.stream(child, :error) else panic("the error stream is a pipe")
+  Running { child, output, error }
+}
+
+// Doesn't wait.
+pub fn Running.read(edit self, source: Source) -> Read {
+  edit pipe = if source is :output { @output } else { @error }
+  connection = pipe else return :nothing
+  var bytes = List<u8>()
+  bytes.reserve(max_read_bytes)
+  outcome = Net.read_some(connection, edit bytes, max_read_bytes)
+  if outcome is :ok(count) {
+    return if count == 0 { :nothing } else { :bytes(bytes) }
+  }
+
+  Net.close(connection)
+  pipe = none
+  if outcome is :closed { :closed } else { :broken }
+}
+
+pub fn Running.open_pipes(self) -> List<net.ConnId> { [@output, @error].filter_map(pipe => pipe) }
+
+pub fn Running.id(self) -> exec.ChildId { @child.id() }
+
+// A command lasts until its shell has exited and its pipes have closed, since something that it
+// started in the background may still be writing.
+pub fn Running.ending(self) -> Ending? {
+  if @output is not none or @error is not none or not Exec.has_ended(@child) { return none }
+  match exec.wait_for_end(@child) {
+    :exited(code) => :exited(code)
+    :killed(signal) => :killed(signal)
+    :timed_out => none
+    :gone => panic("nothing else collects the child")
+  }
+}
