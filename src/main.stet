@@ -1,6 +1,7 @@
 // braid [OPTIONS] COMMAND...
 import cli
 import io
+import sockets
 import system
 import terminal
 import ./commands
@@ -11,6 +12,7 @@ import ./screen { Screen }
 const exit_command_failed = 1
 const exit_not_started = 2
 const exit_output_lost = 3
+const exit_pipe_closed = 141
 
 // Runs shell commands together, and labels each line of their output. Name one as in 'web: npm
 // start'. The mark after a name is | for output, ! for errors, ~ for an unfinished line, + for part
@@ -19,11 +21,13 @@ data Options {
   commands: ShellLines,
   logs: cli.File?,             // the folder for the logs, instead of braid-logs
   wait: Wait = 200ms,          // how long to wait for the rest of a line or a stack trace
+  grace: Grace = 5s,           // how long the commands get to stop before they're killed
   color: ColorChoice = :auto,  // whether to show colors
 }
 
 type ShellLines = List<Text> where it.size > 0
 type Wait = Duration where it > 0s, "has to be more than 0s"
+type Grace = Duration where it >= 0s, "can't be negative"
 type ColorChoice = auto | always | off
 
 Options is cli.Cli {
@@ -43,11 +47,12 @@ fn report(exit_code: u8, message: Str) -> u8 {
 }
 
 fn exit_code(outcome: Outcome) -> u8 {
+  if outcome.has_incomplete_log { return report(exit_output_lost, "a log is incomplete") }
   if outcome.screen_failure is some(failure) {
+    if failure.reason is :closed { return exit_pipe_closed }
     return report(exit_output_lost, "the screen is incomplete: {failure}")
   }
 
-  if outcome.has_incomplete_log { return report(exit_output_lost, "a log is incomplete") }
   if outcome.has_failed_command { exit_command_failed } else { 0 }
 }
 
@@ -62,5 +67,9 @@ fn main() -> u8 {
   }
 
   display = screen.Options { wait: options.wait, has_colors: has_colors(options.color) }
-  exit_code(runner.run(jobs, log_files, Screen.new(names, display)))
+  outcome = runner.run(jobs, log_files, Screen.new(names, display), options.grace)
+
+  // Shells expect a program to end by the signal that stopped it.
+  if outcome.signal is some(signal) { Signals.exit_with_signal(signal) }
+  exit_code(outcome)
 }

@@ -82,3 +82,36 @@ test "a full disk is reported, and the screen goes on" {
     expect process.stderr() == "braid: a log is incomplete\n"
   })
 }
+
+test "a signal is passed on, and ends the runner too" {
+  with_tool(() => {
+    script("a", [:stdout("half"), :sleep(1h)])
+    process = start_command("a")
+    wait(1s)
+    process.signal(:term)
+    expect process.wait_for_exit(1s) == 143
+    expect process.stdout() == "a ~ half\na * ended by SIGTERM\n"
+  })
+}
+
+test "a command that ignores the signal is killed after the grace period" {
+  with_tool(() => {
+    Exec.register("/bin/sh", Script { steps: [:sleep(1h)], ignores_signals: true })
+    process = start_command("--grace 10s a")
+    wait(1s)
+    process.signal(:int)
+    expect process.wait_for_exit(9s) is none
+    expect process.wait_for_exit(2s) == 130
+    expect process.stdout() == "a * ended by SIGKILL\n"
+  })
+}
+
+test "a reader that goes away stops the commands" {
+  with_tool(() => {
+    script("a", [:sleep(1s), :stdout("one\n"), :sleep(1h)])
+    process = start_command("a")
+    process.close_output()
+    expect process.wait_for_exit(1m) == 141
+    expect read_file("braid-logs/a.out.log") == "one\n"
+  })
+}

@@ -13,7 +13,7 @@ pub type Running { child: exec.Child, output: net.ConnId?, error: net.ConnId? }
 
 pub type Read = bytes(List<u8>) | nothing | closed | broken
 
-pub type Ending = exited(Int) | killed(Int) | not_started(system.FsError)
+pub type Ending = exited(Int) | killed(Int) | not_started(system.FsError) | abandoned
 
 pub fn Ending.message(self) -> Text {
   match self {
@@ -24,6 +24,7 @@ pub fn Ending.message(self) -> Text {
       "ended by signal {number}"
     }
     :not_started(reason) => "couldn't start: {reason}"
+    :abandoned => "left behind a process that couldn't be stopped"
   }
 }
 
@@ -71,4 +72,21 @@ pub fn Running.ending(self) -> Ending? {
     :timed_out => none
     :gone => panic("nothing else collects the child")
   }
+}
+
+// Signals the command's whole process group. The shell isn't collected until the command has ended,
+// so the group's number can't have been reused. A process that may not be signaled is abandoned
+// later.
+pub fn Running.signal(self, kind: unix.SignalKind) { _ = Exec.signal(@child, kind, true) }
+
+// From now on, a process whose parent dies becomes this program's child. That finds the ones that
+// left their command's group, as those under `timeout` do. Without /proc, only the groups are
+// reached.
+pub fn adopt_orphans() { _ = Exec.adopt_orphans() }
+
+pub fn has_orphans() -> Bool { Exec.adopted() is :ok(pids) and not pids.is_empty() }
+
+pub fn kill_orphans() {
+  :ok(pids) = Exec.adopted() else return
+  for pid in pids { _ = Exec.signal_adopted(pid, :kill) }
 }

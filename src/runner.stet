@@ -2,11 +2,14 @@
 // it's free, and then waits for the next thing to happen.
 import exec
 import io
+import sockets { SignalQueue }
 import tasks
+import unix
 import ./commands { Job }
 import ./logs { JobLogs }
 import ./processes { Ending, Running }
 import ./screen { Screen }
+import ./stopping { Phase, Stop }
 import ./streams { Source }
 import ./writer
 
@@ -17,6 +20,7 @@ pub data Outcome {
   has_failed_command: Bool = false,
   has_incomplete_log: Bool = false,
   screen_failure: io.Error? = none,
+  signal: unix.SignalKind? = none,
 }
 
 // `running` has none for a job that has ended.
@@ -24,13 +28,19 @@ type Runner {
   running: List<Running?> = [],
   logs: List<JobLogs>,
   screen: Screen,
+  grace: Duration,
+  stop: Stop? = none,
   outcome: Outcome = Outcome {},
 }
 
-pub fn run(jobs: [Job], take logs: List<JobLogs>, take screen: Screen) -> Outcome {
-  var runner = Runner { logs, screen }
-  for job in jobs { runner.start(job) }
-  tasks.cancel_when(() => runner.run_rounds(), () => writer.write_frames())
+// `grace` is how long the commands get to clean up when they're stopped.
+pub fn run(jobs: [Job], take logs: List<JobLogs>, take screen: Screen, grace: Duration) -> Outcome {
+  var runner = Runner { logs, screen, grace }
+  sockets.receive_signals([:int, :term, :hup, :quit], signals => {
+    for job in jobs { runner.start(job) }
+    tasks.cancel_when(() => runner.run_rounds(signals), () => writer.write_frames())
+  })
+
   runner.outcome
 }
 
@@ -40,27 +50,66 @@ fn Runner.start(edit self, job: Job) {
   @running[index] = processes.start(job.shell_line) catch ending { return @end(index, ending) }
 }
 
-fn Runner.run_rounds(edit self) {
+fn Runner.run_rounds(edit self, signals: SignalQueue) {
   var last_round = Clock.monotonic()
   loop {
     now = Clock.monotonic()
     @screen.pass_time(now - last_round)
     last_round = now
 
-    for job in 0..@running.size { @tend(job) }
+    phase = @stop.map(stop => stop.phase(now))
+    for job in 0..@running.size { @tend(job, phase) }
+    if phase is some(:killing) { processes.kill_orphans() }
     @screen.catch_up()
     @show()
-    if @running.all(process => process is none) and writer.state() is not :writing { return }
-    @wait()
+    if @is_over(phase) { return }
+    if @wait(signals) is some(signal) { @handle(signal) }
   }
 }
 
-fn Runner.tend(edit self, job: Size) {
-  if @screen.has_room(job) {
+fn Runner.is_over(self, phase: Phase?) -> Bool {
+  if phase is some(:leaving) { return true }
+  if @running.any(process => process is not none) or writer.state() is :writing { return false }
+  not (phase is some(:asking | :killing) and processes.has_orphans())
+}
+
+fn Runner.handle(edit self, signal: unix.SignalKind) {
+  if @outcome.signal is none { @outcome.signal = signal }
+  if edit @stop is some(stop) {
+    stop.repeat(signal, Clock.monotonic())
+  } else {
+    @begin_stop(signal)
+  }
+}
+
+fn Runner.begin_stop(edit self, signal: unix.SignalKind) {
+  @stop = Stop.new(Clock.monotonic(), @grace)
+  processes.adopt_orphans()
+  @signal_all(signal)
+  @signal_all(:cont)  // A command that's paused can't act on the signal.
+}
+
+fn Runner.signal_all(self, signal: unix.SignalKind) {
+  for entry in @running {
+    if entry is some(process) { process.signal(signal) }
+  }
+}
+
+fn Runner.tend(edit self, job: Size, phase: Phase?) {
+  is_past_grace = phase is not none and phase is not some(:asking)
+  if is_past_grace and @running[job] is some(process) { process.signal(:kill) }
+  if is_past_grace or @screen.has_room(job) {
     for source in Source.all { @read(job, source) }
   }
 
-  if @running[job] is some(process) and process.ending() is some(ending) { @end(job, ending) }
+  process = @running[job] else return
+  if process.ending() is some(ending) {
+    @end(job, ending)
+  } else if phase is some(:abandoning | :leaving) {
+    for source in Source.all { @screen.close(job, source) }
+    @report_incomplete_log(job, "its pipes are still open")
+    @end(job, :abandoned)
+  }
 }
 
 fn Runner.read(edit self, job: Size, source: Source) {
@@ -101,14 +150,16 @@ fn Runner.show(edit self) {
     :writing => {}
     :failed(failure) => {
       @outcome.screen_failure = failure
+      if @stop is none { @begin_stop(:term) }
 
-      // The logs go on without the screen.
+      // The logs still get the commands' last words.
       while @screen.next_frame() is not none {}
     }
   }
 }
 
-fn Runner.wait(self) {
+// Returns the signal that ended the wait, if one did.
+fn Runner.wait(self, signals: SignalQueue) -> unix.SignalKind? {
   var pipes = List<exec.Awaited>(), exits = List<exec.ChildId>()
   for job, entry in @running {
     process = entry else continue
@@ -118,12 +169,15 @@ fn Runner.wait(self) {
   }
 
   is_writing = writer.state() is :writing
-  time_limit = @screen.time_until_due() else forever
-  _ = tasks.race(
+  time_limit = if @stop is none { @screen.time_until_due() else forever } else { poll_interval }
+  (_, _, _, signal) = tasks.race(
     () => tasks.limit_waits(time_limit, () => wait_for_pipes(pipes)),
     () => wait_for_exit(exits),
     () => if is_writing { writer.wait_until_written() } else { wait_until_canceled() },
+    () => signals.next(),
   )
+
+  signal
 }
 
 fn wait_for_pipes(pipes: [exec.Awaited]) {

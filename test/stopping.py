@@ -1,0 +1,112 @@
+#!/usr/bin/env python3
+"""Stops the built program in each way, and checks that no command's process outlives it."""
+import os
+import signal
+import subprocess
+import time
+from pathlib import Path
+
+PROGRAM = os.environ["PROGRAM"]
+
+
+def start(*arguments, stdout=subprocess.PIPE):
+    return subprocess.Popen([PROGRAM, *arguments], stdout=stdout, stderr=subprocess.PIPE)
+
+
+def wait_until(condition):
+    deadline = time.monotonic() + 20
+    while not condition():
+        assert time.monotonic() < deadline, "waited too long"
+        time.sleep(0.01)
+
+
+def take_pid(name):
+    path = Path(name)
+    wait_until(lambda: path.exists() and path.read_text().endswith("\n"))
+    pid = int(path.read_text())
+    path.unlink()
+    return pid
+
+
+def state(pid):
+    try:
+        return Path(f"/proc/{pid}/stat").read_text().rsplit(")", 1)[1].split()[0]
+    except (FileNotFoundError, ProcessLookupError):
+        return "X"
+
+
+def is_gone(pid):
+    return state(pid) in "XZ"
+
+
+def test_last_words_are_kept():
+    for kind in signal.SIGINT, signal.SIGTERM, signal.SIGHUP:
+        trap = f"trap 'sleep 0.2; echo bye; exit 0' {kind.name[3:]}"
+        runner = start(f"a: exec 2>/dev/null; {trap}; echo $$ > pid; while :; do sleep 0.1; done")
+        take_pid("pid")
+        runner.send_signal(kind)
+        assert runner.communicate(timeout=20) == (b"a | bye\na * exited with 0\n", b"")
+        assert runner.returncode == -kind
+        assert Path("braid-logs/a.out.log").read_text() == "bye\n"
+
+
+def test_stubborn_and_stray_processes_are_killed():
+    runner = start(
+        "--grace=300ms",
+        "stubborn: trap '' TERM; sleep 60 & echo $! > pid1; wait",
+        "stray: setsid sh -c 'echo $$ > pid2; exec sleep 60' > /dev/null 2>&1 & wait",
+        "background: sleep 60 & echo $! > pid3",
+    )
+    pids = [take_pid(name) for name in ("pid1", "pid2", "pid3")]
+    runner.terminate()
+    runner.communicate(timeout=20)
+    assert all(is_gone(pid) for pid in pids)
+
+
+def test_second_interrupt_kills():
+    runner = start("--grace=1h", "a: trap 'echo $$ > pid' INT; echo $$ > pid; sleep 60; sleep 60")
+    take_pid("pid")
+    runner.send_signal(signal.SIGINT)
+    take_pid("pid")
+    time.sleep(0.3)
+    runner.send_signal(signal.SIGINT)
+    assert runner.communicate(timeout=20)[0] == b"a * ended by SIGKILL\n"
+
+
+def test_unreachable_process_is_reported():
+    runner = start("--grace=0s", "a: (setsid sleep 60 & echo $! > daemon); mv daemon pid")
+    pid = take_pid("pid")
+    try:
+        runner.terminate()
+        out, errors = runner.communicate(timeout=20)
+    finally:
+        os.kill(pid, signal.SIGKILL)
+    assert out.endswith(b"a * left behind a process that couldn't be stopped\n"), out
+    assert errors == b"braid: a log is incomplete\n"
+
+
+def test_stuck_screen_does_not_block_a_stop():
+    runner = start("--grace=100ms", "loud: yes", "shy: sleep 0.5; echo hi; echo $$ > pid; sleep 60")
+    pid = take_pid("pid")
+    wait_until(lambda: Path("braid-logs/shy.out.log").read_text() == "hi\n")
+    runner.terminate()
+    assert runner.wait(timeout=20) == -signal.SIGTERM
+    assert is_gone(pid)
+
+
+def test_lost_screen_stops_the_commands():
+    runner = start("loud: yes", "shy: echo $$ > pid; sleep 60")
+    pid = take_pid("pid")
+    runner.stdout.close()
+    assert runner.wait(timeout=20) == 141
+    assert is_gone(pid)
+
+    with open("/dev/full", "wb") as full:
+        runner = start("a: echo hi; sleep 60", stdout=full)
+    assert b"the screen is incomplete" in runner.communicate(timeout=20)[1]
+    assert runner.returncode == 3
+
+
+for name, test in list(globals().items()):
+    if name.startswith("test_"):
+        test()
