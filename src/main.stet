@@ -8,6 +8,7 @@ import ./commands
 import ./logs
 import ./runner { Outcome }
 import ./screen { Screen }
+import ./writer
 
 const exit_command_failed = 1
 const exit_not_started = 2
@@ -66,7 +67,12 @@ fn main() -> u8 {
     return report(exit_not_started, "can't open a log: {e}{hint}")
   }
 
-  display = screen.Options { wait: options.wait, has_colors: has_colors(options.color) }
+  display = screen.Options {
+    wait: options.wait,
+    has_colors: has_colors(options.color),
+    window: writer.window(),
+  }
+
   outcome = runner.run(jobs, log_files, Screen.new(names, display), options.grace)
 
   // Shells expect a program to end by the signal that stopped it.

@@ -1,5 +1,6 @@
 // These tests run the real main on a simulated machine, where each command plays a script.
 import exec { Script, ScriptStep }
+import extra/tui
 import server/scenarios { CommandResult, main_host, read_file, run_command, start_command, wait }
 
 with scenarios
@@ -113,5 +114,27 @@ test "a reader that goes away stops the commands" {
     process.close_output()
     expect process.wait_for_exit(1m) == 141
     expect read_file("braid-logs/a.out.log") == "one\n"
+  })
+}
+
+// What a person would see on the terminal.
+fn visible(process: scenarios.HostProcess) -> Text {
+  var pane = tui.Pane.new(80, 24, 0)
+  _ = pane.push(process.terminal_output().replace("\n", "\r\n"))
+  pane.frame(0).text().lines().map(row => "{row.trim_end()}").join("\n").trim_end()
+}
+
+test "on a terminal, progress is redrawn in place below the finished lines" {
+  with_tool(() => {
+    script("a", [:stdout("10%"), :sleep(2s), :stdout("\r50%"), :sleep(2s), :stdout("\rdone\n")])
+    script("b", [:stderr("[=  ]"), :sleep(2s), :stdout("news\n"), :sleep(4s)])
+    process = start_command("a b", has_terminal: true)
+    wait(1s)
+    expect visible(process) == "a ~ 10%\nb ~ [=  ]"
+    wait(2s)
+    expect visible(process) == "b | news\na ~ 50%\nb ~ [=  ]"
+    expect process.wait_for_exit(1m) == 0
+    expect visible(process) == "b | news\na | done\na * exited with 0\nb ~ [=  ]\nb * exited with 0"
+    expect process.terminal_output().contains("\u{1b}[0;36ma |")
   })
 }

@@ -33,6 +33,9 @@ pub fn labels(names: [Name], has_colors: Bool) -> List<Label> {
   })
 }
 
+// The columns that a row takes before its text.
+pub fn Label.columns(self) -> Int { @name.size + " | ".size }
+
 // A row assumes the plain style and leaves the plain style, so rows can be shown in any order.
 pub fn Label.row(self, mark: Mark, cells: [Cell]) -> Text {
   var row = "", current = styles.plain

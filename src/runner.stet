@@ -145,6 +145,7 @@ fn Runner.end(edit self, job: Size, ending: Ending) {
 }
 
 fn Runner.show(edit self) {
+  if @screen.is_terminal() and writer.window() is some(window) { @screen.resize(window) }
   match writer.state() {
     :idle => if @screen.next_frame() is some(frame) { writer.send(frame) }
     :writing => {}

@@ -1,6 +1,7 @@
 // Decides what the screen shows next, from what the commands wrote and the time that has passed.
 // It does no input or output. Jobs are numbered in the order of their names.
 import ./commands { Name }
+import ./footer { Footer, Unfinished, Window }
 import ./rows { Label }
 import ./streams { Block, Source, Stream }
 import ./turns { Turns }
@@ -8,23 +9,29 @@ import ./turns { Turns }
 // A job with this much waiting for the screen isn't read until some of it has been shown.
 const max_waiting_bytes = 64 << 10
 
-pub data Options { wait: Duration, has_colors: Bool = false }
+// `window` is none unless the screen is a terminal that can redraw.
+pub data Options { wait: Duration, has_colors: Bool = false, window: Window? = none }
 
 // `clock` only runs while the job is being read. The rest of a line or a trace may be in its pipe
 // the whole time that it isn't, so that time mustn't count as silence.
 type Feed { label: Label, output: Stream, error: Stream, clock: Duration = 0s }
 
-pub type Screen { feeds: List<Feed>, turns: Turns }
+pub type Screen { feeds: List<Feed>, turns: Turns, window: Window?, footer: Footer = Footer.new() }
 
 pub fn Screen.new(names: [Name], options: Options) -> Screen {
+  previews: streams.Previews = if options.window is none { :in_blocks } else { :in_footer }
   feeds = rows.labels(names, options.has_colors).map(label => Feed {
     label,
-    output: Stream.new(label, :output, options.wait),
-    error: Stream.new(label, :error, options.wait),
+    output: Stream.new(label, :output, options.wait, previews),
+    error: Stream.new(label, :error, options.wait, previews),
   })
 
-  Screen { feeds, turns: Turns.new(names.size) }
+  Screen { feeds, turns: Turns.new(names.size), window: options.window }
 }
+
+pub fn Screen.is_terminal(self) -> Bool { @window is not none }
+
+pub fn Screen.resize(edit self, window: Window) { @window = window }
 
 // Whether to read more from this job. It depends on no other job.
 pub fn Screen.has_room(self, job: Size) -> Bool { @turns.waiting_bytes(job) < max_waiting_bytes }
@@ -73,7 +80,24 @@ pub fn Screen.time_until_due(self) -> Duration? {
 
 // Returns the text to write next. Ask only when the last has been written, so that whoever has
 // spoken since then has a place in line.
-pub fn Screen.next_frame(edit self) -> Text? { (try @turns.next()).text }
+pub fn Screen.next_frame(edit self) -> Text? {
+  finished = @turns.next()?.text else ""
+  frame = @footer.frame(finished, @footer_rows())
+  if frame.is_empty() { none } else { frame }
+}
+
+fn Screen.footer_rows(self) -> List<Text> {
+  window = @window else return []
+  var unfinished = List<Unfinished>()
+  for feed in @feeds {
+    for source in Source.all {
+      cells = feed.stream(source).footer_cells[..]
+      if not cells.is_empty() { unfinished.push(Unfinished { label: feed.label, cells }) }
+    }
+  }
+
+  footer.layout(unfinished, window)
+}
 
 fn Screen.queue_ready_blocks(edit self, job: Size) {
   while @feeds[job].next_block() is some(block) { @turns.add(job, block.text) }

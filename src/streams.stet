@@ -19,6 +19,9 @@ const preview_interval = 1s
 
 pub type Source = output | error
 
+// Where an unfinished line is shown: in a block like any other line, or in a terminal's footer.
+pub type Previews = in_blocks | in_footer
+
 pub data Block { text: Text, began: Duration }
 
 type Group { block: Block, trace: Trace, grew: Duration }
@@ -26,22 +29,25 @@ type Group { block: Block, trace: Trace, grew: Duration }
 // An unfinished line as it was last shown. The line is shown again, whole, when it ends.
 type Preview { cells: List<Cell>, at: Duration }
 
-// `changed` is when the line first changed after it was last looked at.
+// `changed` is when the line first changed after it was last looked at. `footer_cells` stay
+// until their finished line is released, so that it doesn't vanish in between.
 pub type Stream {
   label: Label,
   mark: Mark,
   wait: Duration,
+  previews: Previews,
   reader: Decoder = Decoder.new(),
   line: Line = Line.new(),
   changed: Duration? = none,
   preview: Preview? = none,
+  pub readonly footer_cells: List<Cell> = [],
   group: Group? = none,
   ready: Deque<Block> = Deque(),
   pub readonly ready_bytes: Int = 0,
 }
 
-pub fn Stream.new(label: Label, source: Source, wait: Duration) -> Stream {
-  Stream { label, mark: if source is :output { :output } else { :error }, wait }
+pub fn Stream.new(label: Label, source: Source, wait: Duration, previews: Previews) -> Stream {
+  Stream { label, mark: if source is :output { :output } else { :error }, wait, previews }
 }
 
 pub fn Stream.push(edit self, bytes: [u8], now: Duration) {
@@ -56,6 +62,7 @@ pub fn Stream.close(edit self, now: Duration) {
   reader.finish((action, style) => @apply(action, style, now))
   if @has_unseen_text() { @end_line(:unfinished, now) }
   @changed = none
+  @footer_cells.clear()
   @release_group()
 }
 
@@ -93,7 +100,9 @@ fn Stream.end_line(edit self, mark: Mark, now: Duration) {
 }
 
 fn Stream.release_group(edit self) {
-  if @group.take() is some(group) { @release(group.block) }
+  group = @group.take() else return
+  @release(group.block)
+  @footer_cells.clear()
 }
 
 fn Stream.release(edit self, take block: Block) {
@@ -108,10 +117,14 @@ fn Stream.has_unseen_text(self) -> Bool {
 
 fn Stream.show_preview(edit self, now: Duration) {
   @changed = none
-  if not @has_unseen_text() { return }
   @release_group()
-  @release(Block { text: @label.row(:unfinished, @line.cells), began: now })
-  @preview = Preview { cells: @line.cells, at: now }
+  match @previews {
+    :in_footer => @footer_cells = if lines.is_blank(@line.cells) { [] } else { @line.cells }
+    :in_blocks => if @has_unseen_text() {
+      @release(Block { text: @label.row(:unfinished, @line.cells), began: now })
+      @preview = Preview { cells: @line.cells, at: now }
+    }
+  }
 }
 
 fn Stream.group_due(self) -> Duration? {

@@ -1,4 +1,6 @@
-fn new_stream() -> Stream { Stream.new(rows.labels(["a"], false)[0], :output, 200ms) }
+fn new_stream() -> Stream {
+  Stream.new(rows.labels(["a"], false)[0], :output, 200ms, :in_blocks)
+}
 
 fn Stream.blocks_at(edit self, now: Duration) -> List<Text> {
   @catch_up(now)

@@ -2,6 +2,8 @@
 // keep the main loop from reading quiet commands or answering a signal.
 import io
 import tasks
+import unix
+import ./footer { Window }
 
 pub type State = idle | writing | failed(io.Error)
 
@@ -39,6 +41,16 @@ pub fn write_frames() {
 fn write(frame: Str) -> State {
   io.write_stdout(frame) catch e { return :failed(e) }
   :idle
+}
+
+// Returns none unless standard output is a terminal that can redraw.
+pub fn window() -> Window? {
+  if not Terminal.is_terminal(:output) or Env.get("TERM") is some(kind) and kind == "dumb" {
+    return none
+  }
+
+  :ok(columns, rows) = Terminal.size(:output) else return none
+  if columns > 0 and rows > 0 { Window { columns, rows } } else { none }
 }
 
 pub fn state() -> State { Outbox.state() }
