@@ -2,6 +2,7 @@
 import exec
 import net
 import system
+import tasks
 import unix
 import ./streams { Source }
 
@@ -89,4 +90,13 @@ pub fn has_orphans() -> Bool { Exec.adopted() is :ok(pids) and not pids.is_empty
 pub fn kill_orphans() {
   :ok(pids) = Exec.adopted() else return
   for pid in pids { _ = Exec.signal_adopted(pid, :kill) }
+}
+
+// Returns when this program is continued. Unlike SIGSTOP, SIGTSTP does nothing if there's no shell
+// that could continue it.
+pub fn pause_self() {
+  pid = Process.pid()
+  if pid == 1 { return }  // The first process of a container can't be paused from inside it.
+  _ = ProcessControl.signal(pid, :tstp)
+  _ = tasks.sleep(50ms)  // The signal may reach another thread first.
 }

@@ -16,12 +16,17 @@ import ./writer
 // How often to look for a change that the system can't announce.
 const poll_interval = 10ms
 
+// How long Ctrl-Z may wait for the footer to be erased.
+const time_to_erase = 200ms
+
 pub data Outcome {
   has_failed_command: Bool = false,
   has_incomplete_log: Bool = false,
   screen_failure: io.Error? = none,
   signal: unix.SignalKind? = none,
 }
+
+type Break = over | paused
 
 // `running` has none for a job that has ended.
 type Runner {
@@ -38,7 +43,7 @@ pub fn run(jobs: [Job], take logs: List<JobLogs>, take screen: Screen, grace: Du
   var runner = Runner { logs, screen, grace }
   sockets.receive_signals([:int, :term, :hup, :quit], signals => {
     for job in jobs { runner.start(job) }
-    tasks.cancel_when(() => runner.run_rounds(signals), () => writer.write_frames())
+    tasks.cancel_when(() => runner.run_with_pauses(signals), () => writer.write_frames())
   })
 
   runner.outcome
@@ -50,7 +55,25 @@ fn Runner.start(edit self, job: Job) {
   @running[index] = processes.start(job.shell_line) catch ending { return @end(index, ending) }
 }
 
-fn Runner.run_rounds(edit self, signals: SignalQueue) {
+// Ctrl-Z is only caught during the rounds, so that between them it can have its usual effect.
+fn Runner.run_with_pauses(edit self, signals: SignalQueue) {
+  while sockets.receive_signals([:tstp], pauses => @run_rounds(signals, pauses)) is :paused {
+    @signal_all(:stop)
+    tasks.limit_waits(time_to_erase, () => @erase_footer())
+    processes.pause_self()
+    @signal_all(:cont)
+  }
+}
+
+fn Runner.erase_footer(edit self) {
+  writer.wait_until_written()
+  if writer.state() is :idle and @screen.frame_without_footer() is some(frame) {
+    writer.send(frame)
+    writer.wait_until_written()
+  }
+}
+
+fn Runner.run_rounds(edit self, signals: SignalQueue, pauses: SignalQueue) -> Break {
   var last_round = Clock.monotonic()
   loop {
     now = Clock.monotonic()
@@ -62,8 +85,10 @@ fn Runner.run_rounds(edit self, signals: SignalQueue) {
     if phase is some(:killing) { processes.kill_orphans() }
     @screen.catch_up()
     @show()
-    if @is_over(phase) { return }
-    if @wait(signals) is some(signal) { @handle(signal) }
+    if @is_over(phase) { return :over }
+    (signal, is_paused) = @wait(signals, pauses)
+    if signal is some(kind) { @handle(kind) }
+    if is_paused { return :paused }
   }
 }
 
@@ -159,8 +184,8 @@ fn Runner.show(edit self) {
   }
 }
 
-// Returns the signal that ended the wait, if one did.
-fn Runner.wait(self, signals: SignalQueue) -> unix.SignalKind? {
+// Returns the signal that ended the wait, if one did, and whether Ctrl-Z came.
+fn Runner.wait(self, signals: SignalQueue, pauses: SignalQueue) -> (unix.SignalKind?, Bool) {
   var pipes = List<exec.Awaited>(), exits = List<exec.ChildId>()
   for job, entry in @running {
     process = entry else continue
@@ -171,14 +196,15 @@ fn Runner.wait(self, signals: SignalQueue) -> unix.SignalKind? {
 
   is_writing = writer.state() is :writing
   time_limit = if @stop is none { @screen.time_until_due() else forever } else { poll_interval }
-  (_, _, _, signal) = tasks.race(
+  (_, _, _, signal, pause) = tasks.race(
     () => tasks.limit_waits(time_limit, () => wait_for_pipes(pipes)),
     () => wait_for_exit(exits),
     () => if is_writing { writer.wait_until_written() } else { wait_until_canceled() },
     () => signals.next(),
+    () => pauses.next(),
   )
 
-  signal
+  (signal, pause is not none)
 }
 
 fn wait_for_pipes(pipes: [exec.Awaited]) {

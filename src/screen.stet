@@ -86,6 +86,12 @@ pub fn Screen.next_frame(edit self) -> Text? {
   if frame.is_empty() { none } else { frame }
 }
 
+// Returns the text that erases the footer, if there is one. The next frame draws it again.
+pub fn Screen.frame_without_footer(edit self) -> Text? {
+  frame = @footer.frame("", [])
+  if frame.is_empty() { none } else { frame }
+}
+
 fn Screen.footer_rows(self) -> List<Text> {
   window = @window else return []
   var unfinished = List<Unfinished>()

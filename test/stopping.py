@@ -10,7 +10,10 @@ PROGRAM = os.environ["PROGRAM"]
 
 
 def start(*arguments, stdout=subprocess.PIPE):
-    return subprocess.Popen([PROGRAM, *arguments], stdout=stdout, stderr=subprocess.PIPE)
+    # It gets a group of its own, as it would from a shell.
+    return subprocess.Popen(
+        [PROGRAM, *arguments], stdout=stdout, stderr=subprocess.PIPE, preexec_fn=os.setpgrp
+    )
 
 
 def wait_until(condition):
@@ -105,6 +108,18 @@ def test_lost_screen_stops_the_commands():
         runner = start("a: echo hi; sleep 60", stdout=full)
     assert b"the screen is incomplete" in runner.communicate(timeout=20)[1]
     assert runner.returncode == 3
+
+
+def test_pause_and_continue():
+    runner = start("a: echo $$ > pid; exec sleep 60")
+    pid = take_pid("pid")
+    for _ in range(2):
+        runner.send_signal(signal.SIGTSTP)
+        wait_until(lambda: state(runner.pid) == "T" and state(pid) == "T")
+        runner.send_signal(signal.SIGCONT)
+        wait_until(lambda: state(pid) != "T")
+    runner.terminate()
+    assert runner.communicate(timeout=20)[0] == b"a * ended by SIGTERM\n"
 
 
 for name, test in list(globals().items()):
