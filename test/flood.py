@@ -1,0 +1,67 @@
+#!/usr/bin/env python3
+"""Floods the built program in each way, with a screen that can't keep up."""
+import os
+import subprocess
+import time
+from pathlib import Path
+
+PROGRAM = os.environ["PROGRAM"]
+
+FLOODS = {
+    "lines": "yes a flood of lines",
+    "errors": "yes a flood of errors >&2",
+    "indented": "yes '  at a frame'",
+    "blank": "yes ''",
+    "endless": "tr '\\0' x < /dev/zero",
+    "progress": "yes 50% | tr '\\n' '\\r'",
+}
+
+
+def peak_memory_kb(pid):
+    status = Path(f"/proc/{pid}/status").read_text()
+    return int(status.split("VmHWM:")[1].split()[0])
+
+
+def test_quiet_command_is_heard():
+    """Counts bytes and not seconds, so that a slow machine gives the same answer."""
+    quiet = "quiet: until [ -e speak ]; do sleep 0.02; done; echo hello; printf half"
+    floods = [f"{name}: {line}" for name, line in FLOODS.items()]
+    runner = subprocess.Popen([PROGRAM, *floods, quiet], stdout=subprocess.PIPE)
+    try:
+        runner.stdout.read(1 << 20)
+        Path("speak").touch()
+        while Path("braid-logs/quiet.out.log").read_text() != "hello\nhalf":
+            time.sleep(0.02)
+        time.sleep(0.5)
+
+        # The floods get a turn each, after what's already on its way. Two have 256 KiB blocks.
+        assert b"quiet    | hello\nquiet    ~ half\n" in runner.stdout.read(1 << 20)
+        assert peak_memory_kb(runner.pid) < 64 << 10
+    finally:
+        runner.terminate()
+        runner.communicate()
+
+
+def test_nothing_is_lost_or_split():
+    count = 200_000
+    trace = "Error %d\\n  at f\\n  at g\\n"
+    traces = f"awk 'BEGIN {{ for (i = 0; i < {count}; i++) printf \"{trace}\", i }}'"
+    names = "abcd"
+    arguments = ["--wait=1m", *(f"{name}: {traces}" for name in names)]
+    rows = subprocess.run([PROGRAM, *arguments], stdout=subprocess.PIPE, check=True).stdout
+    rows = [row for row in rows.decode().splitlines() if not row.endswith("* exited with 0")]
+    seen = dict.fromkeys(names, 0)
+    for at in range(0, len(rows), 3):
+        name = rows[at][0]
+        lines = [f"Error {seen[name]}", "  at f", "  at g"]
+        assert rows[at : at + 3] == [f"{name} | {line}" for line in lines]
+        seen[name] += 1
+
+    written = "".join(f"Error {i}\n  at f\n  at g\n" for i in range(count))
+    for name in names:
+        assert seen[name] == count
+        assert Path(f"braid-logs/{name}.out.log").read_text() == written
+
+
+test_quiet_command_is_heard()
+test_nothing_is_lost_or_split()
