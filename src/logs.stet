@@ -38,6 +38,11 @@ fn open_locked(folder: io.Folder, name: Str) -> LogFile {
 
 // Fails only once. After that it adds nothing, so the log is cut short but never has a gap.
 pub fn LogFile.add(edit self, bytes: [u8]) {
+  claim before io.File.add(_, added) { added == bytes and not old @has_failed }
+  claim io.File.add.calls.size == if old @has_failed { 0 } else { 1 }
+  claim fails == io.File.add failed
+  claim @has_failed == (old @has_failed or fails)
+
   if @has_failed { return }
   @has_failed = true
   @file.add(bytes)

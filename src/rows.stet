@@ -19,6 +19,11 @@ pub table Mark | symbol: Str {
 
 // `style` is none on a screen without colors.
 pub type Label { name: Text, style: Style? }
+  claim stays_in_row(@name)
+
+spec fn stays_in_row(bytes: [u8]) -> Bool {
+  every byte in bytes { byte != '\n' and byte != '\r' }
+}
 
 // Returns a label for each name, all of one width.
 pub fn labels(names: [Name], has_colors: Bool) -> List<Label> {
@@ -38,6 +43,9 @@ pub fn Label.columns(self) -> Int { @name.size + " | ".size }
 
 // A row assumes the plain style and leaves the plain style, so rows can be shown in any order.
 pub fn Label.row(self, mark: Mark, cells: [Cell]) -> Text {
+  // Whatever the command wrote, this is one whole line, so the next row can't land on it.
+  claim result.ends_with("\n") and stays_in_row(result.bytes[..result.size - 1])
+
   var row = "", current = styles.plain
   if @style is some(style) { row.add(style.sequence()) }
   row.add(@name)
@@ -47,6 +55,8 @@ pub fn Label.row(self, mark: Mark, cells: [Cell]) -> Text {
   if not cells.is_empty() { row.push(' ') }
 
   for cell in cells {
+    invariant stays_in_row(row)
+
     if @style is not none and cell.style != current {
       row.add(cell.style.sequence())
       current = cell.style

@@ -93,6 +93,8 @@ fn rgb(red: Str, green: Str, blue: Str) -> Color? {
 
 // Returns the sequence that puts a terminal in exactly this style, whatever its style was before.
 pub fn Style.sequence(self) -> Text {
+  claim every byte in result.bytes { byte != '\n' and byte != '\r' }
+
   var text = "\u{1b}[0"
   for code in 1..=9 {
     if (@attributes & (u16(1) << code)) != 0 { text.add(";{code}") }

@@ -7,6 +7,14 @@ const max_turn_bytes = 8 << 10
 type Backlog { blocks: Deque<Text> = Deque(), size: Int = 0 }
 
 pub type Turns { backlogs: List<Backlog>, line: List<Size> = [] }
+  // A job is in line once if it has something to show, and otherwise not at all.
+  claim every job in @line {
+    job < @backlogs.size and not @backlogs[job].blocks.is_empty()
+  }
+  claim every job in 0..@backlogs.size { @backlogs[job].blocks.is_empty() or @line.has(job) }
+  claim every i in 0..@line.size {
+    every j in 0..i { @line[i] != @line[j] }
+  }
 
 pub data Turn { job: Size, text: Text }
 
@@ -19,6 +27,13 @@ pub fn Turns.is_empty(self) -> Bool { @line.is_empty() }
 pub fn Turns.waiting_bytes(self, job: Size) -> Int { @backlogs[job].size }
 
 pub fn Turns.add(edit self, job: Size, take block: Text) {
+  // However much a job adds, nobody loses their place.
+  claim @line == old @line or @line == old @line + [job]
+  claim @backlogs[job].list() == (old @backlogs[job]).list() + [old block]
+  claim every other in 0..@backlogs.size {
+    other == job or @backlogs[other] == old @backlogs[other]
+  }
+
   edit backlog = @backlogs[job]
   if backlog.blocks.is_empty() { @line.push(job) }
   backlog.size += block.size
@@ -26,6 +41,21 @@ pub fn Turns.add(edit self, job: Size, take block: Text) {
 }
 
 pub fn Turns.next(edit self) -> Turn? {
+  claim (result is none) == (old @backlogs).all(backlog => backlog.blocks.is_empty())
+
+  // The first in line has the turn, and everyone else moves up by one.
+  claim if result is some(turn) {
+    turn.job == old @line[0] and @line.starts_with((old @line)[1..])
+  }
+
+  // A turn is that job's oldest blocks, whole and in order, and no other job's.
+  claim if result is some(turn) {
+    is_turn(turn.text, (old @backlogs)[turn.job].list(), @backlogs[turn.job].list())
+      and every other in 0..@backlogs.size {
+        other == turn.job or @backlogs[other] == old @backlogs[other]
+      }
+  }
+
   job = try @line.first()
   @line.remove(0)
   text = @backlogs[job].take_turn()
@@ -33,9 +63,28 @@ pub fn Turns.next(edit self) -> Turn? {
   Turn { job, text }
 }
 
+spec fn Backlog.list(self) -> [Text] { @blocks.into_list() }
+
+spec fn is_turn(text: Str, before: [Text], after: [Text]) -> Bool {
+  count = before.size - after.size
+  count >= 1
+    and after == before[count..]
+    and text.bytes == joined(before[..count])
+    and (count == 1 or text.size <= max_turn_bytes)
+}
+
+spec fn joined(blocks: [Text]) -> [u8] {
+  last = blocks.last() else return []
+  joined(blocks[..blocks.size - 1]) + last.bytes
+}
+
 fn Backlog.take_turn(edit self) -> Text {
+  claim is_turn(result, (old self).list(), @list())
+
   var text = @blocks.pop_front() else panic("only a job with blocks is in line")
   while @blocks.first() is some(block) and text.size + block.size <= max_turn_bytes {
+    invariant is_turn(text, (old self).list(), @list())
+
     text.add(block)
     @blocks.pop_front()
   }
