@@ -138,3 +138,39 @@ test "on a terminal, progress is redrawn in place below the finished lines" {
     expect process.terminal_output().contains("\u{1b}[0;36ma |")
   })
 }
+
+test "whatever fails, no row is mixed, and success means that the logs are exact" {
+  with_tool(() => {
+    script("a", [:stdout("aa"), :sleep(50ms), :stdout("a\n a\n"), :stderr("aaaa")])
+    script("b", [:stdout("bb"), :sleep(300ms), :stdout("b\n")])
+    result = simulate(except: [:power_loss], () => run_command("a b"))
+    for row in result.stdout.lines() {
+      expect row[2] == '*' or row[3..].replace(row[..1], "").is_blank()
+    }
+
+    for (path, written) in [("a.out", "aaa\n a\n"), ("a.err", "aaaa"), ("b.out", "bbb\n")] {
+      kept = read_file("braid-logs/{path}.log") else ""
+      expect if result.exit_code == 0 { kept == written } else { written.starts_with(kept) }
+    }
+  })
+}
+
+test "two runs at once can't share a log" {
+  with_tool(() => {
+    script("a", [:stdout("mine\n"), :sleep(1m)])
+    first = start_command("a")
+    wait(1s)
+    second = run_command("a")
+    expect second.exit_code == 2 and second.stderr.contains("pass --logs")
+    expect first.wait_for_exit(2m) == 0
+    expect read_file("braid-logs/a.out.log") == "mine\n"
+  })
+}
+
+test "--color overrides what the screen is" {
+  with_tool(() => {
+    script("a", [:stdout("\u{1b}[31mred\n")])
+    expect run_command("--color always a").stdout.contains("\u{1b}[0;31mred\u{1b}[0m\n")
+    expect not run_command("--color off a", has_terminal: true).stdout.contains("\u{1b}")
+  })
+}
