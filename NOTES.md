@@ -18,3 +18,26 @@
 5. A stack trace stays in one piece.
 6. One command's colors and progress bars never touch another's lines.
 7. When I stop the runner, my commands stop too, and their last words are kept.
+
+## Other rules
+- A name has only ASCII letters, digits, `_`, `-` and `.`. A command with none is named after its program, with `-2` and so on if that's taken.
+- A command's input is /dev/null, and it can't open the terminal, so it can't ask questions.
+- A command has ended when its shell has exited and both its pipes have closed. A process that it leaves with its output redirected runs on.
+- A command that fails doesn't stop the others.
+- Everything that's shown goes to standard output, including the commands' errors.
+- Indented and blank lines stay with the line above, and so do `Caused by:`, `stack backtrace:`, the end and the chain of a Python trace, and a Go goroutine's frames.
+- Such a group is cut after a silence of `--wait`, after ten times `--wait` in all, or at 256 KiB of rows.
+- A command's lines are shown in the order they were read, except that its other pipe's lines come after a group and not inside it, and a flood on one pipe may pass a group on the other.
+- A command with 64 KiB waiting for the screen isn't read, or logged, until some of that is shown. Its waits don't run meanwhile.
+- Text that's written after a carriage return, a backspace or a move left replaces the rest of the line. A move past the end leaves one space.
+- Colors, attributes, and moves and erasures within the line are understood. Other escape sequences and control characters are dropped, so a display that redraws several lines shows every version.
+- On the screen, tabs become spaces, and bytes that aren't UTF-8 become U+FFFD.
+- An unfinished line that's blank isn't shown.
+- A terminal wraps a long finished line itself, with no name on the later rows.
+- At a terminal's bottom, long unfinished lines are cut to share half the window. If there are more than it has rows, the rest are only counted.
+- A run is refused if another is writing one of its logs, or if a log is a symbolic link.
+- A log that can't be written ends there. The screen says so at once, and the commands go on. Logs aren't synced, so a power cut can lose their ends.
+- SIGINT, SIGTERM, SIGHUP and SIGQUIT are passed on to each command's process group. If the screen is lost, they get SIGTERM.
+- When `--grace` is over, those groups are killed, along with processes that left them. One that had already detached itself is out of reach, and is reported if it holds a pipe.
+- A screen that's still behind 3 s after that is given up on.
+- If braid itself gets SIGKILL, only each command's shell is killed with it.
