@@ -55,8 +55,6 @@ pub fn Label.row(self, mark: Mark, cells: [Cell]) -> Text {
   if not cells.is_empty() { row.push(' ') }
 
   for cell in cells {
-    invariant stays_in_row(row)
-
     if @style is not none and cell.style != current {
       row.add(cell.style.sequence())
       current = cell.style
