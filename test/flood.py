@@ -42,6 +42,30 @@ def test_quiet_command_is_heard():
         runner.communicate()
 
 
+def is_heard_beside(flood, speech, row):
+    """Runs both in one command. Counts the screen's reads, of which the wait should take 20."""
+    Path("spoken").unlink(missing_ok=True)
+    command = f"f: {flood} & sleep 0.3; {speech}; touch spoken; wait"
+    runner = subprocess.Popen([PROGRAM, command], stdout=subprocess.PIPE, bufsize=0)
+    try:
+        shown, reads = b"", 0
+        while row not in shown and reads < 200:
+            time.sleep(0.01)
+            shown = shown[-100:] + runner.stdout.read(16 << 10)
+            reads += Path("spoken").exists()
+        return row in shown
+    finally:
+        runner.terminate()
+        runner.communicate()
+
+
+def test_other_pipe_is_heard():
+    assert is_heard_beside(FLOODS["lines"], "echo ERROR >&2", b"\nf ! ERROR\n")
+    assert is_heard_beside(FLOODS["lines"], "printf ERROR >&2", b"\nf ~ ERROR\n")
+    assert is_heard_beside(FLOODS["errors"], "echo ERROR", b"\nf | ERROR\n")
+    assert is_heard_beside(FLOODS["indented"], "echo ERROR >&2", b"\nf ! ERROR\n")
+
+
 def test_nothing_is_lost_or_split():
     count = 200_000
     trace = "Error %d\\n  at f\\n  at g\\n"
@@ -64,4 +88,5 @@ def test_nothing_is_lost_or_split():
 
 
 test_quiet_command_is_heard()
+test_other_pipe_is_heard()
 test_nothing_is_lost_or_split()
