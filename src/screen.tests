@@ -136,3 +136,112 @@ test "whatever the timing, each line is shown once, in order, under its own name
     expect row[3..].replace("{job}", "").is_blank()
   }
 }
+
+// A flood repeats its text without end.
+table Flood | text: Str                            | ends_its_lines: Bool {
+  plain     | "a flood of lines\n"                 | true
+  traces    | "Oops\n  at first\n  at last\n"      | true
+  indented  | "  at a frame of an endless trace\n" | true
+  endless   | "x"                                  | false
+  redrawn   | "\rworking"                          | false
+}
+
+table Speed | bytes_per_tick: Int {
+  stuck     | 0
+  slow      | 500
+  fast      | 50_000
+}
+
+type Speech = line | unfinished | progress_bar
+
+const tick = 10ms
+const read_bytes = 4000
+
+// Plays the runner's part while job a floods one pipe, on a screen of the given speed.
+type Flooded {
+  screen: Screen,
+  flood: Flood,
+  source: Source,
+  speed: Speed,
+  bytes_read: Int = 0,
+  allowance: Int = 0,
+  other_pipe: Text = "",
+  frames: List<Text> = [],
+}
+
+fn Flooded.other_source(self) -> Source {
+  if @source is :output { :error } else { :output }
+}
+
+fn Flooded.run_round(edit self) {
+  @screen.pass_time(tick)
+  if @screen.has_room(0) {
+    text = @flood.text.repeat(read_bytes / @flood.text.size + 2)
+    @screen.push(0, @source, text.bytes[@bytes_read % @flood.text.size..][..read_bytes])
+    @bytes_read += read_bytes
+  }
+
+  if @screen.has_room(0) {
+    @screen.push(0, @other_source(), replace(edit @other_pipe, ""))
+  }
+
+  @screen.catch_up()
+  @allowance = min(@allowance, 0) + @speed.bytes_per_tick
+  while @allowance > 0 and @screen.next_frame() is some(frame) {
+    @allowance -= frame.size
+    @frames.push(frame)
+  }
+}
+
+// Whether this row has been shown, or would be with no more time and no more reading.
+fn Flooded.is_in_line(self, row: Str) -> Bool {
+  if @frames.any(frame => frame.contains(row)) { return true }
+  var screen = copy @screen
+  while screen.next_frame() is some(frame) {
+    if frame.contains(row) { return true }
+  }
+
+  false
+}
+
+test "whatever floods one pipe, the other is in line for the screen after its usual wait" (
+  flood: Flood,
+  source: Source,
+  speed: Speed,
+  speech: Speech,
+  is_terminal: Bool,
+  head_start: u8,
+) {
+  set_time_limit(120s)
+  window: Window? = if is_terminal { Window { columns: 80, rows: 24 } } else { none }
+  screen = Screen.new(names, Options { wait: 200ms, window })
+  var flooded = Flooded { screen, flood, source, speed }
+  for _ in 0..head_start % 100 { flooded.run_round() }
+
+  if speech is :progress_bar {
+    // It's first read in round 0, so its rows are due 200 ms and 1.2 s after that.
+    for round in 0..=120 {
+      flooded.other_pipe.add("\rdone: {round}")
+      flooded.run_round()
+      if round == 20 { expect flooded.is_in_line("a ~ done: 20\n") }
+    }
+
+    // A terminal's footer is redrawn after each wait.
+    recent = if is_terminal { List.filled_by(21, index => 100 + index) } else { [120] }
+    expect recent.any(round => flooded.is_in_line("a ~ done: {round}\n"))
+  } else {
+    flooded.other_pipe = if speech is :line { "ERROR\n" } else { "ERROR" }
+    for _ in 0..=20 { flooded.run_round() }
+    start = if speech is :line { prefix(0, flooded.other_source()) } else { "a ~" }
+    expect flooded.is_in_line("{start} ERROR\n")
+  }
+
+  // The flood's next bytes were always there to be read, so nothing of it was cut short.
+  if flood.ends_its_lines {
+    while flooded.screen.next_frame() is some(frame) { flooded.frames.push(frame) }
+    for frame in flooded.frames {
+      expect frame.count("a ~") == frame.count("a ~ ERROR") + frame.count("a ~ done")
+      expect frame.count("Oops") == frame.count("at last")
+    }
+  }
+}
