@@ -1,34 +1,30 @@
 # Notes
 
 ## Open questions
-- **Is a child's log one file?** The spec says that it matches the child's bytes exactly, but a child
-  has two pipes, and nothing records the order of writes across them. So each child gets two files,
-  NAME.out.log and NAME.err.log. A command that begins with `exec 2>&1;` gets one log in true order.
-- **Should a flood be skipped on the screen?** The spec only asks for fair turns, so no line is
-  dropped. A child that writes faster than the screen takes it has to wait, and on a fast terminal
-  its lines can still scroll a quiet child's line away quickly.
-- **Does a child have one current color or two?** Each of its pipes remembers its own, since a shared
-  one would depend on which pipe happened to be read first.
+None.
 
 ## Rules that must always hold
 1. No line on my screen holds text from two commands, and each line says whose it is.
 2. Each command's log holds exactly the bytes that it wrote. If it can't, I'm told.
-3. An unfinished line is shown after a short wait, and is marked as unfinished.
-4. A flooding command never keeps a quiet one from being heard.
+3. An unfinished line is marked as unfinished. A line whose rest has been written isn't, however far behind the screen is.
+4. An unfinished line or a lone error is shown after a short wait, whoever is flooding, even its own command.
 5. A stack trace stays in one piece.
 6. One command's colors and progress bars never touch another's lines.
 7. When I stop the runner, my commands stop too, and their last words are kept.
+8. A flood can't fill my memory.
 
 ## Other rules
 - A name has only ASCII letters, digits, `_`, `-` and `.`. A command with none is named after its program, with `-2` and so on if that's taken.
 - A command's input is /dev/null, and it can't open the terminal, so it can't ask questions.
 - A command has ended when its shell has exited and both its pipes have closed. A process that it leaves with its output redirected runs on.
 - A command that fails doesn't stop the others.
+- Each pipe remembers its own color.
 - Everything that's shown goes to standard output, including the commands' errors.
 - Indented and blank lines stay with the line above, and so do `Caused by:`, `stack backtrace:`, the end and the chain of a Python trace, and a Go goroutine's frames.
 - Such a group is cut after a silence of `--wait`, after ten times `--wait` in all, or at 256 KiB of rows.
 - A command's lines are shown in the order they were read, except that its other pipe's lines come after a group and not inside it, and a flood on one pipe may pass a group on the other.
-- A command with 64 KiB waiting for the screen isn't read, or logged, until some of that is shown. Its waits don't run meanwhile.
+- A line that has had its usual wait passes a group on the other pipe if that pipe is flooding: it has 64 KiB waiting for the screen, or its group has reached 8 KiB. It's then behind only what's already waiting for the screen, and the other commands' turns.
+- A flood is slowed, and none of its lines is dropped. A pipe with 64 KiB waiting for the screen isn't read, or logged, until some of that is shown. Its waits don't run meanwhile, but the command's other pipe goes on as usual.
 - Text that's written after a carriage return, a backspace or a move left replaces the rest of the line. A move past the end leaves one space.
 - Colors, attributes, and moves and erasures within the line are understood. Other escape sequences and control characters are dropped, so a display that redraws several lines shows every version.
 - On the screen, tabs become spaces, and bytes that aren't UTF-8 become U+FFFD.

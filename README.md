@@ -45,6 +45,8 @@ with `FORCE_COLOR=1` or `PYTHONUNBUFFERED=1`. NOTES.md has the finer rules.
   line and moves everyone else up, and nobody loses their place however much another command adds.
 - A turn holds one command's oldest blocks of rows, whole and in order, and is at most 8 KiB unless
   it's a single block.
+- The bytes that are counted as waiting in line for a pipe are exactly that pipe's own, with braid's
+  notes counted as errors. Using that count to decide which pipes to read is only tested.
 - Whatever a command writes, a row that's made from it is one line: it ends with a newline, and has no
   other newline or carriage return.
 - Each piece that's given to a log is passed to its file unchanged, once. A failed write is reported to
@@ -54,6 +56,8 @@ with `FORCE_COLOR=1` or `PYTHONUNBUFFERED=1`. NOTES.md has the finer rules.
 - That each pipe's bytes reach the right log and the right name, and that a quiet command's pipe is
   read during a flood. The built program is tested with random bytes, six kinds of flood and a stuck
   screen, and the simulated one with a failing disk.
+- That while one of a command's pipes floods, the other is in line for the screen after its usual wait,
+  on a fast, slow or stuck screen.
 - That finished lines are the same whatever the timing, which is compared with a plain model.
 - Recognizing traces, the waits, unfinished lines, redraws, colors, and the rows at a terminal's bottom.
 - Stopping and pausing real processes.

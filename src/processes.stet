@@ -59,7 +59,9 @@ pub fn Running.read(edit self, source: Source) -> Read {
   if outcome is :closed { :closed } else { :broken }
 }
 
-pub fn Running.open_pipes(self) -> List<net.ConnId> { [@output, @error].filter_map(pipe => pipe) }
+pub fn Running.pipe(self, source: Source) -> net.ConnId? {
+  if source is :output { @output } else { @error }
+}
 
 pub fn Running.id(self) -> exec.ChildId { @child.id() }
 

@@ -123,8 +123,8 @@ fn Runner.signal_all(self, signal: unix.SignalKind) {
 fn Runner.tend(edit self, job: Size, phase: Phase?) {
   is_past_grace = phase is not none and phase is not some(:asking)
   if is_past_grace and @running[job] is some(process) { process.signal(:kill) }
-  if is_past_grace or @screen.has_room(job) {
-    for source in Source.all { @read(job, source) }
+  for source in Source.all {
+    if is_past_grace or @screen.has_room(job, source) { @read(job, source) }
   }
 
   process = @running[job] else return
@@ -189,9 +189,12 @@ fn Runner.wait(self, signals: SignalQueue, pauses: SignalQueue) -> (unix.SignalK
   var pipes = List<exec.Awaited>(), exits = List<exec.ChildId>()
   for job, entry in @running {
     process = entry else continue
-    open = process.open_pipes()
-    if open.is_empty() { exits.push(process.id()) }
-    if @screen.has_room(job) { pipes.append(open.map(pipe => exec.Awaited.readable(pipe))) }
+    if Source.all.all(source => process.pipe(source) is none) { exits.push(process.id()) }
+    for source in Source.all {
+      if @screen.has_room(job, source) and process.pipe(source) is some(pipe) {
+        pipes.push(exec.Awaited.readable(pipe))
+      }
+    }
   }
 
   is_writing = writer.state() is :writing

@@ -3,20 +3,24 @@
 import ./commands { Name }
 import ./footer { Footer, Unfinished, Window }
 import ./rows { Label }
-import ./streams { Block, Source, Stream }
+import ./streams { Source, Stream }
 import ./turns { Turns }
 
-// A job with this much waiting for the screen isn't read until some of it has been shown.
+// A pipe with this much waiting for the screen isn't read until some of it has been shown.
 const max_waiting_bytes = 64 << 10
 
 // `window` is none unless the screen is a terminal that can redraw.
 pub data Options { wait: Duration, has_colors: Bool = false, window: Window? = none }
 
-// `clock` only runs while the job is being read. The rest of a line or a trace may be in its pipe
-// the whole time that it isn't, so that time mustn't count as silence.
-type Feed { label: Label, output: Stream, error: Stream, clock: Duration = 0s }
+type Feed { label: Label, output: Stream, error: Stream }
 
-pub type Screen { feeds: List<Feed>, turns: Turns, window: Window?, footer: Footer = Footer.new() }
+pub type Screen {
+  feeds: List<Feed>,
+  turns: Turns,
+  window: Window?,
+  footer: Footer = Footer.new(),
+  now: Duration = 0s,
+}
 
 pub fn Screen.new(names: [Name], options: Options) -> Screen {
   previews: streams.Previews = if options.window is none { :in_blocks } else { :in_footer }
@@ -33,36 +37,36 @@ pub fn Screen.is_terminal(self) -> Bool { @window is not none }
 
 pub fn Screen.resize(edit self, window: Window) { @window = window }
 
-// Whether to read more from this job. It depends on no other job.
-pub fn Screen.has_room(self, job: Size) -> Bool { @turns.waiting_bytes(job) < max_waiting_bytes }
+// Whether to read more from this pipe. It depends on no other pipe, even of the same job.
+pub fn Screen.has_room(self, job: Size, source: Source) -> Bool {
+  @turns.waiting_bytes(job, source) < max_waiting_bytes
+}
 
 pub fn Screen.pass_time(edit self, elapsed: Duration) {
+  @now += elapsed
   for job in 0..@feeds.size {
-    if @has_room(job) { @feeds[job].clock += elapsed }
+    for source in Source.all {
+      if not @has_room(job, source) { @feeds[job].stream(source).skip_time(elapsed) }
+    }
   }
 }
 
 pub fn Screen.push(edit self, job: Size, source: Source, bytes: [u8]) {
-  now = @feeds[job].clock
-  @feeds[job].stream(source).push(bytes, now)
+  @feeds[job].stream(source).push(bytes, @now)
 }
 
-pub fn Screen.close(edit self, job: Size, source: Source) {
-  now = @feeds[job].clock
-  @feeds[job].stream(source).close(now)
-}
+pub fn Screen.close(edit self, job: Size, source: Source) { @feeds[job].stream(source).close(@now) }
 
 // Adds a row of the runner's own. If the job's pipes have closed, it follows all of their text.
 pub fn Screen.notice(edit self, job: Size, message: Str) {
   @queue_ready_blocks(job)
-  @turns.add(job, @feeds[job].label.notice(message))
+  @turns.add(job, :error, @feeds[job].label.notice(message))
 }
 
 // Puts all that's due in line for the screen. Read the pipes first, in case a line's end has come.
 pub fn Screen.catch_up(edit self) {
   for job in 0..@feeds.size {
-    now = @feeds[job].clock
-    for source in Source.all { @feeds[job].stream(source).catch_up(now) }
+    for source in Source.all { @feeds[job].stream(source).catch_up(@now) }
     @queue_ready_blocks(job)
   }
 }
@@ -70,12 +74,16 @@ pub fn Screen.catch_up(edit self) {
 pub fn Screen.time_until_due(self) -> Duration? {
   var soonest: Duration? = none
   for job, feed in @feeds {
-    if @has_room(job) and streams.earlier(feed.output.due(), feed.error.due()) is some(due) {
-      soonest = streams.earlier(soonest, due - feed.clock)
+    for source in Source.all {
+      if @has_room(job, source) {
+        soonest = streams.earlier(soonest, feed.stream(source).due())
+      }
+
+      soonest = streams.earlier(soonest, @passes_flood_at(job, source))
     }
   }
 
-  soonest
+  (try soonest) - @now
 }
 
 // Returns the text to write next. Ask only when the last has been written, so that whoever has
@@ -106,24 +114,34 @@ fn Screen.footer_rows(self) -> List<Text> {
 }
 
 fn Screen.queue_ready_blocks(edit self, job: Size) {
-  while @feeds[job].next_block() is some(block) { @turns.add(job, block.text) }
+  while Source.all.first_where(source => @goes_first(job, source)) is some(source) {
+    block = @feeds[job].stream(source).next_block() else panic("only a ready block goes first")
+    @turns.add(job, source, block.text)
+  }
 }
 
 fn Feed.stream(self, source: Source) -> edit Stream {
   if source is :output { @output } else { @error }
 }
 
-fn Feed.next_block(edit self) -> Block? {
-  if goes_first(@output, @error) { return @output.next_block() }
-  if goes_first(@error, @output) { return @error.next_block() }
-  none
-}
-
 // A job's blocks are shown in the order that they began, so one may have to wait for a group that
 // the other pipe is holding back. A flood doesn't, since it would pile up.
-fn goes_first(stream: Stream, other: Stream) -> Bool {
-  began = stream.ready_since() else return false
-  if other.ready_since() is some(other_began) { return began <= other_began }
+fn Screen.goes_first(self, job: Size, source: Source) -> Bool {
+  stream = @feeds[job].stream(source)
+  other = @feeds[job].stream(source.other())
+  block = stream.oldest_ready() else return false
+  if other.oldest_ready() is some(rival) { return block.began <= rival.began }
   held = other.holding_since() else return true
-  began <= held or stream.ready_bytes >= max_waiting_bytes
+  block.began <= held
+    or stream.ready_bytes >= max_waiting_bytes
+    or @passes_flood_at(job, source) is some(due) and due <= @now
+}
+
+// A flood can hold its group back for as long as the screen is behind, so the other pipe's block
+// waits for it no longer than its own usual wait. Returns none unless a block is behind a flood.
+fn Screen.passes_flood_at(self, job: Size, source: Source) -> Duration? {
+  block = try @feeds[job].stream(source).oldest_ready()
+  other = source.other()
+  is_flooding = not @has_room(job, other) or @feeds[job].stream(other).is_holding_flood()
+  if is_flooding { block.due } else { none }
 }

@@ -44,11 +44,31 @@ test "a flood on one pipe doesn't pile up behind the other" {
   expect screen.after(1ms).size > 200_000
 }
 
+test "a line keeps its place behind a large trace, but only for its own wait" {
+  trace = "  at f\n".repeat(1000)
+  var screen = new_screen()
+  screen.push(0, :error, trace)
+  expect screen.after(10ms) == ""
+  screen.push(0, :output, "last\n")
+  screen.close(0, :output)
+  expect screen.after(10ms) == ""
+
+  var ended = copy screen
+  ended.close(0, :error)
+  expect ended.after(0s) == "a !   at f\n".repeat(1000) + "a | last\n"
+
+  expect screen.after(100ms) == ""
+  screen.push(0, :error, trace)
+  expect screen.time_until_due() == 90ms
+  expect screen.after(90ms) == "a | last\n"
+}
+
 test "a job that isn't being read isn't taken to have gone quiet" {
   var screen = new_screen()
   screen.push(0, :output, "x\n".repeat(20_000) + "Error\n  at")
   screen.catch_up()
-  expect not screen.has_room(0) and screen.has_room(1)
+  expect not screen.has_room(0, :output)
+  expect screen.has_room(0, :error) and screen.has_room(1, :output)
   expect screen.after(1h) == "a | x\n".repeat(20_000)
   screen.push(0, :output, " f\n")
   expect screen.after(1s) == "a | Error\na |   at f\n"
@@ -169,21 +189,16 @@ type Flooded {
   frames: List<Text> = [],
 }
 
-fn Flooded.other_source(self) -> Source {
-  if @source is :output { :error } else { :output }
-}
-
 fn Flooded.run_round(edit self) {
   @screen.pass_time(tick)
-  if @screen.has_room(0) {
+  if @screen.has_room(0, @source) {
     text = @flood.text.repeat(read_bytes / @flood.text.size + 2)
     @screen.push(0, @source, text.bytes[@bytes_read % @flood.text.size..][..read_bytes])
     @bytes_read += read_bytes
   }
 
-  if @screen.has_room(0) {
-    @screen.push(0, @other_source(), replace(edit @other_pipe, ""))
-  }
+  other = @source.other()
+  if @screen.has_room(0, other) { @screen.push(0, other, replace(edit @other_pipe, "")) }
 
   @screen.catch_up()
   @allowance = min(@allowance, 0) + @speed.bytes_per_tick
@@ -232,7 +247,7 @@ test "whatever floods one pipe, the other is in line for the screen after its us
   } else {
     flooded.other_pipe = if speech is :line { "ERROR\n" } else { "ERROR" }
     for _ in 0..=20 { flooded.run_round() }
-    start = if speech is :line { prefix(0, flooded.other_source()) } else { "a ~" }
+    start = if speech is :line { prefix(0, source.other()) } else { "a ~" }
     expect flooded.is_in_line("{start} ERROR\n")
   }
 

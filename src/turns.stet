@@ -1,10 +1,15 @@
 // Shares the screen among the commands. Those that have something to show wait in line, and one
 // that has had its turn goes to the back.
+import ./streams { Source }
 
 // A turn is this long at most, unless its first block is longer.
 const max_turn_bytes = 8 << 10
 
-type Backlog { blocks: Deque<Text> = Deque(), size: Int = 0 }
+type Block { source: Source, text: Text }
+
+type Backlog { blocks: Deque<Block> = Deque(), output_bytes: Int = 0, error_bytes: Int = 0 }
+  claim @output_bytes == bytes_from(:output, @list())
+  claim @error_bytes == bytes_from(:error, @list())
 
 pub type Turns { backlogs: List<Backlog>, line: List<Size> = [] }
   // A job is in line once if it has something to show, and otherwise not at all.
@@ -24,20 +29,24 @@ pub fn Turns.new(job_count: Size) -> Turns {
 
 pub fn Turns.is_empty(self) -> Bool { @line.is_empty() }
 
-pub fn Turns.waiting_bytes(self, job: Size) -> Int { @backlogs[job].size }
+pub fn Turns.waiting_bytes(self, job: Size, source: Source) -> Int {
+  // One pipe's flood never counts against the other.
+  claim result == bytes_from(source, @backlogs[job].list())
 
-pub fn Turns.add(edit self, job: Size, take block: Text) {
+  if source is :output { @backlogs[job].output_bytes } else { @backlogs[job].error_bytes }
+}
+
+pub fn Turns.add(edit self, job: Size, source: Source, take text: Text) {
   // However much a job adds, nobody loses their place.
   claim @line == old @line or @line == old @line + [job]
-  claim @backlogs[job].list() == (old @backlogs[job]).list() + [old block]
+  claim @backlogs[job].list() == (old @backlogs[job]).list() + [Block { source, text: old text }]
   claim every other in 0..@backlogs.size {
     other == job or @backlogs[other] == old @backlogs[other]
   }
 
   edit backlog = @backlogs[job]
   if backlog.blocks.is_empty() { @line.push(job) }
-  backlog.size += block.size
-  backlog.blocks.push_back(block)
+  backlog.push(Block { source, text })
 }
 
 pub fn Turns.next(edit self) -> Turn? {
@@ -63,9 +72,13 @@ pub fn Turns.next(edit self) -> Turn? {
   Turn { job, text }
 }
 
-spec fn Backlog.list(self) -> [Text] { @blocks.into_list() }
+spec fn Backlog.list(self) -> [Block] { @blocks.into_list() }
 
-spec fn is_turn(text: Str, before: [Text], after: [Text]) -> Bool {
+spec fn bytes_from(source: Source, blocks: [Block]) -> Int {
+  blocks.sum(block => if block.source == source { block.text.size } else { 0 })
+}
+
+spec fn is_turn(text: Str, before: [Block], after: [Block]) -> Bool {
   count = before.size - after.size
   count >= 1
     and after == before[count..]
@@ -73,22 +86,33 @@ spec fn is_turn(text: Str, before: [Text], after: [Text]) -> Bool {
     and (count == 1 or text.size <= max_turn_bytes)
 }
 
-spec fn joined(blocks: [Text]) -> [u8] {
+spec fn joined(blocks: [Block]) -> [u8] {
   last = blocks.last() else return []
-  joined(blocks[..blocks.size - 1]) + last.bytes
+  joined(blocks[..blocks.size - 1]) + last.text.bytes
+}
+
+fn Backlog.push(edit self, take block: Block) {
+  edit bytes = if block.source is :output { @output_bytes } else { @error_bytes }
+  bytes += block.text.size
+  @blocks.push_back(block)
+}
+
+fn Backlog.pop(edit self) -> Text {
+  block = @blocks.pop_front() else panic("only a job with blocks is in line")
+  edit bytes = if block.source is :output { @output_bytes } else { @error_bytes }
+  bytes -= block.text.size
+  block.text
 }
 
 fn Backlog.take_turn(edit self) -> Text {
   claim is_turn(result, (old self).list(), @list())
 
-  var text = @blocks.pop_front() else panic("only a job with blocks is in line")
-  while @blocks.first() is some(block) and text.size + block.size <= max_turn_bytes {
+  var text = @pop()
+  while @blocks.first() is some(block) and text.size + block.text.size <= max_turn_bytes {
     invariant is_turn(text, (old self).list(), @list())
 
-    text.add(block)
-    @blocks.pop_front()
+    text.add(@pop())
   }
 
-  @size -= text.size
   text
 }
