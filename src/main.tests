@@ -39,6 +39,52 @@ test "an unfinished line appears while its command is still running" {
   })
 }
 
+const crash_reports: [Str] = [
+  """
+    thread 'main' panicked at app.src:1:83:
+    index out of bounds: the len is 0 but the index is 1
+    stack backtrace:
+       0: app::main
+    note: Some details are omitted
+    """,
+  """
+    panic: runtime error: invalid memory address or nil pointer dereference
+    [signal SIGSEGV: segmentation violation code=0x1 addr=0x0 pc=0x47a750]
+
+    goroutine 1 [running]:
+    main.main()
+            app.src:3 +0x10
+    """,
+  """
+    Error: ENOENT: no such file or directory, open 'nope'
+        at main (app.src:1:15) \{
+      errno: -2
+    }
+    """,
+]
+
+test "a crash report has no other command's line inside it" {
+  report = crash_reports[each(0..crash_reports.size)]
+  rows = report.lines().map(line => "{"app ! {line}".trim_end()}\n").join("")
+  with_tool(() => {
+    script("app", [:stderr("{report}\n"), :sleep(2s)], code: 2)
+    script("web", [:sleep(1s), :stdout("GET /\n")])
+    expect run_command("--wait 5s app web") == CommandResult {
+      exit_code: 1,
+      stdout: "web | GET /\nweb * exited with 0\n{rows}app * exited with 2\n",
+    }
+  })
+}
+
+test "a line is shown as soon as a later one turns out not to belong with it" {
+  with_tool(() => {
+    script("a", [:stdout("one\n"), :sleep(500ms), :stdout("two\n"), :sleep(2s)])
+    script("b", [:sleep(1.5s), :stdout("between\n")])
+    expect run_command("--wait 5s a b").stdout
+      == "a | one\nb | between\nb * exited with 0\na | two\na * exited with 0\n"
+  })
+}
+
 test "a quiet command is heard in the middle of a flood" {
   with_tool(() => {
     flood = "{"x".repeat(99)}\n".repeat(3000)
