@@ -91,3 +91,130 @@ test "an unfinished line isn't shown if it's blank or unchanged" {
   stream.close(4s)
   expect stream.blocks_at(4s) == []
 }
+
+table Gap  | time: Duration {
+  at_once  | 0ms
+  brief    | 3ms
+  just_in  | 10ms
+  just_out | 11ms
+  pause    | 60ms
+  long     | 150ms
+  silence  | 250ms
+}
+
+table Kind | text: Str | copies: Size | is_continuation: Bool {
+  plain    | "text"    | 1            | false
+  wide     | "text"    | 200          | false
+  indented | "  frame" | 1            | true
+  blank    | ""        | 1            | true
+}
+
+table Count | lines: Size {
+  one       | 1
+  few       | 3
+  many      | 40
+}
+
+// So many lines of a kind, each of which comes this long after the line before it.
+data Passage { gap: Gap, kind: Kind, count: Count }
+
+type Passages = List<Passage> where it.size <= 12
+
+// What became of a line. `block` numbers the block that it was released in.
+data Fate { kind: Kind, bytes: Int, arrived: Duration, block: Int = -1, released: Duration = 0s }
+
+type Playback { stream: Stream, fates: List<Fate> = [], released_lines: Size = 0 }
+
+fn Playback.collect(edit self, now: Duration) {
+  for text in @stream.blocks_at(now) {
+    first = @released_lines
+    for row in text.lines() {
+      edit fate = @fates[@released_lines]
+      fate.bytes = row.size + 1
+      fate.block = first
+      fate.released = now
+      @released_lines += 1
+    }
+  }
+}
+
+// Like the runner, this wakes whenever something is due.
+fn Playback.wait_until(edit self, end: Duration) {
+  while @stream.due() is some(due) and due < end { @collect(due) }
+}
+
+fn play(passages: [Passage]) -> List<Fate> {
+  var playback = Playback { stream: new_stream() }, now = 0s
+  for passage in passages {
+    for _ in 0..passage.count.lines {
+      now += passage.gap.time
+      playback.wait_until(now)
+      playback.fates.push(Fate { kind: passage.kind, bytes: 0, arrived: now })
+      playback.stream.push("{passage.kind.text.repeat(passage.kind.copies)}\n", now)
+      playback.collect(now)
+    }
+  }
+
+  playback.wait_until(now + 1h)
+  expect playback.released_lines == playback.fates.size
+  playback.fates
+}
+
+test "lines are only parted where their text and their timing allow it" (passages: Passages) {
+  fates = play(passages)
+  var group_began = 0s
+  for at, line in fates {
+    if at == 0 {
+      group_began = line.arrived
+      continue
+    }
+
+    above = fates[at - 1]
+    gap = line.arrived - above.arrived
+    limit = group_began + 2s
+    if line.kind.is_continuation
+        and gap <= 200ms
+        and above.arrived < limit
+        and line.arrived <= limit {
+      expect line.block == above.block
+      continue
+    }
+
+    group_began = line.arrived
+    if gap > 10ms {
+      expect line.block != above.block and above.released <= line.arrived
+    } else if line.block != above.block {
+      run = fates[above.block..at]
+      expect run.sum(fate => fate.bytes) >= 8192 or above.released - run[0].arrived >= 200ms
+    }
+  }
+}
+
+// Whatever came before, with any pause, and even if the report's first line is a blank one.
+test "a short report that's written in one go is one block" (
+  before: Passage,
+  pause: u8,
+  lines: List<(Bool, Kind)>,
+) {
+  var passages: List<Passage> = [before]
+  for at, (is_late, kind) in lines.first_items(10) {
+    gaps = [Gap.just_out, :pause, :long, :silence]
+    gap = if at == 0 { gaps[pause % 4] } else if is_late { :just_in } else { :at_once }
+    passages.push(Passage { gap, kind, count: :one })
+  }
+
+  report = play(passages)[before.count.lines..]
+  expect report.all(line => line.block == report[0].block)
+}
+
+test "a steady talker is never held back for longer than the wait" (passages: Passages) {
+  // It talks for over a tenth of a second, so it can't be taken for a short report.
+  var talk: List<Passage> = [Passage { gap: :brief, kind: :plain, count: :many }]
+  for passage in passages {
+    kind = if passage.kind.is_continuation { :plain } else { passage.kind }
+    gap = if passage.gap.time > 10ms { :brief } else { passage.gap }
+    talk.push(Passage { ..passage, gap, kind })
+  }
+
+  expect play(talk).all(line => line.released - line.arrived <= 200ms)
+}
