@@ -1,14 +1,20 @@
 # Notes
 
 ## Open questions
-None.
+- **Which gives way, a report's being whole or the limit of `--wait`?** They clash when a report takes
+  a few milliseconds to write: its first line has had its wait, while its last may still get an
+  indented line. The report wins. A run that's over within 100 ms (or half of `--wait`, if that's
+  less) is held whole for its last line's wait, and only a longer one counts as a steady talker.
+- **Can a pause be seen in a pipe that isn't being read?** No, since a pipe keeps no times. If a
+  command's pipe is 64 KiB ahead of the screen for the whole of a pause, the report after it counts as
+  part of the flood, and can be parted at the flood's next 8 KiB. Its indented lines still stay together.
 
 ## Rules that must always hold
 1. No line on my screen holds text from two commands, and each line says whose it is.
 2. Each command's log holds exactly the bytes that it wrote. If it can't, I'm told.
 3. An unfinished line is marked as unfinished. A line whose rest has been written isn't, however far behind the screen is.
 4. An unfinished line or a lone error is shown after a short wait, whoever is flooding, even its own command.
-5. A stack trace stays in one piece.
+5. A stack trace stays in one piece. A short report that a command writes in one go, after a pause, has no other command's line inside it.
 6. One command's colors and progress bars never touch another's lines.
 7. When I stop the runner, my commands stop too, and their last words are kept.
 8. A flood can't fill my memory.
@@ -22,8 +28,10 @@ None.
 - Everything that's shown goes to standard output, including the commands' errors.
 - Indented and blank lines stay with the line above, and so do `Caused by:`, `stack backtrace:`, the end and the chain of a Python trace, and a Go goroutine's frames.
 - Such a group is cut after a silence of `--wait`, after ten times `--wait` in all, or at 256 KiB of rows.
-- A command's lines are shown in the order they were read, except that its other pipe's lines come after a group and not inside it, and a flood on one pipe may pass a group on the other.
-- A line that has had its usual wait passes a group on the other pipe if that pipe is flooding: it has 64 KiB waiting for the screen, or its group has reached 8 KiB. It's then behind only what's already waiting for the screen, and the other commands' turns.
+- When such a line joins one run of lines to the next, they're held together. The earlier lines go once they've waited `--wait` and the pipe speaks again after a pause, or at 256 KiB of rows.
+- Lines that are more than 10 ms apart count as one run if braid was too busy to look at their pipe in between.
+- A command's lines are shown in the order they were read, except that its other pipe's lines come after a group or a run and not inside it, and a flood on one pipe may pass a group on the other.
+- A line that has had its usual wait passes a group on the other pipe if that pipe is flooding: it has 64 KiB waiting for the screen, or its group has reached 8 KiB or comes from a steady talker. It's then behind only what's already waiting for the screen, and the other commands' turns.
 - A flood is slowed, and none of its lines is dropped. A pipe with 64 KiB waiting for the screen isn't read, or logged, until some of that is shown. Its waits don't run meanwhile, but the command's other pipe goes on as usual.
 - Text that's written after a carriage return, a backspace or a move left replaces the rest of the line. A move past the end leaves one space.
 - Colors, attributes, and moves and erasures within the line are understood. Other escape sequences and control characters are dropped, so a display that redraws several lines shows every version.

@@ -23,6 +23,12 @@ Each argument is a line for `/bin/sh`, after an optional `NAME:`. The mark says 
 | `+` | part of a line of over 65,536 characters, which goes on in that pipe's next row |
 | `*` | a note from braid |
 
+Lines that belong together are shown in one piece. An indented line stays with the line above it, and
+so does any line that arrives within 10 ms of the line before it on the same pipe. So a crash report
+that's written in one go stays whole, whatever it says. Lines that only their timing joins may be parted
+once their run has 8 KiB of rows, or once its first line has waited `--wait`, so a steady talker isn't
+held back for longer than that. A stack trace in such a run isn't cut there.
+
 On a terminal, unfinished lines stay at the bottom and are redrawn in place. Elsewhere, one that keeps
 changing gets a new row each second.
 
@@ -59,6 +65,7 @@ with `FORCE_COLOR=1` or `PYTHONUNBUFFERED=1`. NOTES.md has the finer rules.
 - That while one of a command's pipes floods, the other is in line for the screen after its usual wait,
   on a fast, slow or stuck screen.
 - That finished lines are the same whatever the timing, which is compared with a plain model.
+- Which lines stay together, and how long a steady talker is held, for generated text and timing.
 - Recognizing traces, the waits, unfinished lines, redraws, colors, and the rows at a terminal's bottom.
 - Stopping and pausing real processes.
 

@@ -59,8 +59,8 @@ test "a line keeps its place behind a large trace, but only for its own wait" {
 
   expect screen.after(100ms) == ""
   screen.push(0, :error, trace)
-  expect screen.time_until_due() == 90ms
-  expect screen.after(90ms) == "a | last\n"
+  expect screen.after(10ms) == "" and screen.time_until_due() == 80ms
+  expect screen.after(80ms) == "a | last\n"
 }
 
 test "a job that isn't being read isn't taken to have gone quiet" {
@@ -69,9 +69,36 @@ test "a job that isn't being read isn't taken to have gone quiet" {
   screen.catch_up()
   expect not screen.has_room(0, :output)
   expect screen.has_room(0, :error) and screen.has_room(1, :output)
-  expect screen.after(1h) == "a | x\n".repeat(20_000)
+
+  // The run is parted at each 8 KiB, which is 1,366 rows, and the rest of it is held with the
+  // trace.
+  expect screen.after(1h) == "a | x\n".repeat(14 * 1366)
   screen.push(0, :output, " f\n")
-  expect screen.after(1s) == "a | Error\na |   at f\n"
+  expect screen.after(1s) == "a | x\n".repeat(20_000 - 14 * 1366) + "a | Error\na |   at f\n"
+}
+
+test "a report isn't parted because the runner was slow to read its rest" {
+  var screen = new_screen()
+  screen.push(0, :error, "panic\n")
+  screen.push(1, :output, "tick\n")
+  expect screen.after(0s) == ""
+  screen.pass_time(50ms)
+  screen.push(0, :error, "reason\n")
+  expect screen.after(0s) == ""
+  expect screen.after(150ms) == "b | tick\n"
+  expect screen.after(50ms) == "a ! panic\na ! reason\n"
+}
+
+test "an error doesn't wait for a steady stream of indented lines on the other pipe" {
+  var screen = new_screen(), shown = ""
+  for round in 0..=41 {
+    screen.push(0, :output, "  compiling\n")
+    if round == 1 { screen.push(0, :error, "ERROR\n") }
+    shown.add(screen.after(0s))
+    screen.pass_time(5ms)
+  }
+
+  expect shown == "a ! ERROR\n"
 }
 
 test "a color is remembered for its own job" {

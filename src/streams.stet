@@ -1,7 +1,8 @@
-// Turns one pipe's bytes into blocks: runs of rows that nothing else may come between.
+// Turns one pipe's bytes into blocks: rows that nothing else may come between.
 //
 // Whether a line has continuations is only known when the next one arrives, so the latest group of
-// lines is held back for a short wait.
+// lines is held back for a short wait. A group is lines that belong together by their text. Groups
+// also stay together if they come in one run, with no pause between their lines.
 //
 // `now` and a block's times are real. The waits are timed by the pipe's own clock, which only runs
 // while the pipe is being read. The rest of a line or a trace may be in the pipe the whole time
@@ -17,6 +18,13 @@ import ./traces { Trace }
 const max_line_size = 65_536
 const max_group_bytes = 256 << 10
 const max_group_waits = 10
+
+// A silence that's longer than this ends a run, and a run is parted once it has this many bytes.
+const max_run_gap = 10ms
+const max_run_bytes = 8 << 10
+
+// A run that lasts longer than this comes from a steady talker, and isn't a short report.
+const max_report_time = 100ms
 
 // A group that's this large and still growing isn't worth making the other pipe wait for.
 const flood_bytes = 8 << 10
@@ -36,7 +44,14 @@ pub type Previews = in_blocks | in_footer
 // `due` is when its first row has had its usual wait.
 pub data Block { text: Text, began: Duration, due: Duration }
 
-type Group { block: Block, trace: Trace, opened: Duration, grew: Duration }
+// `is_steady` says that one of its lines came from a steady talker.
+type Group { block: Block, trace: Trace, opened: Duration, grew: Duration, is_steady: Bool }
+
+// `bytes` counts the rows since it was last parted.
+type Run { began: Duration, grew: Duration, bytes: Int = 0 }
+
+// The earlier groups that a run has joined to the latest one. `due` is when they may leave it.
+type Lead { block: Block, due: Duration }
 
 // An unfinished line as it was last shown. The line is shown again, whole, when it ends.
 type Preview { cells: List<Cell>, at: Duration }
@@ -54,6 +69,8 @@ pub type Stream {
   changed: Duration? = none,
   preview: Preview? = none,
   pub readonly footer_cells: List<Cell> = [],
+  run: Run? = none,
+  lead: Lead? = none,
   group: Group? = none,
   ready: Deque<Block> = Deque(),
   pub readonly ready_bytes: Int = 0,
@@ -98,31 +115,64 @@ fn Stream.apply(edit self, action: Action, style: Style, now: Duration) {
 fn Stream.end_line(edit self, mark: Mark, now: Duration) {
   row = @label.row(mark, @line.cells)
   clock = @clock(now)
+
+  // Continuations can chain one run to the next without end, so those get no more than the wait.
+  if @run is none and @lead is some(lead) and lead.due <= clock { @release_lead() }
+
+  run_began = @run?.began else clock
+  is_steady = clock - run_began > min(max_report_time, @wait / 2)
   if edit @group is some(group)
       and group.block.text.size + row.size <= max_group_bytes
       and group.trace.continued_by(@line.cells) is some(trace) {
     group.block.text.add(row)
     group.trace = trace
     group.grew = clock
+    group.is_steady = group.is_steady or is_steady
   } else {
-    @release_group()
+    if @run_has_room() { @move_group_to_lead() } else { @release_group() }
     @group = Group {
       block: Block { text: row, began: now, due: now + @wait },
       trace: traces.begun_by(@line.cells),
       opened: clock,
       grew: clock,
+      is_steady,
     }
   }
 
+  @run = Run { began: run_began, grew: clock, bytes: (@run?.bytes else 0) + row.size }
   @line.clear()
   @changed = none
   @preview = none
 }
 
-fn Stream.release_group(edit self) {
+fn Stream.run_has_room(self) -> Bool {
+  run = @run else return false
+  held_bytes = (@lead?.block.text.size else 0) + (@group?.block.text.size else 0)
+  run.bytes < max_run_bytes and held_bytes < max_group_bytes
+}
+
+fn Stream.move_group_to_lead(edit self) {
   group = @group.take() else return
-  @release(group.block)
+  if edit @lead is some(lead) {
+    lead.block.text.add(group.block.text)
+  } else {
+    // Only the group's lines in this run count, so a report that follows an old line isn't overdue.
+    since = max(group.opened, @run?.began else group.opened)
+    @lead = Lead { block: group.block, due: since + @wait }
+  }
+}
+
+// Releases the lead too, in the same block.
+fn Stream.release_group(edit self) {
+  @move_group_to_lead()
+  @release_lead()
+}
+
+fn Stream.release_lead(edit self) {
+  lead = @lead.take() else return
+  @release(lead.block)
   @footer_cells.clear()
+  if edit @run is some(run) { run.bytes = 0 }
 }
 
 fn Stream.release(edit self, take block: Block) {
@@ -152,13 +202,25 @@ fn Stream.group_due(self) -> Duration? {
   min(group.grew + @wait, group.opened + @wait * max_group_waits)
 }
 
+// Only a steady talker is parted from its latest group. A report waits for it, to stay whole.
+fn Stream.lead_due(self) -> Duration? {
+  if (try @group).is_steady { @lead?.due } else { none }
+}
+
+// A run ends when the pipe is found to have been silent, and not by the time between two reads,
+// which also counts the time that the runner was busy.
+fn Stream.run_due(self) -> Duration? { (try @run).grew + max_run_gap }
+
 fn Stream.preview_due(self) -> Duration? {
   due = (try @changed) + @wait
   if @preview is some(preview) { max(due, preview.at + preview_interval) } else { due }
 }
 
-// Returns the time at which `catch_up` will next have something to release, if the pipe is read.
-pub fn Stream.due(self) -> Duration? { (try earlier(@group_due(), @preview_due())) + @unread_time }
+// Returns the time at which `catch_up` will next have something to do, if the pipe is read.
+pub fn Stream.due(self) -> Duration? {
+  dues = [@run_due(), @group_due(), @lead_due(), @preview_due()]
+  (try dues.filter_map(due => due).min()) + @unread_time
+}
 
 pub fn earlier(a: Duration?, b: Duration?) -> Duration? {
   if a is some(first) and b is some(second) { min(first, second) } else { a else b }
@@ -166,18 +228,21 @@ pub fn earlier(a: Duration?, b: Duration?) -> Duration? {
 
 // Releases whatever has waited long enough.
 pub fn Stream.catch_up(edit self, now: Duration) {
-  if @group_due() is some(due) and due <= @clock(now) { @release_group() }
-  if @preview_due() is some(due) and due <= @clock(now) { @show_preview(now) }
+  clock = @clock(now)
+  if @run_due() is some(due) and due <= clock { @run = none }
+  if @group_due() is some(due) and due <= clock { @release_group() }
+  if @lead_due() is some(due) and due <= clock { @release_lead() }
+  if @preview_due() is some(due) and due <= clock { @show_preview(now) }
 }
 
 pub fn Stream.oldest_ready(self) -> read Block? { @ready.first() }
 
-// When the group that's being held back began.
-pub fn Stream.holding_since(self) -> Duration? { (try @group).block.began }
+// When the lines that are being held back began.
+pub fn Stream.holding_since(self) -> Duration? { @lead?.block.began else @group?.block.began }
 
 // Whether the group that's being held back looks like a flood of indented lines.
 pub fn Stream.is_holding_flood(self) -> Bool {
-  @group is some(group) and group.block.text.size >= flood_bytes
+  @group is some(group) and (group.is_steady or group.block.text.size >= flood_bytes)
 }
 
 pub fn Stream.next_block(edit self) -> Block? {

@@ -11,7 +11,9 @@ fn Stream.blocks_at(edit self, now: Duration) -> List<Text> {
 
 test "a line waits briefly for its continuations" {
   var stream = new_stream()
-  stream.push("one\nError\n", 0ms)
+  stream.push("one\n", 0ms)
+  expect stream.blocks_at(10ms) == []
+  stream.push("Error\n", 11ms)
   expect stream.blocks_at(199ms) == ["a | one\n"]
   stream.push("  at f\n", 199ms)
   expect stream.blocks_at(398ms) == []
@@ -46,7 +48,7 @@ test "closing releases everything, and marks a last line that has no end" {
   var stream = new_stream()
   stream.push("one\r\ntwo", 0ms)
   stream.close(0ms)
-  expect stream.blocks_at(0ms) == ["a | one\n", "a ~ two\n"]
+  expect stream.blocks_at(0ms) == ["a | one\na ~ two\n"]
 }
 
 test "an unfinished line is shown after the wait, and again whole when it ends" {
@@ -90,6 +92,32 @@ test "an unfinished line isn't shown if it's blank or unchanged" {
   expect stream.blocks_at(4s) == []
   stream.close(4s)
   expect stream.blocks_at(4s) == []
+}
+
+test "a long run is parted at 8 KiB, but not inside a trace" {
+  var stream = new_stream()
+  stream.push("xxx\n".repeat(1023) + "Err\n at\n at\nend\n", 0ms)
+  expect stream.blocks_at(0ms) == ["a | xxx\n".repeat(1023) + "a | Err\na |  at\na |  at\n"]
+  expect stream.blocks_at(200ms) == ["a | end\n"]
+}
+
+test "a report stays whole if its frames are slow to come" {
+  var stream = new_stream()
+  stream.push("panicked\nreason\nstack backtrace:\n", 0ms)
+  expect stream.blocks_at(100ms) == []
+  stream.push(" 0: f\nnote\n", 150ms)
+  expect stream.blocks_at(349ms) == []
+  expect stream.blocks_at(350ms).map(text => text.lines().size) == [5]
+}
+
+test "runs that continuations chain together aren't held without end" {
+  var stream = new_stream(), shown = List<Text>()
+  for tick in 0..=4 {
+    stream.push(" ok\nstep {tick}\n", 50ms * tick)
+    shown.append(stream.blocks_at(50ms * tick + 10ms))
+  }
+
+  expect shown.map(text => text.lines().size) == [7]
 }
 
 table Gap  | time: Duration {
