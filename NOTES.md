@@ -29,6 +29,7 @@
 - Indented and blank lines stay with the line above, and so do `Caused by:`, `stack backtrace:`, the end and the chain of a Python trace, and a Go goroutine's frames.
 - Such a group is cut after a silence of `--wait`, after ten times `--wait` in all, or at 256 KiB of rows.
 - When such a line joins one run of lines to the next, they're held together. The earlier lines go once they've waited `--wait` and the pipe speaks again after a pause, or at 256 KiB of rows.
+- An unfinished line that begins within 10 ms of the line before it stays with that line too, except at a terminal's bottom.
 - Lines that are more than 10 ms apart count as one run if braid was too busy to look at their pipe in between.
 - A command's lines are shown in the order they were read, except that its other pipe's lines come after a group or a run and not inside it, and a flood on one pipe may pass a group on the other.
 - A line that has had its usual wait passes a group on the other pipe if that pipe is flooding: it has 64 KiB waiting for the screen, or its group has reached 8 KiB or comes from a steady talker. It's then behind only what's already waiting for the screen, and the other commands' turns.

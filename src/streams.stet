@@ -95,7 +95,7 @@ pub fn Stream.push(edit self, bytes: [u8], now: Duration) {
 pub fn Stream.close(edit self, now: Duration) {
   var reader = replace(edit @reader, Decoder.new())
   reader.finish((action, style) => @apply(action, style, now))
-  if @has_unseen_text() { @end_line(:unfinished, now) }
+  if @has_unseen_text() { @release_unfinished(now) }
   @changed = none
   @footer_cells.clear()
   @release_group()
@@ -186,20 +186,39 @@ fn Stream.has_unseen_text(self) -> Bool {
 }
 
 fn Stream.show_preview(edit self, now: Duration) {
+  if @previews is :in_blocks and @has_unseen_text() { @release_unfinished(now) }
   @changed = none
   @release_group()
-  match @previews {
-    :in_footer => @footer_cells = if lines.is_blank(@line.cells) { [] } else { @line.cells }
-    :in_blocks => if @has_unseen_text() {
-      @release(Block { text: @label.row(:unfinished, @line.cells), began: now, due: now })
-      @preview = Preview { cells: @line.cells, at: @clock(now) }
-    }
+  if @previews is :in_footer {
+    @footer_cells = if lines.is_blank(@line.cells) { [] } else { @line.cells }
   }
+}
+
+fn Stream.release_unfinished(edit self, now: Duration) {
+  row = @label.row(:unfinished, @line.cells)
+  is_in_run = @tail_began() is not none
+  if edit @group is some(group)
+      and group.block.text.size + row.size <= max_group_bytes
+      and (is_in_run or group.trace.continued_by(@line.cells) is not none) {
+    group.block.text.add(row)
+    @release_group()
+  } else {
+    @release_group()
+    @release(Block { text: row, began: now, due: now })
+  }
+
+  @preview = Preview { cells: @line.cells, at: @clock(now) }
+}
+
+// When the unfinished line began, if that was in the group's run. It's then a report's last line.
+fn Stream.tail_began(self) -> Duration? {
+  began = try @changed
+  if began - (try @group).grew <= max_run_gap { began } else { none }
 }
 
 fn Stream.group_due(self) -> Duration? {
   group = try @group
-  min(group.grew + @wait, group.opened + @wait * max_group_waits)
+  min((@tail_began() else group.grew) + @wait, group.opened + @wait * max_group_waits)
 }
 
 // Only a steady talker is parted from its latest group. A report waits for it, to stay whole.
@@ -230,9 +249,9 @@ pub fn earlier(a: Duration?, b: Duration?) -> Duration? {
 pub fn Stream.catch_up(edit self, now: Duration) {
   clock = @clock(now)
   if @run_due() is some(due) and due <= clock { @run = none }
+  if @preview_due() is some(due) and due <= clock { @show_preview(now) }
   if @group_due() is some(due) and due <= clock { @release_group() }
   if @lead_due() is some(due) and due <= clock { @release_lead() }
-  if @preview_due() is some(due) and due <= clock { @show_preview(now) }
 }
 
 pub fn Stream.oldest_ready(self) -> read Block? { @ready.first() }

@@ -56,7 +56,7 @@ test "an unfinished line is shown after the wait, and again whole when it ends" 
   stream.push("first\nCompiling", 0ms)
   stream.push("...", 150ms)
   expect stream.blocks_at(199ms) == []
-  expect stream.blocks_at(200ms) == ["a | first\n", "a ~ Compiling...\n"]
+  expect stream.blocks_at(200ms) == ["a | first\na ~ Compiling...\n"]
   expect stream.due() is none
   stream.push(" done\n", 5s)
   expect stream.blocks_at(6s) == ["a | Compiling... done\n"]
@@ -108,6 +108,28 @@ test "a report stays whole if its frames are slow to come" {
   stream.push(" 0: f\nnote\n", 150ms)
   expect stream.blocks_at(349ms) == []
   expect stream.blocks_at(350ms).map(text => text.lines().size) == [5]
+}
+
+test "a report keeps a last line that has no end, unless that came after a pause" {
+  is_closed = each(false, true)
+  gap = each(10ms, 11ms)
+  var stream = new_stream()
+  stream.push("panicked\n", 0ms)
+  stream.push("reason", gap)
+  expect stream.blocks_at(100ms) == []
+  if is_closed { stream.close(100ms) }
+  shown = stream.blocks_at(200ms) + stream.blocks_at(200ms + gap)
+  expect shown.join("") == "a | panicked\na ~ reason\n"
+  expect shown.size == if gap == 10ms { 1 } else { 2 }
+}
+
+test "a trace keeps an indented last line that has no end" {
+  var stream = new_stream()
+  stream.push("Error\n", 0ms)
+  expect stream.blocks_at(50ms) == []
+  stream.push("  at f", 100ms)
+  stream.close(100ms)
+  expect stream.blocks_at(100ms) == ["a | Error\na ~   at f\n"]
 }
 
 test "runs that continuations chain together aren't held without end" {
