@@ -66,6 +66,23 @@ def test_other_pipe_is_heard():
     assert is_heard_beside(FLOODS["indented"], "echo ERROR >&2", b"\nf ! ERROR\n")
 
 
+def test_report_is_whole_beside_floods():
+    """One of the floods is the crashing command's own, and the report's last line has no end."""
+    lines = ["panic: no", "[signal SIGSEGV]", "  at f", "}", "note: that's all"]
+    Path("crash").write_text("\n".join(lines))
+    report = "".join(f"t ! {line}\n" for line in lines[:-1]) + f"t ~ {lines[-1]}\n"
+    crash = "t: yes busy & sleep 0.3; cat crash >&2; wait"
+    both = "w: yes out & yes error >&2"
+    runner = subprocess.Popen([PROGRAM, crash, both], stdout=subprocess.PIPE)
+    try:
+        first = next(row for row in runner.stdout if row.startswith((b"t !", b"t ~")))
+        assert (first + runner.stdout.read(len(report) - len(first))).decode() == report
+        assert peak_memory_kb(runner.pid) < 64 << 10
+    finally:
+        runner.terminate()
+        runner.communicate()
+
+
 def test_nothing_is_lost_or_split():
     count = 200_000
     trace = "Error %d\\n  at f\\n  at g\\n"
@@ -89,4 +106,5 @@ def test_nothing_is_lost_or_split():
 
 test_quiet_command_is_heard()
 test_other_pipe_is_heard()
+test_report_is_whole_beside_floods()
 test_nothing_is_lost_or_split()
