@@ -114,6 +114,7 @@ fn Stream.apply(edit self, action: Action, style: Style, now: Duration) {
 
 fn Stream.end_line(edit self, mark: Mark, now: Duration) {
   row = @label.row(mark, @line.cells)
+  row_bytes = row.size  // Reading this later would copy every row.
   clock = @clock(now)
 
   // Continuations can chain one run to the next without end, so those get no more than the wait.
@@ -139,7 +140,7 @@ fn Stream.end_line(edit self, mark: Mark, now: Duration) {
     }
   }
 
-  @run = Run { began: run_began, grew: clock, bytes: (@run?.bytes else 0) + row.size }
+  @run = Run { began: run_began, grew: clock, bytes: (@run?.bytes else 0) + row_bytes }
   @line.clear()
   @changed = none
   @preview = none
