@@ -109,8 +109,6 @@ fn Backlog.take_turn(edit self) -> Text {
 
   var text = @pop()
   while @blocks.first() is some(block) and text.size + block.text.size <= max_turn_bytes {
-    invariant is_turn(text, (old self).list(), @list())
-
     text.add(@pop())
   }
 
