@@ -27,7 +27,11 @@ Lines that belong together are shown in one piece. An indented line stays with t
 so does any line that arrives within 10 ms of the line before it on the same pipe. So a crash report
 that's written in one go stays whole, whatever it says. Lines that only their timing joins may be parted
 once their run has 8 KiB of rows, or once its first line has waited `--wait`, so a steady talker isn't
-held back for longer than that. A stack trace in such a run isn't cut there.
+held back for longer than that. A stack trace in such a run isn't cut there, and a report that's over
+within 100 ms waits with its last line.
+
+A pipe that floods is slowed to the screen's pace. The same command's other pipe isn't, so its lines are
+behind only what's already waiting for the screen, and the other commands' turns.
 
 On a terminal, unfinished lines stay at the bottom and are redrawn in place. Elsewhere, one that keeps
 changing gets a new row each second.
