@@ -7,7 +7,6 @@
 // `now` and a block's times are real. The waits are timed by the pipe's own clock, which only runs
 // while the pipe is being read. The rest of a line or a trace may be in the pipe the whole time
 // that it isn't, so that time mustn't count as silence.
-import hint
 import ./decoder { Action, Decoder }
 import ./lines { Cell, Line }
 import ./rows { Label, Mark }
@@ -114,7 +113,6 @@ fn Stream.apply(edit self, action: Action, style: Style, now: Duration) {
 }
 
 fn Stream.end_line(edit self, mark: Mark, now: Duration) {
-  hint.no_inline()  // Inside `apply`, this slows down every character.
   row = @label.row(mark, @line.cells)
   row_bytes = row.size  // Reading this later would copy every row.
   clock = @clock(now)
