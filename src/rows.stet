@@ -3,6 +3,7 @@ import ./commands { Name }
 import ./decoder
 import ./lines { Cell }
 import ./styles { Style }
+import ./viewer { view }
 
 // Cyan, yellow, magenta, green and blue, and then their bright versions. Red would look like an
 // error.
@@ -18,15 +19,32 @@ pub table Mark | symbol: Str {
 }
 
 // `style` is none on a screen without colors.
-pub type Label { name: Text, style: Style? }
-  claim stays_in_row(@name)
+pub type Label { pub readonly name: Text, style: Style? }
+  claim viewer.is_text(@name)
 
 spec fn stays_in_row(bytes: [u8]) -> Bool {
   every byte in bytes { byte != '\n' and byte != '\r' }
 }
 
+// Whether the label is this name, with nothing after it but spaces.
+pub spec fn Label.says(self, name: [u8]) -> Bool {
+  @name.bytes.starts_with(name) and every at in name.size..@name.size { @name[at] == ' ' }
+}
+
+spec fn glyphs_of(cells: [Cell]) -> [u8] { cells.flat_map(cell => "{cell.glyph}".bytes) }
+
+// Whether these bytes show this name, this mark and all of these characters, and nothing else.
+pub spec fn Label.is_row(self, row: [u8], mark: Mark, cells: [Cell]) -> Bool {
+  opaque
+  text = if cells.is_empty() { [] } else { [' '] + glyphs_of(cells) }
+  view(row).text == @name.bytes + [' '] + mark.symbol.bytes + text + ['\n']
+}
+
 // Returns a label for each name, all of one width.
 pub fn labels(names: [Name], has_colors: Bool) -> List<Label> {
+  claim result.size == names.size
+  claim every job in 0..names.size { result[job].says(names[job]) }
+
   width = names.map(name => name.size).max() else 0
   List.filled_by(names.size, index => Label {
     name: names[index].pad_end(width),
@@ -45,27 +63,66 @@ pub fn Label.columns(self) -> Int { @name.size + " | ".size }
 pub fn Label.row(self, mark: Mark, cells: [Cell]) -> Text {
   // Whatever the command wrote, this is one whole line, so the next row can't land on it.
   claim result.ends_with("\n") and stays_in_row(result.bytes[..result.size - 1])
+  claim @is_row(result, mark, cells)
+
+  // It leaves no color behind, and has none on a screen without colors.
+  claim view(result).is_plain()
+  claim if @style is none { view(result).text == result.bytes }
 
   var row = "", current = styles.plain
-  if @style is some(style) { row.add(style.sequence()) }
-  row.add(@name)
-  row.push(' ')
-  row.add(mark.symbol)
-  if @style is not none { row.add(styles.reset) }
-  if not cells.is_empty() { row.push(' ') }
+  if @style is some(style) { add_sequence(edit row, style.sequence()) }
+  add_text(edit row, @name)
+  add_char(edit row, ' ')
+  add_text(edit row, mark.symbol)
+  if @style is not none { add_sequence(edit row, styles.reset) }
+  if not cells.is_empty() { add_char(edit row, ' ') }
 
-  for cell in cells {
+  spec start = view(row).text
+  for at, cell in cells {
+    invariant stays_in_row(row) and not view(row).is_in_sequence
+    invariant view(row).text == start + glyphs_of(cells[..at])
+    invariant if current == styles.plain { view(row).is_plain() }
+    invariant if @style is none { current == styles.plain and view(row).text == row.bytes }
+
     if @style is not none and cell.style != current {
-      row.add(cell.style.sequence())
+      add_sequence(edit row, cell.style.sequence())
       current = cell.style
     }
 
-    row.push_char(cell.glyph)
+    add_char(edit row, cell.glyph)
   }
 
-  if current != styles.plain { row.add(styles.reset) }
+  if current != styles.plain { add_sequence(edit row, styles.reset) }
   row.push('\n')
   row
+}
+
+// A row is built by these three, which say what each piece does to a terminal.
+fn add_text(edit row: Text, text: Str) {
+  proved require not view(row).is_in_sequence and viewer.is_text(text)
+  claim row.bytes == (old row).bytes + text.bytes
+  claim view(row) == viewer.View { ..view(old row), text: view(old row).text + text.bytes }
+
+  proof viewer.after_text(row, text)
+  row.add(text)
+}
+
+fn add_char(edit row: Text, glyph: decoder.Glyph) {
+  proved require not view(row).is_in_sequence
+  claim row.bytes == (old row).bytes + "{glyph}".bytes and viewer.is_text("{glyph}")
+  claim view(row) == viewer.View { ..view(old row), text: view(old row).text + "{glyph}".bytes }
+
+  proof viewer.after_text(row, "{glyph}")
+  row.push_char(glyph)
+}
+
+fn add_sequence(edit row: Text, sequence: Str) {
+  proved require not view(row).is_in_sequence and viewer.is_color_sequence(sequence)
+  claim row.bytes == (old row).bytes + sequence.bytes
+  claim view(row) == viewer.View { ..view(old row), sequence: sequence.bytes }
+
+  proof viewer.after_sequence(row, sequence)
+  row.add(sequence)
 }
 
 // A row of the runner's own about this command.

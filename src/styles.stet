@@ -1,4 +1,5 @@
 // A terminal's current color and attributes, which programs set by SGR sequences such as ESC[1;31m.
+import ./viewer
 
 // `basic` is one of the 16 colors that have codes of their own, of which 8 to 15 are bright.
 pub type Color = usual | basic(u8) | indexed(u8) | rgb(u8, u8, u8)
@@ -93,7 +94,8 @@ fn rgb(red: Str, green: Str, blue: Str) -> Color? {
 
 // Returns the sequence that puts a terminal in exactly this style, whatever its style was before.
 pub fn Style.sequence(self) -> Text {
-  claim every byte in result.bytes { byte != '\n' and byte != '\r' }
+  claim viewer.is_color_sequence(result)
+  claim if self == plain { result == reset }
 
   var text = "\u{1b}[0"
   for code in 1..=9 {
