@@ -13,6 +13,11 @@ pub fn Line.new() -> Line { Line {} }
 
 // The line's owner decides what to do with a line that has ended, and then clears it.
 pub fn Line.apply(edit self, action: Action, style: Style) {
+  // Text that's written at the line's end is added to it, and takes nothing away.
+  claim if action is :print(glyph) and old @cursor == old @cells.size {
+    @cells == old @cells + [Cell { glyph, style }] and @cursor == @cells.size
+  }
+
   match action {
     :print(glyph) => @print(Cell { glyph, style })
     :tab => for _ in @cursor % tab_width..tab_width { @print(Cell { glyph: ' ', style }) }
@@ -22,6 +27,12 @@ pub fn Line.apply(edit self, action: Action, style: Style) {
     :erase_rest => @cells.truncate(@cursor)
     :erase_all | :newline => @clear()
   }
+}
+
+pub spec fn Line.after(self, action: Action, style: Style) -> Line {
+  var line = self
+  line.apply(action, style)
+  line
 }
 
 // Unlike on a terminal, a redraw replaces all that was to its right, so "Done" over "Downloading"

@@ -133,7 +133,7 @@ fn Screen.goes_first(self, job: Size, source: Source) -> Bool {
   if other.oldest_ready() is some(rival) { return block.began <= rival.began }
   held = other.holding_since() else return true
   block.began <= held
-    or stream.ready_bytes >= max_waiting_bytes
+    or stream.ready_bytes() >= max_waiting_bytes
     or @passes_flood_at(job, source) is some(due) and due <= @now
 }
 

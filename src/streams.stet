@@ -56,11 +56,20 @@ type Lead { block: Block, due: Duration }
 // An unfinished line as it was last shown. The line is shown again, whole, when it ends.
 type Preview { cells: List<Cell>, at: Duration }
 
+// The blocks that have been released, oldest first.
+type Ready { blocks: Deque<Block> = Deque(), bytes: Int = 0 }
+  claim @bytes == @text().size
+  claim every block in @blocks { ends_row(block.text) }
+
+// A row that was made from a line, with the line's mark and characters.
+pub spec data Made { mark: Mark, cells: List<Cell>, row: List<u8> }
+
 // `changed` is when the line first changed after it was last looked at. `footer_cells` stay
-// until their finished line is released, so that it doesn't vanish in between.
+// until their finished line is released, so that it doesn't vanish in between. For proofs, `made`
+// has every row so far, and `given` has the text of every block that has been taken.
 pub type Stream {
-  label: Label,
-  mark: Mark,
+  pub readonly label: Label,
+  pub readonly mark: Mark,
   wait: Duration,
   previews: Previews,
   unread_time: Duration = 0s,
@@ -72,11 +81,49 @@ pub type Stream {
   run: Run? = none,
   lead: Lead? = none,
   group: Group? = none,
-  ready: Deque<Block> = Deque(),
-  pub readonly ready_bytes: Int = 0,
+  ready: Ready = Ready {},
+  pub readonly made: ProofOnly<List<Made>> = proof_only([]),
+  pub readonly given: ProofOnly<List<u8>> = proof_only([]),
+}
+  // No row is lost, repeated or reordered: they've been taken or are still held, in the order made.
+  claim @given + @held() == @made.flat_map(made => made.row)
+  claim every method { (old @made).is_prefix_of(@made) }
+  claim every method except [next_block] { @given == old @given }
+
+  // Each shows its line under this pipe's name, and a block never ends inside one.
+  claim every made in @made { @label.is_row(made.row, made.mark, made.cells) }
+  claim every method { @label == old @label and @mark == old @mark }
+  claim if @lead is some(lead) { ends_row(lead.block.text) }
+  claim if @group is some(group) { ends_row(group.block.text) }
+
+  // An unfinished line only counts as shown if it's the latest row.
+  claim if @preview is some(preview) { @last_made(:unfinished, preview.cells) }
+
+pub spec fn ends_row(text: [u8]) -> Bool { text.last() == '\n' }
+
+spec fn Ready.text(self) -> [u8] { @blocks.items().flat_map(block => block.text.bytes) }
+
+// The rows that are being held back, in case more lines belong with them.
+spec fn Stream.held_back(self) -> [u8] {
+  lead = if @lead is some(it) { it.block.text.bytes } else { [] }
+  lead + if @group is some(it) { it.block.text.bytes } else { [] }
+}
+
+pub spec fn Stream.held(self) -> [u8] { @ready.text() + @held_back() }
+
+spec fn Stream.last_made(self, mark: Mark, cells: [Cell]) -> Bool {
+  @made.last() is some(made) and made.mark == mark and made.cells == cells
+}
+
+// Whether the only row that has been made since `before` is of the line as it was then.
+spec fn Stream.made_line_of(self, before: Stream, mark: Mark) -> Bool {
+  @last_made(mark, before.line.cells) and @made[..@made.size - 1] == before.made
 }
 
 pub fn Stream.new(label: Label, source: Source, wait: Duration, previews: Previews) -> Stream {
+  claim result.label == label and result.mark == if source is :output { :output } else { :error }
+  claim result.made == [] and result.given == []
+
   Stream { label, mark: if source is :output { :output } else { :error }, wait, previews }
 }
 
@@ -93,6 +140,10 @@ pub fn Stream.push(edit self, bytes: [u8], now: Duration) {
 
 // The pipe has closed, so there's nothing left to wait for.
 pub fn Stream.close(edit self, now: Duration) {
+  // Nothing stays held back, and a last line with no end is shown and marked.
+  claim @held_back() == []
+  claim lines.is_blank(@line.cells) or @last_made(:unfinished, @line.cells)
+
   var reader = replace(edit @reader, Decoder.new())
   reader.finish((action, style) => @apply(action, style, now))
   if @has_unseen_text() { @release_unfinished(now) }
@@ -102,6 +153,16 @@ pub fn Stream.close(edit self, now: Duration) {
 }
 
 fn Stream.apply(edit self, action: Action, style: Style, now: Duration) {
+  // A line gets one row, at its newline or when it's too long to take more, and the next begins.
+  spec is_cut = action is :print(_) | :tab and (old @line).cells.size >= 65_536
+  claim if action is :newline {
+    @made_line_of(old self, @mark) and @line == Line.new()
+  } else if is_cut {
+    @made_line_of(old self, :cut) and @line == Line.new().after(action, style)
+  } else {
+    @made == old @made and @line == (old @line).after(action, style)
+  }
+
   if action is :newline {
     @end_line(@mark, now)
     return
@@ -113,7 +174,10 @@ fn Stream.apply(edit self, action: Action, style: Style, now: Duration) {
 }
 
 fn Stream.end_line(edit self, mark: Mark, now: Duration) {
+  claim @made_line_of(old self, mark) and @line == Line.new()
+
   row = @label.row(mark, @line.cells)
+  spec made = Made { mark, cells: @line.cells, row: row.bytes }
   row_bytes = row.size  // Reading this later would copy every row.
   clock = @clock(now)
 
@@ -140,6 +204,7 @@ fn Stream.end_line(edit self, mark: Mark, now: Duration) {
     }
   }
 
+  @made = proof_only(@made + [made])
   @run = Run { began: run_began, grew: clock, bytes: (@run?.bytes else 0) + row_bytes }
   @line.clear()
   @changed = none
@@ -171,14 +236,9 @@ fn Stream.release_group(edit self) {
 
 fn Stream.release_lead(edit self) {
   lead = @lead.take() else return
-  @release(lead.block)
+  @ready.push(lead.block)
   @footer_cells.clear()
   if edit @run is some(run) { run.bytes = 0 }
-}
-
-fn Stream.release(edit self, take block: Block) {
-  @ready_bytes += block.text.size
-  @ready.push_back(block)
 }
 
 fn Stream.has_unseen_text(self) -> Bool {
@@ -197,18 +257,21 @@ fn Stream.show_preview(edit self, now: Duration) {
 
 fn Stream.release_unfinished(edit self, now: Duration) {
   row = @label.row(:unfinished, @line.cells)
+  spec made = Made { mark: :unfinished, cells: @line.cells, row: row.bytes }
+  preview = Preview { cells: @line.cells, at: @clock(now) }
   is_in_run = @tail_began() is not none
   if edit @group is some(group)
       and group.block.text.size + row.size <= max_group_bytes
       and (is_in_run or group.trace.continued_by(@line.cells) is not none) {
     group.block.text.add(row)
-    @release_group()
   } else {
     @release_group()
-    @release(Block { text: row, began: now, due: now })
+    @ready.push(Block { text: row, began: now, due: now })
   }
 
-  @preview = Preview { cells: @line.cells, at: @clock(now) }
+  @made = proof_only(@made + [made])
+  @preview = preview
+  @release_group()
 }
 
 // When the unfinished line began, if that was in the group's run. It's then a report's last line.
@@ -248,6 +311,10 @@ pub fn earlier(a: Duration?, b: Duration?) -> Duration? {
 
 // Releases whatever has waited long enough.
 pub fn Stream.catch_up(edit self, now: Duration) {
+  // Time never ends a line or changes it. It can only show it, marked as unfinished.
+  claim @line == old @line
+  claim @made == old @made or @made_line_of(old self, :unfinished)
+
   clock = @clock(now)
   if @run_due() is some(due) and due <= clock { @run = none }
   if @preview_due() is some(due) and due <= clock { @show_preview(now) }
@@ -255,7 +322,9 @@ pub fn Stream.catch_up(edit self, now: Duration) {
   if @lead_due() is some(due) and due <= clock { @release_lead() }
 }
 
-pub fn Stream.oldest_ready(self) -> read Block? { @ready.first() }
+pub fn Stream.oldest_ready(self) -> read Block? { @ready.blocks.first() }
+
+pub fn Stream.ready_bytes(self) -> Int { @ready.bytes }
 
 // When the lines that are being held back began.
 pub fn Stream.holding_since(self) -> Duration? { @lead?.block.began else @group?.block.began }
@@ -266,7 +335,34 @@ pub fn Stream.is_holding_flood(self) -> Bool {
 }
 
 pub fn Stream.next_block(edit self) -> Block? {
-  block = try @ready.pop_front()
-  @ready_bytes -= block.text.size
+  claim (result is none) == ((old self).ready_bytes() == 0) and @made == old @made
+  claim if result is some(block) {
+    @given == old @given + block.text.bytes and ends_row(block.text)
+  } else {
+    @given == old @given
+  }
+
+  block = try @ready.pop()
+  @given = proof_only(@given + block.text.bytes)
+  block
+}
+
+fn Ready.push(edit self, take block: Block) {
+  proved require ends_row(block.text)
+  claim @text() == (old self).text() + (old block).text.bytes
+
+  @bytes += block.text.size
+  @blocks.push_back(block)
+}
+
+fn Ready.pop(edit self) -> Block? {
+  claim if result is some(block) {
+    (old self).text() == block.text.bytes + @text() and ends_row(block.text)
+  } else {
+    @text() == [] and (old self).text() == []
+  }
+
+  block = try @blocks.pop_front()
+  @bytes -= block.text.size
   block
 }
