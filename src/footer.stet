@@ -22,6 +22,13 @@ pub fn Footer.new() -> Footer { Footer {} }
 
 // Returns what to write to add `finished` to the screen and leave `wanted` below it.
 pub fn Footer.frame(edit self, finished: Str, take wanted: List<Text>) -> Text {
+  // The finished rows come first, whole. Only the old footer's erasure goes before them.
+  claim if not finished.is_empty() {
+    result.bytes.starts_with((if (old @drawn).is_empty() { "" } else { erase_below }) + finished)
+  }
+
+  claim if (old @drawn).is_empty() and (old wanted).is_empty() { result == finished }
+
   if finished.is_empty() and wanted == @drawn { return "" }
   var frame = ""
   if not @drawn.is_empty() { frame.add(erase_below) }

@@ -40,6 +40,11 @@ pub spec fn Label.is_row(self, row: [u8], mark: Mark, cells: [Cell]) -> Bool {
   view(row).text == @name.bytes + [' '] + mark.symbol.bytes + text + ['\n']
 }
 
+pub spec fn Label.is_notice(self, row: [u8]) -> Bool {
+  opaque
+  any cells: List<Cell> { @is_row(row, :notice, cells) }
+}
+
 // Returns a label for each name, all of one width.
 pub fn labels(names: [Name], has_colors: Bool) -> List<Label> {
   claim result.size == names.size
@@ -127,6 +132,8 @@ fn add_sequence(edit row: Text, sequence: Str) {
 
 // A row of the runner's own about this command.
 pub fn Label.notice(self, message: Str) -> Text {
+  claim @is_notice(result) and result.ends_with("\n")
+
   glyphs = message.char_list().filter_map(char => decoder.Glyph.of(char))
   @row(:notice, glyphs.map(glyph => Cell { glyph, style: styles.plain }))
 }

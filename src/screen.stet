@@ -4,7 +4,7 @@ import ./commands { Name }
 import ./footer { Footer, Unfinished, Window }
 import ./rows { Label }
 import ./streams { Source, Stream }
-import ./turns { Turns }
+import ./turns { Block, Turns }
 
 // A pipe with this much waiting for the screen isn't read until some of it has been shown.
 const max_waiting_bytes = 64 << 10
@@ -13,6 +13,8 @@ const max_waiting_bytes = 64 << 10
 pub data Options { wait: Duration, has_colors: Bool = false, window: Window? = none }
 
 type Feed { label: Label, output: Stream, error: Stream }
+  claim @output.label == @label and @output.mark == :output
+  claim @error.label == @label and @error.mark == :error
 
 pub type Screen {
   feeds: List<Feed>,
@@ -21,8 +23,41 @@ pub type Screen {
   footer: Footer = Footer.new(),
   now: Duration = 0s,
 }
+  // A job's turns hold its own two pipes' rows and its own notes, and nothing else.
+  claim @turns.job_count() == @feeds.size
+  claim every job, feed in @feeds { feed.accounts_for(@turns.history(job)) }
+  claim every method {
+    @feeds.size == old @feeds.size
+      and every job, feed in @feeds { feed.label == (old @feeds)[job].label }
+  }
+
+// Whether these blocks are all that has been taken from each pipe, in order, with notes between.
+spec fn Feed.accounts_for(self, blocks: [Block]) -> Bool {
+  text_from(:output, blocks) == @output.given
+    and text_from(:error, blocks) == @error.given
+    and every block in blocks {
+      streams.ends_row(block.text) and (block.source is not none or @label.is_notice(block.text))
+    }
+}
+
+// A released block is only kept out of line by lines that the other pipe is holding back.
+spec fn Feed.is_caught_up(self) -> Bool {
+  (@output.ready_bytes() == 0 or @error.held_back() != [])
+    and (@error.ready_bytes() == 0 or @output.held_back() != [])
+}
+
+spec fn text_from(source: Source, blocks: [Block]) -> [u8] {
+  blocks.flat_map(block => if block.source == source { block.text.bytes } else { [] })
+}
+
+// Whether each job's rows have the name that's in its position.
+pub spec fn Screen.has_names(self, names: [Name]) -> Bool {
+  @feeds.size == names.size and every job, feed in @feeds { feed.label.says(names[job]) }
+}
 
 pub fn Screen.new(names: [Name], options: Options) -> Screen {
+  claim result.has_names(names)
+
   previews: streams.Previews = if options.window is none { :in_blocks } else { :in_footer }
   feeds = rows.labels(names, options.has_colors).map(label => Feed {
     label,
@@ -60,12 +95,16 @@ pub fn Screen.close(edit self, job: Size, source: Source) { @feeds[job].stream(s
 // Adds a row of the runner's own. If the job's pipes have closed, it follows all of their text.
 pub fn Screen.notice(edit self, job: Size, message: Str) {
   @queue_ready_blocks(job)
-  @turns.add(job, :error, @feeds[job].label.notice(message))
+  @turns.add(job, none, @feeds[job].label.notice(message))
 }
 
 // Puts all that's due in line for the screen. Read the pipes first, in case a line's end has come.
 pub fn Screen.catch_up(edit self) {
+  claim every feed in @feeds { feed.is_caught_up() }
+
   for job in 0..@feeds.size {
+    invariant every done in 0..job { @feeds[done].is_caught_up() }
+
     for source in Source.all { @feeds[job].stream(source).catch_up(@now) }
     @queue_ready_blocks(job)
   }
@@ -89,6 +128,12 @@ pub fn Screen.time_until_due(self) -> Duration? {
 // Returns the text to write next. Ask only when the last has been written, so that whoever has
 // spoken since then has a place in line.
 pub fn Screen.next_frame(edit self) -> Text? {
+  // A turn that's taken is in the frame.
+  claim Turns.next.calls.size == 1
+  claim every Turns.next(_) returned next {
+    if next is some(turn) { (result else "").bytes.contains(turn.text) }
+  }
+
   finished = @turns.next()?.text else ""
   frame = @footer.frame(finished, @footer_rows())
   if frame.is_empty() { none } else { frame }
@@ -114,6 +159,9 @@ fn Screen.footer_rows(self) -> List<Text> {
 }
 
 fn Screen.queue_ready_blocks(edit self, job: Size) {
+  claim @feeds[job].is_caught_up()
+  claim every other in 0..@feeds.size { other == job or @feeds[other] == (old @feeds)[other] }
+
   while Source.all.first_where(source => @goes_first(job, source)) is some(source) {
     block = @feeds[job].stream(source).next_block() else panic("only a ready block goes first")
     @turns.add(job, source, block.text)

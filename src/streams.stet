@@ -104,7 +104,7 @@ pub spec fn ends_row(text: [u8]) -> Bool { text.last() == '\n' }
 spec fn Ready.text(self) -> [u8] { @blocks.items().flat_map(block => block.text.bytes) }
 
 // The rows that are being held back, in case more lines belong with them.
-spec fn Stream.held_back(self) -> [u8] {
+pub spec fn Stream.held_back(self) -> [u8] {
   lead = if @lead is some(it) { it.block.text.bytes } else { [] }
   lead + if @group is some(it) { it.block.text.bytes } else { [] }
 }

@@ -5,9 +5,16 @@ import ./streams { Source }
 // A turn is this long at most, unless its first block is longer.
 const max_turn_bytes = 8 << 10
 
-type Block { source: Source, text: Text }
+// `source` is none for a note from the runner.
+pub data Block { source: Source?, text: Text }
 
-type Backlog { blocks: Deque<Block> = Deque(), output_bytes: Int = 0, error_bytes: Int = 0 }
+// For proofs, `shown` has the blocks that have had their turn.
+type Backlog {
+  blocks: Deque<Block> = Deque(),
+  output_bytes: Int = 0,
+  error_bytes: Int = 0,
+  shown: ProofOnly<List<Block>> = proof_only([]),
+}
   claim @output_bytes == bytes_from(:output, @list())
   claim @error_bytes == bytes_from(:error, @list())
 
@@ -24,6 +31,8 @@ pub type Turns { backlogs: List<Backlog>, line: List<Size> = [] }
 pub data Turn { job: Size, text: Text }
 
 pub fn Turns.new(job_count: Size) -> Turns {
+  claim result.job_count() == job_count and every job in 0..job_count { result.history(job) == [] }
+
   Turns { backlogs: List.filled(job_count, Backlog {}) }
 }
 
@@ -36,13 +45,15 @@ pub fn Turns.waiting_bytes(self, job: Size, source: Source) -> Int {
   if source is :output { @backlogs[job].output_bytes } else { @backlogs[job].error_bytes }
 }
 
-pub fn Turns.add(edit self, job: Size, source: Source, take text: Text) {
+pub fn Turns.add(edit self, job: Size, source: Source?, take text: Text) {
   // However much a job adds, nobody loses their place.
   claim @line == old @line or @line == old @line + [job]
   claim @backlogs[job].list() == (old @backlogs[job]).list() + [Block { source, text: old text }]
   claim every other in 0..@backlogs.size {
     other == job or @backlogs[other] == old @backlogs[other]
   }
+
+  claim @history(job) == (old self).history(job) + [Block { source, text: old text }]
 
   edit backlog = @backlogs[job]
   if backlog.blocks.is_empty() { @line.push(job) }
@@ -65,11 +76,21 @@ pub fn Turns.next(edit self) -> Turn? {
       }
   }
 
+  claim every job in 0..@backlogs.size { @history(job) == (old self).history(job) }
+
   job = try @line.first()
   @line.remove(0)
   text = @backlogs[job].take_turn()
   if not @backlogs[job].blocks.is_empty() { @line.push(job) }
   Turn { job, text }
+}
+
+pub spec fn Turns.job_count(self) -> Int { @backlogs.size }
+
+// Every block that the job has added: those that have had their turn, and then those that wait.
+pub spec fn Turns.history(self, job: Int) -> [Block] {
+  backlog = @backlogs.get(job) else return []
+  backlog.shown + backlog.list()
 }
 
 spec fn Backlog.list(self) -> [Block] { @blocks.into_list() }
@@ -92,20 +113,22 @@ spec fn joined(blocks: [Block]) -> [u8] {
 }
 
 fn Backlog.push(edit self, take block: Block) {
-  edit bytes = if block.source is :output { @output_bytes } else { @error_bytes }
-  bytes += block.text.size
+  if block.source == :output { @output_bytes += block.text.size }
+  if block.source == :error { @error_bytes += block.text.size }
   @blocks.push_back(block)
 }
 
 fn Backlog.pop(edit self) -> Text {
   block = @blocks.pop_front() else panic("only a job with blocks is in line")
-  edit bytes = if block.source is :output { @output_bytes } else { @error_bytes }
-  bytes -= block.text.size
+  if block.source == :output { @output_bytes -= block.text.size }
+  if block.source == :error { @error_bytes -= block.text.size }
+  @shown = proof_only(@shown + [block])
   block.text
 }
 
 fn Backlog.take_turn(edit self) -> Text {
   claim is_turn(result, (old self).list(), @list())
+  claim @shown + @list() == old @shown + (old self).list()
 
   var text = @pop()
   while @blocks.first() is some(block) and text.size + block.text.size <= max_turn_bytes {
