@@ -23,8 +23,17 @@ fn is_name(text: Str) -> Bool {
 
 // A command that the user didn't name is named after its program, with a number if that's taken.
 pub fn parse(arguments: [Text]) -> List<Job> {
+  // No two commands share a name, so they can't share a label or a log.
+  claim if succeeds {
+    result.size == arguments.size and every i in 0..result.size {
+      every j in 0..i { result[i].name != result[j].name }
+    }
+  }
+
   var taken = Set<Text>()
-  for argument in arguments {
+  for index, argument in arguments {
+    invariant has_given_names(taken, arguments[..index]) and have_distinct_names(arguments[..index])
+
     (some(name), _) = split_name(argument) else continue
     if taken.has(name) { fail Problem.repeated_name(name) }
     taken.add(name)
@@ -32,6 +41,13 @@ pub fn parse(arguments: [Text]) -> List<Job> {
 
   var jobs = List<Job>()
   for index, argument in arguments {
+    invariant jobs.size == index and has_given_names(taken, arguments)
+    invariant every job in jobs { taken.has(job.name) }
+    invariant every i in 0..index {
+      (every j in 0..i { jobs[i].name != jobs[j].name })
+        and every j in index..arguments.size { split_name(arguments[j]).0 != jobs[i].name }
+    }
+
     (given_name, shell_line) = split_name(argument)
     if shell_line.is_blank() { fail Problem.empty_command(index + 1) }
     name = given_name else free_name(program_name(shell_line), taken)
@@ -40,6 +56,20 @@ pub fn parse(arguments: [Text]) -> List<Job> {
   }
 
   jobs
+}
+
+spec fn has_given_names(taken: Set<Text>, arguments: [Text]) -> Bool {
+  every argument in arguments {
+    if split_name(argument).0 is some(name) { taken.has(name) }
+  }
+}
+
+spec fn have_distinct_names(arguments: [Text]) -> Bool {
+  every i in 0..arguments.size {
+    every j in 0..i {
+      if split_name(arguments[i]).0 is some(name) { split_name(arguments[j]).0 != name }
+    }
+  }
 }
 
 fn split_name(argument: Str) -> (Name?, Text) {
@@ -57,6 +87,8 @@ fn program_name(shell_line: Str) -> Name {
 }
 
 fn free_name(wanted: Name, taken: Set<Text>) -> Name {
+  claim not taken.has(result)
+
   var name = wanted, number = 1
   while taken.has(name) {
     number += 1

@@ -48,6 +48,8 @@ fn report(exit_code: u8, message: Str) -> u8 {
 }
 
 fn exit_code(outcome: Outcome) -> u8 {
+  claim if outcome.has_incomplete_log { result == 3 }
+
   if outcome.has_incomplete_log { return report(exit_output_lost, "a log is incomplete") }
   if outcome.screen_failure is some(failure) {
     if failure.reason is :closed { return exit_pipe_closed }

@@ -26,6 +26,36 @@ test "half lines from two commands aren't mixed, and the logs are exact" {
   })
 }
 
+type Job = Size where it < 3
+data Write { job: Job, is_error: Bool, bytes: List<u8>, pause: u8 }
+type Writes = List<Write> where it.size <= 12
+
+test "whatever three commands write at once, each pipe's log has exactly its own bytes" (
+  writes: Writes,
+) {
+  with_tool(() => {
+    for job in 0..3 {
+      var steps = List<ScriptStep>()
+      for write in writes.filter(write => write.job == job) {
+        text = write.bytes.utf8_lossy()
+        steps.push(if write.is_error { :stderr(text) } else { :stdout(text) })
+        steps.push(:sleep(100ms * (write.pause % 4)))
+      }
+
+      script("c{job}", steps)
+    }
+
+    expect run_command("c0 c1 c2").exit_code == 0
+    for job in 0..3 {
+      for (pipe, is_error) in [("out", false), ("err", true)] {
+        own = writes.filter(write => write.job == job and write.is_error == is_error)
+        expect read_file("braid-logs/c{job}.{pipe}.log")
+          == own.map(write => write.bytes.utf8_lossy()).join("")
+      }
+    }
+  })
+}
+
 test "an unfinished line appears while its command is still running" {
   with_tool(() => {
     script("a", [:stdout("Working"), :sleep(1m), :stdout(" done\n")])

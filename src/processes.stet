@@ -9,8 +9,19 @@ import ./streams { Source }
 // One read is about as much as a turn shows, so that a flood's share of the loop is small too.
 const max_read_bytes = 16 << 10
 
-// A pipe is none once it has closed.
-pub type Running { child: exec.Child, output: net.ConnId?, error: net.ConnId? }
+// A pipe is none once it has closed. For proofs, it keeps its command and all that it has read.
+pub type Running {
+  child: exec.Child,
+  output: net.ConnId?,
+  error: net.ConnId?,
+  pub readonly shell_line: ProofOnly<Text>,
+  output_read: ProofOnly<List<u8>> = proof_only([]),
+  error_read: ProofOnly<List<u8>> = proof_only([]),
+}
+
+pub spec fn Running.read_from(self, source: Source) -> [u8] {
+  if source is :output { @output_read } else { @error_read }
+}
 
 pub type Read = bytes(List<u8>) | nothing | closed | broken
 
@@ -31,6 +42,18 @@ pub fn Ending.message(self) -> Text {
 
 // In a session of its own, a command can't open the terminal and write to it around the runner.
 pub fn start(shell_line: Str) -> Running {
+  claim if succeeds {
+    result.shell_line == shell_line
+      and result.read_from(:output) == []
+      and result.read_from(:error) == []
+  }
+
+  // The two pipes aren't swapped.
+  claim if succeeds {
+    (any Exec.stream(_, of) returned pipe { of == :output and pipe == result.output })
+      and any Exec.stream(_, of) returned pipe { of == :error and pipe == result.error }
+  }
+
   options = exec.Start { output: :pipe, error: :pipe, group: :new_session }
   child = match exec.start(exec.any_program("/bin/sh", ["-c", "--", shell_line]), options) {
     :started(started) => started
@@ -40,17 +63,39 @@ pub fn start(shell_line: Str) -> Running {
 
   output = Exec.stream(child, :output) else panic("the output is a pipe")
   error = Exec.stream(child, :error) else panic("the error stream is a pipe")
-  Running { child, output, error }
+  Running { child, output, error, shell_line: proof_only(shell_line) }
 }
 
 // Doesn't wait.
 pub fn Running.read(edit self, source: Source) -> Read {
+  // An open pipe is read once, and the result is exactly what the system gave.
+  spec piece = if result is :bytes(bytes) { bytes } else { [] }
+  claim Net.read_some.calls.size == if (old self).pipe(source) is none { 0 } else { 1 }
+  claim before Net.read_some(connection, into, _) {
+    (old self).pipe(source) == connection.id() and into.is_empty()
+  }
+
+  claim every Net.read_some(_, into, _) returned outcome {
+    if outcome is :ok(_) { piece == into }
+  }
+
+  claim if result is :bytes(_) { Net.read_some returned :ok(_) }
+  claim @read_from(source) == (old self).read_from(source) + piece
+  claim @read_from(source.other()) == (old self).read_from(source.other())
+  claim @pipe(source.other()) == (old self).pipe(source.other()) and @shell_line == old @shell_line
+
   edit pipe = if source is :output { @output } else { @error }
   connection = pipe else return :nothing
   var bytes = List<u8>()
   bytes.reserve(max_read_bytes)
   outcome = Net.read_some(connection, edit bytes, max_read_bytes)
   if outcome is :ok(count) {
+    if source is :output {
+      @output_read = proof_only(@output_read + bytes)
+    } else {
+      @error_read = proof_only(@error_read + bytes)
+    }
+
     return if count == 0 { :nothing } else { :bytes(bytes) }
   }
 

@@ -6,7 +6,7 @@ import sockets { SignalQueue }
 import tasks
 import unix
 import ./commands { Job }
-import ./logs { JobLogs }
+import ./logs { JobLogs, LogFile }
 import ./processes { Ending, Running }
 import ./screen { Screen }
 import ./stopping { Phase, Stop }
@@ -30,6 +30,7 @@ type Break = over | paused
 
 // `running` has none for a job that has ended.
 type Runner {
+  jobs: ProofOnly<List<Job>>,
   running: List<Running?> = [],
   logs: List<JobLogs>,
   screen: Screen,
@@ -37,12 +38,52 @@ type Runner {
   stop: Stop? = none,
   outcome: Outcome = Outcome {},
 }
+  // A job's process, its logs and its rows on the screen all have the job's own position.
+  claim @running.size <= @jobs.size and are_for(@jobs, @logs, @screen)
+  claim every job, entry in @running {
+    if entry is some(process) { process.shell_line == @jobs[job].shell_line }
+  }
+
+  // All that has been read from a pipe has been given to that pipe's log, in order, and no more.
+  claim every job, entry in @running {
+    if entry is some(process) {
+      @logs[job].output.given == process.read_from(:output)
+        and @logs[job].error.given == process.read_from(:error)
+    }
+  }
+
+  claim every job in @running.size..@logs.size { @logs[job].are_new() }
+
+  // Once a log is incomplete, the outcome goes on saying so.
+  claim every method {
+    @outcome.has_incomplete_log or not old @outcome.has_incomplete_log
+  }
+
+spec fn are_for(jobs: [Job], logs: [JobLogs], screen: Screen) -> Bool {
+  logs.size == jobs.size and screen.job_count() == jobs.size and every at, job in jobs {
+    logs[at].are_named(job.name) and screen.label(at).says(job.name)
+  }
+}
 
 // `grace` is how long the commands get to clean up when they're stopped.
 pub fn run(jobs: [Job], take logs: List<JobLogs>, take screen: Screen, grace: Duration) -> Outcome {
-  var runner = Runner { logs, screen, grace }
+  proved require are_for(jobs, logs, screen) and every pair in logs { pair.are_new() }
+
+  // There's no other way from a pipe to a file or the screen.
+  claim never uses network.io except [Running.read]
+  claim never uses files except [LogFile.add, processes.start]
+  claim never uses Running.read except [Runner.read]
+  claim never uses LogFile.add except [Runner.read]
+  claim never uses Screen.push except [Runner.read]
+
+  var runner = Runner { jobs: proof_only(jobs), logs, screen, grace }
   sockets.receive_signals([:int, :term, :hup, :quit], signals => {
-    for job in jobs { runner.start(job) }
+    for at, job in jobs {
+      invariant runner.running.size == at and runner.jobs == jobs
+
+      runner.start(job)
+    }
+
     tasks.cancel_when(() => runner.run_with_pauses(signals), () => writer.write_frames())
   })
 
@@ -50,6 +91,8 @@ pub fn run(jobs: [Job], take logs: List<JobLogs>, take screen: Screen, grace: Du
 }
 
 fn Runner.start(edit self, job: Job) {
+  proved require @jobs.get(@running.size) == job
+
   index = @running.size
   @running.push(none)
   @running[index] = processes.start(job.shell_line) catch ending { return @end(index, ending) }
@@ -138,10 +181,20 @@ fn Runner.tend(edit self, job: Size, phase: Phase?) {
 }
 
 fn Runner.read(edit self, job: Size, source: Source) {
+  // A piece goes to the screen once, as coming from the pipe that it was read from.
+  claim before Screen.push(_, to_job, to_source, bytes) {
+    to_job == job and to_source == source and last Running.read(_, source) returned :bytes(bytes)
+  }
+
+  claim Screen.push.calls.size == if Running.read returned :bytes(_) { 1 } else { 0 }
+
+  // If a piece is lost, the outcome says so.
+  claim if LogFile.add failed or Running.read returned :broken { @outcome.has_incomplete_log }
+
   edit process = @running[job] else return
   match process.read(source) {
     :bytes(bytes) => {
-      @log(job, source, bytes)
+      @logs[job].of(source).add(bytes) catch e { @report_incomplete_log(job, "{e}") }
       @screen.push(job, source, bytes)
     }
     :nothing => {}
@@ -151,11 +204,6 @@ fn Runner.read(edit self, job: Size, source: Source) {
       @report_incomplete_log(job, "its pipe couldn't be read")
     }
   }
-}
-
-fn Runner.log(edit self, job: Size, source: Source, bytes: [u8]) {
-  edit log = if source is :output { @logs[job].output } else { @logs[job].error }
-  log.add(bytes) catch e { @report_incomplete_log(job, "{e}") }
 }
 
 fn Runner.report_incomplete_log(edit self, job: Size, reason: Str) {

@@ -50,13 +50,17 @@ spec fn text_from(source: Source, blocks: [Block]) -> [u8] {
   blocks.flat_map(block => if block.source == source { block.text.bytes } else { [] })
 }
 
-// Whether each job's rows have the name that's in its position.
-pub spec fn Screen.has_names(self, names: [Name]) -> Bool {
-  @feeds.size == names.size and every job, feed in @feeds { feed.label.says(names[job]) }
+pub spec fn Screen.job_count(self) -> Int { @feeds.size }
+
+pub spec fn Screen.label(self, job: Int) -> Label {
+  require 0 <= job < @job_count()
+
+  @feeds[job].label
 }
 
 pub fn Screen.new(names: [Name], options: Options) -> Screen {
-  claim result.has_names(names)
+  claim result.job_count() == names.size
+  claim every job, name in names { result.label(job).says(name) }
 
   previews: streams.Previews = if options.window is none { :in_blocks } else { :in_footer }
   feeds = rows.labels(names, options.has_colors).map(label => Feed {
@@ -87,6 +91,12 @@ pub fn Screen.pass_time(edit self, elapsed: Duration) {
 }
 
 pub fn Screen.push(edit self, job: Size, source: Source, bytes: [u8]) {
+  // The bytes go to that pipe's stream, and to no other.
+  claim Stream.push.calls.size == 1
+  claim before Stream.push(stream, pushed, _) {
+    pushed == bytes and identical(stream, (old @feeds)[job].stream(source))
+  }
+
   @feeds[job].stream(source).push(bytes, @now)
 }
 

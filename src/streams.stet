@@ -133,6 +133,9 @@ pub fn Stream.skip_time(edit self, elapsed: Duration) { @unread_time += elapsed 
 fn Stream.clock(self, now: Duration) -> Duration { now - @unread_time }
 
 pub fn Stream.push(edit self, bytes: [u8], now: Duration) {
+  claim Decoder.decode.calls.size == 1
+  claim before Decoder.decode(decoder, chunk, _) { decoder == old @reader and chunk == bytes }
+
   var reader = replace(edit @reader, Decoder.new())
   reader.decode(bytes, (action, style) => @apply(action, style, now))
   @reader = reader
