@@ -8,6 +8,10 @@
 - **Can a pause be seen in a pipe that isn't being read?** No, since a pipe keeps no times. If a
   command's pipe is 64 KiB ahead of the screen for the whole of a pause, the report after it counts as
   part of the flood, and can be parted at the flood's next 8 KiB. Its indented lines still stay together.
+- **Which gives way at a stop, a command's last words or my memory?** Once `--grace` is over, a pipe is
+  read even if the screen is behind, and a process that's out of reach can flood it. Memory wins at 8 MiB
+  of waiting rows. That's room for a usual 64 KiB pipe that's full of blank lines, under a name of 80
+  characters. If more is left, and the screen doesn't take it within a second, the log is reported as incomplete.
 
 ## Rules that must always hold
 1. No line on my screen holds text from two commands, and each line says whose it is.

@@ -167,6 +167,8 @@ fn Runner.tend(edit self, job: Size, phase: Phase?) {
   is_past_grace = phase is not none and phase is not some(:asking)
   if is_past_grace and @running[job] is some(process) { process.signal(:kill) }
   for source in Source.all {
+    // A process that can't be killed may flood for as long as its pipe is read.
+    if @screen.is_full(job, source) { continue }
     if is_past_grace or @screen.has_room(job, source) { @read(job, source) }
   }
 

@@ -9,6 +9,10 @@ import ./turns { Block, Turns }
 // A pipe with this much waiting for the screen isn't read until some of it has been shown.
 const max_waiting_bytes = 64 << 10
 
+// When the commands are killed, what's left in a pipe is read anyway, up to this much waiting. A
+// usual pipe's 64 KiB fit even if they're all blank lines, under a name of 80 characters.
+const full_bytes = 8 << 20
+
 // `window` is none unless the screen is a terminal that can redraw.
 pub data Options { wait: Duration, has_colors: Bool = false, window: Window? = none }
 
@@ -79,6 +83,11 @@ pub fn Screen.resize(edit self, window: Window) { @window = window }
 // Whether to read more from this pipe. It depends on no other pipe, even of the same job.
 pub fn Screen.has_room(self, job: Size, source: Source) -> Bool {
   @turns.waiting_bytes(job, source) < max_waiting_bytes
+}
+
+// Whether this pipe mustn't be read, even for a command's last words.
+pub fn Screen.is_full(self, job: Size, source: Source) -> Bool {
+  @turns.waiting_bytes(job, source) + @feeds[job].stream(source).ready_bytes() >= full_bytes
 }
 
 pub fn Screen.pass_time(edit self, elapsed: Duration) {

@@ -1,5 +1,6 @@
 #!/usr/bin/env python3
 """Stops the built program in each way, and checks that no command's process outlives it."""
+import contextlib
 import os
 import signal
 import subprocess
@@ -86,6 +87,36 @@ def test_unreachable_process_is_reported():
         os.kill(pid, signal.SIGKILL)
     assert out.endswith(b"a * left behind a process that couldn't be stopped\n"), out
     assert errors == b"braid: a log is incomplete\n"
+
+
+def test_unreachable_flood_does_not_fill_memory():
+    """Once the grace period is over, a pipe is read even if the screen is behind."""
+    detach = "(setsid timeout 60 yes & echo $! > daemon); mv daemon pid"
+    runner = start("--grace=0s", f"a-command-with-a-long-name: {detach}")
+    pid = take_pid("pid")
+    try:
+        runner.terminate()
+        while runner.stdout.read(1 << 16):
+            pass
+        peak_kb = os.wait4(runner.pid, 0)[2].ru_maxrss
+    finally:
+        with contextlib.suppress(ProcessLookupError):
+            os.kill(pid, signal.SIGTERM)
+    assert peak_kb < 64 << 10, peak_kb
+
+
+def test_full_pipe_is_logged_behind_a_stuck_screen():
+    """Blank lines make the most rows from a pipe's bytes. The writer notes each write that ended."""
+    writer = "while head -c 4096 blanks; do echo >> writes; done"
+    Path("blanks").write_text("\n" * 4096)
+    runner = start("--grace=0s", "--color=always", f"a-command-with-a-long-name: {writer}")
+    log, writes = Path("braid-logs/a-command-with-a-long-name.out.log"), Path("writes")
+    wait_until(lambda: writes.exists() and writes.stat().st_size >= 16)
+    time.sleep(0.5)
+    runner.terminate()
+    assert runner.wait(timeout=20) == -signal.SIGTERM
+    assert log.stat().st_size >= 4096 * writes.stat().st_size
+    assert runner.stderr.read() == b""
 
 
 def test_stuck_screen_does_not_block_a_stop():
