@@ -30,8 +30,10 @@ pub type Decoder {
   style: Style = styles.plain,
   state: State = :text,
   parameters: Text = "",
-  partial_char: List<u8> = [],
+  pub readonly partial_char: List<u8> = [],
 }
+  // An endless sequence can't fill memory.
+  claim @parameters.size <= 260 and @partial_char.size <= 3
 
 pub fn Decoder.new() -> Decoder { Decoder {} }
 

@@ -18,6 +18,9 @@ pub fn Line.apply(edit self, action: Action, style: Style) {
     @cells == old @cells + [Cell { glyph, style }] and @cursor == @cells.size
   }
 
+  // A tab after a gap adds the most.
+  claim @cells.size <= old @cells.size + if action is :print(_) | :tab { 9 } else { 0 }
+
   match action {
     :print(glyph) => @print(Cell { glyph, style })
     :tab => for _ in @cursor % tab_width..tab_width { @print(Cell { glyph: ' ', style }) }

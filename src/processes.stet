@@ -79,6 +79,7 @@ pub fn Running.read(edit self, source: Source) -> Read {
     if outcome is :ok(_) { piece == into }
   }
 
+  claim piece.size <= 16 << 10
   claim if result is :bytes(_) { Net.read_some returned :ok(_) }
   claim @read_from(source) == (old self).read_from(source) + piece
   claim @read_from(source.other()) == (old self).read_from(source.other())

@@ -9,6 +9,9 @@ import ./viewer { view }
 // error.
 const name_colors: [u8; 10] = [6, 3, 5, 2, 4, 14, 11, 13, 10, 12]
 
+// The most that a character can add to a row: a color sequence, and four bytes of its own.
+pub const max_cell_bytes = 60
+
 // The mark stands between the name and the text, where no command can fake it.
 pub table Mark | symbol: Str {
   output       | "|"
@@ -45,6 +48,11 @@ pub spec fn Label.is_notice(self, row: [u8]) -> Bool {
   any cells: List<Cell> { @is_row(row, :notice, cells) }
 }
 
+// The most bytes in a row of this many characters.
+pub spec fn Label.max_bytes(self, cell_count: Int) -> Int {
+  @name.size + 68 + max_cell_bytes * cell_count
+}
+
 // Returns a label for each name, all of one width.
 pub fn labels(names: [Name], has_colors: Bool) -> List<Label> {
   claim result.size == names.size
@@ -69,6 +77,7 @@ pub fn Label.row(self, mark: Mark, cells: [Cell]) -> Text {
   // Whatever the command wrote, this is one whole line, so the next row can't land on it.
   claim result.ends_with("\n") and stays_in_row(result.bytes[..result.size - 1])
   claim @is_row(result, mark, cells)
+  claim result.size <= @max_bytes(cells.size)
 
   // It leaves no color behind, and has none on a screen without colors.
   claim view(result).is_plain()
@@ -86,6 +95,7 @@ pub fn Label.row(self, mark: Mark, cells: [Cell]) -> Text {
   for at, cell in cells {
     invariant stays_in_row(row) and not view(row).is_in_sequence
     invariant view(row).text == start + glyphs_of(cells[..at])
+    invariant row.size + "\u{1b}[0m\n".size <= @max_bytes(at)
     invariant if current == styles.plain { view(row).is_plain() }
     invariant if @style is none { current == styles.plain and view(row).text == row.bytes }
 
@@ -115,6 +125,7 @@ fn add_text(edit row: Text, text: Str) {
 fn add_char(edit row: Text, glyph: decoder.Glyph) {
   proved require not view(row).is_in_sequence
   claim row.bytes == (old row).bytes + "{glyph}".bytes and viewer.is_text("{glyph}")
+  claim row.size <= old row.size + 4
   claim view(row) == viewer.View { ..view(old row), text: view(old row).text + "{glyph}".bytes }
 
   proof viewer.after_text(row, "{glyph}")

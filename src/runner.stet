@@ -164,6 +164,11 @@ fn Runner.signal_all(self, signal: unix.SignalKind) {
 }
 
 fn Runner.tend(edit self, job: Size, phase: Phase?) {
+  // Until the commands are being killed, a pipe is only read if the screen has room for it.
+  claim before Runner.read(runner, read_job, source) {
+    runner.screen.has_room(read_job, source) or phase is some(:killing | :abandoning | :leaving)
+  }
+
   is_past_grace = phase is not none and phase is not some(:asking)
   if is_past_grace and @running[job] is some(process) { process.signal(:kill) }
   for source in Source.all {
@@ -183,6 +188,8 @@ fn Runner.tend(edit self, job: Size, phase: Phase?) {
 }
 
 fn Runner.read(edit self, job: Size, source: Source) {
+  proved require @screen.released_bytes(job, source) < 8 << 20
+
   // A piece goes to the screen once, as coming from the pipe that it was read from.
   claim before Screen.push(_, to_job, to_source, bytes) {
     to_job == job and to_source == source and last Running.read(_, source) returned :bytes(bytes)

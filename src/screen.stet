@@ -35,6 +35,15 @@ pub type Screen {
       and every job, feed in @feeds { feed.label == (old @feeds)[job].label }
   }
 
+  // Whatever a pipe is flooded with, and however slow the screen is, its rows can't fill memory.
+  // The weight covers all that its stream holds. An ordinary flood stops far below this limit,
+  // which allows for the longest lines with a different color for each character.
+  claim every job, feed in @feeds {
+    limit = (33 << 20) + (17 << 10) * feed.label.name.size
+    @turns.waiting(job, :output) + feed.output.weight() <= limit
+      and @turns.waiting(job, :error) + feed.error.weight() <= limit
+  }
+
 // Whether these blocks are all that has been taken from each pipe, in order, with notes between.
 spec fn Feed.accounts_for(self, blocks: [Block]) -> Bool {
   text_from(:output, blocks) == @output.given
@@ -44,14 +53,22 @@ spec fn Feed.accounts_for(self, blocks: [Block]) -> Bool {
     }
 }
 
-// A released block is only kept out of line by lines that the other pipe is holding back.
+// A released block is only kept out of line by lines that the other pipe is holding back, and then
+// only while less than 64 KiB is.
 spec fn Feed.is_caught_up(self) -> Bool {
   (@output.ready_bytes() == 0 or @error.held_back() != [])
     and (@error.ready_bytes() == 0 or @output.held_back() != [])
+    and max(@output.ready_bytes(), @error.ready_bytes()) < 64 << 10
 }
 
 spec fn text_from(source: Source, blocks: [Block]) -> [u8] {
   blocks.flat_map(block => if block.source == source { block.text.bytes } else { [] })
+}
+
+// The bytes of a pipe's rows that are no longer held back, and haven't had their turn.
+pub spec fn Screen.released_bytes(self, job: Int, source: Source) -> Int {
+  feed = @feeds.get(job) else return 0
+  @turns.waiting(job, source) + feed.stream(source).ready_bytes()
 }
 
 pub spec fn Screen.job_count(self) -> Int { @feeds.size }
@@ -82,11 +99,15 @@ pub fn Screen.resize(edit self, window: Window) { @window = window }
 
 // Whether to read more from this pipe. It depends on no other pipe, even of the same job.
 pub fn Screen.has_room(self, job: Size, source: Source) -> Bool {
+  claim result == (@turns.waiting(job, source) < 64 << 10)
+
   @turns.waiting_bytes(job, source) < max_waiting_bytes
 }
 
 // Whether this pipe mustn't be read, even for a command's last words.
 pub fn Screen.is_full(self, job: Size, source: Source) -> Bool {
+  claim result == (@released_bytes(job, source) >= 8 << 20)
+
   @turns.waiting_bytes(job, source) + @feeds[job].stream(source).ready_bytes() >= full_bytes
 }
 
@@ -100,6 +121,8 @@ pub fn Screen.pass_time(edit self, elapsed: Duration) {
 }
 
 pub fn Screen.push(edit self, job: Size, source: Source, bytes: [u8]) {
+  proved require bytes.size <= 16 << 10 and @released_bytes(job, source) < 8 << 20
+
   // The bytes go to that pipe's stream, and to no other.
   claim Stream.push.calls.size == 1
   claim before Stream.push(stream, pushed, _) {
@@ -113,6 +136,10 @@ pub fn Screen.close(edit self, job: Size, source: Source) { @feeds[job].stream(s
 
 // Adds a row of the runner's own. If the job's pipes have closed, it follows all of their text.
 pub fn Screen.notice(edit self, job: Size, message: Str) {
+  claim every source: Source {
+    @released_bytes(job, source) == (old self).released_bytes(job, source)
+  }
+
   @queue_ready_blocks(job)
   @turns.add(job, none, @feeds[job].label.notice(message))
 }
@@ -179,6 +206,10 @@ fn Screen.footer_rows(self) -> List<Text> {
 
 fn Screen.queue_ready_blocks(edit self, job: Size) {
   claim @feeds[job].is_caught_up()
+  claim every source: Source {
+    @released_bytes(job, source) == (old self).released_bytes(job, source)
+  }
+
   claim every other in 0..@feeds.size { other == job or @feeds[other] == (old @feeds)[other] }
 
   while Source.all.first_where(source => @goes_first(job, source)) is some(source) {

@@ -99,6 +99,32 @@ pub type Stream {
   // An unfinished line only counts as shown if it's the latest row.
   claim if @preview is some(preview) { @last_made(:unfinished, preview.cells) }
 
+  // However much the command writes, what's kept of a line and what's held back have limits.
+  claim @line.cells.size <= 65_544 and @footer_cells.size <= 65_544
+  claim if @preview is some(preview) { preview.cells.size <= 65_544 }
+  claim @held_back().size <= (256 << 10) + @max_row_bytes()
+  claim if @group is some(group) {
+    group.block.text.size <= @max_row_bytes() and (@lead?.block.text.size else 0) < 256 << 10
+  }
+
+pub spec fn Stream.max_row_bytes(self) -> Int { @label.max_bytes(65_544) }
+
+// The most that one byte from the pipe can add to the rows: it may end one, and add a tab's spaces.
+pub spec fn Stream.byte_cost(self) -> Int { @label.max_bytes(9) }
+
+// The bytes of the rows that are held, counting the current line's characters at their most.
+spec fn Stream.load(self) -> Int { @held().size + rows.max_cell_bytes * @line.cells.size }
+
+// The most that can come to be held unless more is read. An unfinished line may yet get a row, and
+// another if the pipe closes in the middle of a character.
+pub spec fn Stream.weight(self) -> Int {
+  claim result >= @held().size
+
+  @load()
+    + (if @has_unseen_text() { @max_row_bytes() } else { 0 })
+    + if @reader.partial_char.is_empty() { 0 } else { @byte_cost() + @max_row_bytes() }
+}
+
 pub spec fn ends_row(text: [u8]) -> Bool { text.last() == '\n' }
 
 spec fn Ready.text(self) -> [u8] { @blocks.items().flat_map(block => block.text.bytes) }
@@ -122,7 +148,7 @@ spec fn Stream.made_line_of(self, before: Stream, mark: Mark) -> Bool {
 
 pub fn Stream.new(label: Label, source: Source, wait: Duration, previews: Previews) -> Stream {
   claim result.label == label and result.mark == if source is :output { :output } else { :error }
-  claim result.made == [] and result.given == []
+  claim result.made == [] and result.given == [] and result.weight() == 0
 
   Stream { label, mark: if source is :output { :output } else { :error }, wait, previews }
 }
@@ -135,9 +161,21 @@ fn Stream.clock(self, now: Duration) -> Duration { now - @unread_time }
 pub fn Stream.push(edit self, bytes: [u8], now: Duration) {
   claim Decoder.decode.calls.size == 1
   claim before Decoder.decode(decoder, chunk, _) { decoder == old @reader and chunk == bytes }
+  claim if bytes.size <= 16 << 10 {
+    @weight() <= (old self).ready_bytes() + (25 << 20) + (17 << 10) * @label.name.size
+  }
 
   var reader = replace(edit @reader, Decoder.new())
-  reader.decode(bytes, (action, style) => @apply(action, style, now))
+  spec var actions = 0
+  reader.decode(bytes, (action, style) => {
+    invariant @label == old @label and @load() <= (old self).load() + actions * @byte_cost()
+
+    @apply(action, style, now)
+    spec actions += 1
+  })
+
+  prove actions <= bytes.size + 3
+  prove if bytes.size <= 16 << 10 { @load() <= (old self).load() + 16_387 * @byte_cost() }
   @reader = reader
 }
 
@@ -146,6 +184,7 @@ pub fn Stream.close(edit self, now: Duration) {
   // Nothing stays held back, and a last line with no end is shown and marked.
   claim @held_back() == []
   claim lines.is_blank(@line.cells) or @last_made(:unfinished, @line.cells)
+  claim @weight() <= (old self).weight()
 
   var reader = replace(edit @reader, Decoder.new())
   reader.finish((action, style) => @apply(action, style, now))
@@ -166,6 +205,8 @@ fn Stream.apply(edit self, action: Action, style: Style, now: Duration) {
     @made == old @made and @line == (old @line).after(action, style)
   }
 
+  claim @load() <= (old self).load() + @byte_cost() and @reader == old @reader
+
   if action is :newline {
     @end_line(@mark, now)
     return
@@ -178,6 +219,7 @@ fn Stream.apply(edit self, action: Action, style: Style, now: Duration) {
 
 fn Stream.end_line(edit self, mark: Mark, now: Duration) {
   claim @made_line_of(old self, mark) and @line == Line.new()
+  claim @held().size <= (old self).held().size + @label.max_bytes(old @line.cells.size)
 
   row = @label.row(mark, @line.cells)
   spec made = Made { mark, cells: @line.cells, row: row.bytes }
@@ -317,6 +359,7 @@ pub fn Stream.catch_up(edit self, now: Duration) {
   // Time never ends a line or changes it. It can only show it, marked as unfinished.
   claim @line == old @line
   claim @made == old @made or @made_line_of(old self, :unfinished)
+  claim @weight() <= (old self).weight()
 
   clock = @clock(now)
   if @run_due() is some(due) and due <= clock { @run = none }
@@ -344,6 +387,8 @@ pub fn Stream.next_block(edit self) -> Block? {
   } else {
     @given == old @given
   }
+
+  claim @weight() == (old self).weight() - (result?.text.size else 0)
 
   block = try @ready.pop()
   @given = proof_only(@given + block.text.bytes)

@@ -94,11 +94,13 @@ fn rgb(red: Str, green: Str, blue: Str) -> Color? {
 
 // Returns the sequence that puts a terminal in exactly this style, whatever its style was before.
 pub fn Style.sequence(self) -> Text {
-  claim viewer.is_color_sequence(result)
+  claim viewer.is_color_sequence(result) and result.size <= 56
   claim if self == plain { result == reset }
 
   var text = "\u{1b}[0"
   for code in 1..=9 {
+    invariant text.size <= 1 + 2 * code
+
     if (@attributes & (u16(1) << code)) != 0 { text.add(";{code}") }
   }
 
@@ -109,6 +111,8 @@ pub fn Style.sequence(self) -> Text {
 }
 
 fn color_codes(color: Color, black: u8) -> Text {
+  claim if black <= 40 { result.size <= 17 }
+
   base = Int(black)
   match color {
     :usual => ""

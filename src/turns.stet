@@ -40,7 +40,7 @@ pub fn Turns.is_empty(self) -> Bool { @line.is_empty() }
 
 pub fn Turns.waiting_bytes(self, job: Size, source: Source) -> Int {
   // One pipe's flood never counts against the other.
-  claim result == bytes_from(source, @backlogs[job].list())
+  claim result == @waiting(job, source)
 
   if source is :output { @backlogs[job].output_bytes } else { @backlogs[job].error_bytes }
 }
@@ -77,6 +77,9 @@ pub fn Turns.next(edit self) -> Turn? {
   }
 
   claim every job in 0..@backlogs.size { @history(job) == (old self).history(job) }
+  claim every job in 0..@backlogs.size {
+    every source: Source { @waiting(job, source) <= (old self).waiting(job, source) }
+  }
 
   job = try @line.first()
   @line.remove(0)
@@ -86,6 +89,12 @@ pub fn Turns.next(edit self) -> Turn? {
 }
 
 pub spec fn Turns.job_count(self) -> Int { @backlogs.size }
+
+// The bytes of one pipe's blocks that haven't had their turn.
+pub spec fn Turns.waiting(self, job: Int, source: Source) -> Int {
+  backlog = @backlogs.get(job) else return 0
+  bytes_from(source, backlog.list())
+}
 
 // Every block that the job has added: those that have had their turn, and then those that wait.
 pub spec fn Turns.history(self, job: Int) -> [Block] {

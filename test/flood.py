@@ -83,6 +83,29 @@ def test_report_is_whole_beside_floods():
         runner.communicate()
 
 
+def test_costliest_floods_fit_in_memory():
+    """Each makes as much as it can of its bytes, or never ends what it began. The screen is stuck."""
+    colors = b"\x1b[1;2;3;4;5;6;7;8;9;38;2;255;255;255;48;2;255;255;255m"
+    costly = {
+        "colors": (colors, b"\x1b[1mx\x1b[22mx"),
+        "tabs": (colors, b"\t"),
+        "rows": (colors, b"\t\n"),
+        "sequence": (b"\x1b[", b"1;"),
+        "title": (b"\x1b]0;", b"x"),
+    }
+    for name, (start, repeated) in costly.items():
+        Path("start").write_bytes(start)
+        Path("rest").write_bytes(repeated * 100_000)
+        flood = f"{name}: cat start; while cat rest; do :; done"
+        runner = subprocess.Popen([PROGRAM, "--color=always", flood], stdout=subprocess.PIPE)
+        try:
+            time.sleep(1)
+            assert peak_memory_kb(runner.pid) < 32 << 10, name
+        finally:
+            runner.terminate()
+            runner.communicate()
+
+
 def test_nothing_is_lost_or_split():
     count = 200_000
     trace = "Error %d\\n  at f\\n  at g\\n"
@@ -107,4 +130,5 @@ def test_nothing_is_lost_or_split():
 test_quiet_command_is_heard()
 test_other_pipe_is_heard()
 test_report_is_whole_beside_floods()
+test_costliest_floods_fit_in_memory()
 test_nothing_is_lost_or_split()
