@@ -16,9 +16,12 @@ pub data Window { columns: Int, rows: Int }
 
 pub data Unfinished { label: read Label, cells: [Cell] }
 
-pub type Footer { drawn: List<Text> = [] }
+pub type Footer { drawn: List<Text> = [], is_damaged: Bool = false }
 
 pub fn Footer.new() -> Footer { Footer {} }
+
+// A terminal that's resized may cut or drop the footer's rows, so the next frame draws them again.
+pub fn Footer.note_resize(edit self) { @is_damaged = true }
 
 // Returns what to write to add `finished` to the screen and leave `wanted` below it.
 pub fn Footer.frame(edit self, finished: Str, take wanted: List<Text>) -> Text {
@@ -29,15 +32,19 @@ pub fn Footer.frame(edit self, finished: Str, take wanted: List<Text>) -> Text {
 
   claim if (old @drawn).is_empty() and (old wanted).is_empty() { result == finished }
 
-  if finished.is_empty() and wanted == @drawn { return "" }
+  if finished.is_empty() and wanted == @drawn and not @is_damaged { return "" }
   var frame = ""
   if not @drawn.is_empty() { frame.add(erase_below) }
   frame.add(finished)
   if not wanted.is_empty() {
-    frame.add("{wrap_off}{wanted.join("")}{wrap_on}\u{1b}[{wanted.size}A")
+    text = wanted.join("")
+    newlines = text.count("\n")
+    back_to_start = if newlines == 0 { "\r" } else { "\u{1b}[{newlines}A" }
+    frame.add("{wrap_off}{text}{wrap_on}{back_to_start}")
   }
 
   @drawn = wanted
+  @is_damaged = false
   frame
 }
 
@@ -56,7 +63,8 @@ pub fn layout(unfinished: [Unfinished], window: Window) -> List<Text> {
     laid_out.push("({hidden} more unfinished lines)\n")
   }
 
-  laid_out
+  // In a window of one row, a newline would scroll the row out of the cursor's reach.
+  if window.rows == 1 { laid_out.map(row => row.trim_suffix("\n")) } else { laid_out }
 }
 
 fn wrap(line: Unfinished, columns: Int, max_rows: Int) -> List<Text> {

@@ -95,7 +95,10 @@ pub fn Screen.new(names: [Name], options: Options) -> Screen {
 
 pub fn Screen.is_terminal(self) -> Bool { @window is not none }
 
-pub fn Screen.resize(edit self, window: Window) { @window = window }
+pub fn Screen.resize(edit self, window: Window) {
+  if @window != window { @footer.note_resize() }
+  @window = window
+}
 
 // Whether to read more from this pipe. It depends on no other pipe, even of the same job.
 pub fn Screen.has_room(self, job: Size, source: Source) -> Bool {
