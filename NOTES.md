@@ -44,6 +44,7 @@
 - An unfinished line that's blank isn't shown.
 - A terminal wraps a long finished line itself, with no name on the later rows.
 - At a terminal's bottom, long unfinished lines are cut to share half the window. If there are more than it has rows, the rest are only counted. In a window too narrow for a name, a mark and a character, the terminal cuts those rows.
+- When the window's size changes, the unfinished lines are laid out and drawn again at once.
 - A run is refused if another is writing one of its logs, or if a log is a symbolic link.
 - A log that can't be written ends there. The screen says so at once, and the commands go on. Logs aren't synced, so a power cut can lose their ends.
 - SIGINT, SIGTERM, SIGHUP and SIGQUIT are passed on to each command's process group. If the screen is lost, they get SIGTERM.

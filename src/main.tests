@@ -215,6 +215,19 @@ test "on a terminal, progress is redrawn in place below the finished lines" {
   })
 }
 
+test "a resize lays out the unfinished lines again, though no command speaks" {
+  with_tool(() => {
+    script("a", [:stdout("abcdefghij"), :sleep(1m)])
+    process = start_command("a", has_terminal: true)
+    wait(1s)
+    expect visible(process) == "a ~ abcdefghij"
+    process.resize(10, 24)
+    wait(1s)
+    expect visible(process) == "a ~ abcdef\na ~ ghij"
+    expect process.wait_for_exit(2m) == 0
+  })
+}
+
 test "whatever fails, no row is mixed, and success means that the logs are exact" {
   with_tool(() => {
     script("a", [:stdout("aa"), :sleep(50ms), :stdout("a\n a\n"), :stderr("aaaa")])

@@ -77,7 +77,7 @@ pub fn run(jobs: [Job], take logs: List<JobLogs>, take screen: Screen, grace: Du
   claim never uses Screen.push except [Runner.read]
 
   var runner = Runner { jobs: proof_only(jobs), logs, screen, grace }
-  sockets.receive_signals([:int, :term, :hup, :quit], signals => {
+  sockets.receive_signals([:int, :term, :hup, :quit, :winch], signals => {
     for at, job in jobs {
       invariant runner.running.size == at and runner.jobs == jobs
 
@@ -142,6 +142,8 @@ fn Runner.is_over(self, phase: Phase?) -> Bool {
 }
 
 fn Runner.handle(edit self, signal: unix.SignalKind) {
+  // A resize only has to end the wait, since each round looks at the window's size.
+  if signal is :winch { return }
   if @outcome.signal is none { @outcome.signal = signal }
   if edit @stop is some(stop) {
     stop.repeat(signal, Clock.monotonic())
