@@ -52,7 +52,11 @@ pub fn Line.clear(edit self) {
   @cursor = 0
 }
 
-pub fn is_blank(cells: [Cell]) -> Bool { cells.all(cell => cell.glyph == ' ') }
+pub fn is_blank(cells: [Cell]) -> Bool {
+  claim result == every cell in cells { cell.glyph == ' ' }
+
+  cells.all(cell => cell.glyph == ' ')
+}
 
 pub fn starts_with(cells: [Cell], prefix: Str) -> Bool {
   var at = 0

@@ -370,7 +370,11 @@ pub fn Stream.catch_up(edit self, now: Duration) {
 
 pub fn Stream.oldest_ready(self) -> read Block? { @ready.blocks.first() }
 
-pub fn Stream.ready_bytes(self) -> Int { @ready.bytes }
+pub fn Stream.ready_bytes(self) -> Int {
+  claim result == @held().size - @held_back().size
+
+  @ready.bytes
+}
 
 // When the lines that are being held back began.
 pub fn Stream.holding_since(self) -> Duration? { @lead?.block.began else @group?.block.began }
