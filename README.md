@@ -51,26 +51,66 @@ The commands write to pipes, so many will drop their colors or buffer their outp
 with `FORCE_COLOR=1` or `PYTHONUNBUFFERED=1`. NOTES.md has the finer rules.
 
 ## What's proved
-- Every command with text ready for the screen has one place in line. Each turn goes to the first in
+**Rows.** These go by a small model of a terminal, src/viewer.stet.
+- Whatever a command writes, a row that's made from it is one line. It shows the command's name, the
+  mark and all of the line's characters, in order, and nothing else.
+- A row leaves no color or attribute behind, and if its name isn't colored it has no escape sequence.
+- No two commands share a name, and each command's process, logs and rows go by the same one.
+
+The proofs start from a line's characters. Decoding the bytes into those, with their colors and
+redraws, is only tested.
+
+**From a pipe to the screen.**
+- Each piece that's read goes once to its own pipe's decoder.
+- A line gets one row at its newline, with its pipe's mark, or a `+` row when it's too long to take
+  more. Waiting never ends a line or changes it, and can only add a `~` row.
+- While rows are held in groups and runs, none is lost, repeated or reordered. When a pipe closes, none
+  stays held back, and a last line with no end is marked `~`, unless it's blank.
+- A command's turns hold its own two pipes' rows, each pipe's in order, and braid's notes about it,
+  and nothing else. They never end inside a row, and a turn that's taken is in the next frame, whole.
+- Every command with text in line for the screen has one place there. Each turn goes to the first in
   line and moves everyone else up, and nobody loses their place however much another command adds.
 - A turn holds one command's oldest blocks of rows, whole and in order, and is at most 8 KiB unless
   it's a single block.
-- The bytes that are counted as waiting in line for a pipe are exactly that pipe's own, with braid's
-  notes counted as errors. Using that count to decide which pipes to read is only tested.
-- Whatever a command writes, a row that's made from it is one line: it ends with a newline, and has no
-  other newline or carriage return.
-- Each piece that's given to a log is passed to its file unchanged, once. A failed write is reported to
-  the caller, and that log is never added to again.
+
+The proofs end at the frame, which is the text to write next. Writing it is only tested. So is when
+things happen: that a pipe does get read, and that held rows are let go after their wait.
+
+**Logs.**
+- All that's read from a pipe is given to that pipe's own NAME.out.log or NAME.err.log, once and in
+  order, and nothing else is. Each piece is passed to the file unchanged.
+- After a failed write, that log is never added to again, so it has no gap. A failed write or read
+  marks the run as incomplete for good. Its exit code is then 3, unless it ends by a signal.
+
+The proofs end at the calls to the system. That a log starts empty, that a pipe is read to its end, and
+that the file then has those bytes, are only tested.
+
+**Memory.**
+- A pipe with 64 KiB of its own rows in line for the screen isn't read until `--grace` is over, and one
+  with 8 MiB is never read.
+- Whatever a pipe is flooded with, and however slow the screen is, its rows that are held or in line
+  come to at most 33 MiB, plus 17 KiB for each character of the padded name. What's kept of an
+  unfinished line or an unfinished escape sequence has a limit too.
+
+That limit is loose, to allow for the longest lines with a new color for each character. It counts bytes
+of text, and leaves out the lists' spare room, braid's notes, the rows at a terminal's bottom and the
+frame that's being written. What the process really takes is only measured.
 
 ## What's only tested
-- That each pipe's bytes reach the right log and the right name, and that a quiet command's pipe is
-  read during a flood. The built program is tested with random bytes, six kinds of flood and a stuck
-  screen, and the simulated one with a failing disk.
+- Decoding, redraws and tabs, and that each character has the color that it would have if its command
+  had the terminal to itself.
+- That the log files have the exact bytes, and that a quiet command's pipe is read during a flood. The
+  built program is tested with random bytes, floods and a stuck screen, and the simulated one with three
+  commands writing at once and with a failing disk.
+- That the built program stays under 32 MiB in each of five costly floods, with a stuck screen.
 - That while one of a command's pipes floods, the other is in line for the screen after its usual wait,
   on a fast, slow or stuck screen.
 - That finished lines are the same whatever the timing, which is compared with a plain model.
 - Which lines stay together, and how long a steady talker is held, for generated text and timing.
-- Recognizing traces, the waits, unfinished lines, redraws, colors, and the rows at a terminal's bottom.
+- Recognizing traces, the waits, and when an unfinished line is shown.
+- That a redraw at a terminal's bottom never erases a finished line or leaves a stale row, for generated
+  text with wide characters, narrow windows and resizes. That's on one simulated terminal. It doesn't
+  cover how others rewrap their rows, or a resize between measuring the window and writing the frame.
 - Stopping and pausing real processes.
 
 That a shown character is never a control character is part of its type, which is checked at run time
