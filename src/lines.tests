@@ -30,6 +30,18 @@ test "a redrawn line collapses to its last state" {
   expect seen("a\u{1b}[60000Cb") == "a b"
 }
 
+test "a redraw at a column collapses, whatever is to its left" {
+  expect seen("Fetching\u{1b}[40G10%\u{1b}[40G20%\u{1b}[40G30%") == "Fetching 30%"
+  expect seen("Loading 🌑\u{8}\u{8}🌒\u{8}\u{8}🌓") == "Loading 🌓"
+  expect seen("進捗 10%\u{1b}[6G20%") == "進捗 20%"
+  expect seen("cafe\u{301} 10%\u{1b}[6G20%") == "cafe\u{301} 20%"
+}
+
+test "a redraw from a saved position collapses" {
+  expect seen("got \u{1b}710%\u{1b}820%\u{1b}830%") == "got 30%"
+  expect seen("got \u{1b}[s10%\u{1b}[u20%\u{1b}[u30%") == "got 30%"
+}
+
 test "tabs line up from the start of the command's text" {
   expect seen("\ta\tbc\td") == "        a       bc      d"
 }
