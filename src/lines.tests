@@ -1,3 +1,4 @@
+import extra/tui
 import ./decoder { Decoder }
 
 // Returns the line that the chunks leave unfinished.
@@ -73,4 +74,49 @@ test "it makes no difference where the reads end" (noise: List<u8>, position: u8
   at = Int(position) % bytes.size
   expect drawn([copy bytes[..at], copy bytes[at..]]) == drawn([bytes])
   expect drawn(bytes.map(byte => List.filled(1, byte))) == drawn([bytes])
+}
+
+table Piece | text: Str {
+  letter    | "x"
+  word      | "abc"
+  wide      | "日"
+  accented  | "e\u{301}"
+  tab       | "\t"
+}
+
+table Move    | sequence: Str {
+  start       | "\r"
+  backspace   | "\u{8}"
+  left        | "\u{1b}[3D"
+  right       | "\u{1b}[5C"
+  column_2    | "\u{1b}[2G"
+  column_5    | "\u{1b}[5G"
+  column_12   | "\u{1b}[12G"
+  erase_rest  | "\u{1b}[K"
+  save        | "\u{1b}7"
+  restore     | "\u{1b}8"
+  save_csi    | "\u{1b}[s"
+  restore_csi | "\u{1b}[u"
+}
+
+type Stroke = write(Piece) | move(Move)
+type Strokes = List<Stroke> where it.size <= 24
+
+// The terminal is told to erase the rest before each write, since a redraw replaces it. Only the
+// words are compared, since a gap is shown as one space.
+test "a line has the words that a terminal would show, however it's redrawn" (strokes: Strokes) {
+  var written = "\u{1b}7", pane = tui.Pane.new(250, 2, 0)
+  for stroke in strokes {
+    bytes = match stroke {
+      :write(piece) => piece.text
+      :move(move) => move.sequence
+    }
+
+    written.add(bytes)
+    _ = pane.push(if stroke is :write(_) { "\u{1b}[K{bytes}" } else { bytes })
+  }
+
+  on_terminal = pane.row(0).map(run => run.text).join("")
+  shown = seen(written)
+  expect shown.words().list() == on_terminal.words().list()
 }
