@@ -38,7 +38,7 @@
 - A command's lines are shown in the order they were read, except that its other pipe's lines come after a group or a run and not inside it, and a flood on one pipe may pass a group on the other.
 - A line that has had its usual wait passes a group on the other pipe if that pipe is flooding: it has 64 KiB waiting for the screen, or its group has reached 8 KiB or comes from a steady talker. It's then behind only what's already waiting for the screen, and the other commands' turns.
 - A flood is slowed, and none of its lines is dropped. A pipe with 64 KiB waiting for the screen isn't read, or logged, until some of that is shown or `--grace` is over. Its waits don't run meanwhile, but the command's other pipe goes on as usual.
-- Text that's written after a carriage return, a backspace or a move left replaces the rest of the line. A move past the end leaves one space.
+- Text that's written after a carriage return, a backspace or a move left replaces the rest of the line. Moves count a terminal's columns, but a move past the end shows as one space. A saved cursor position lasts until its line ends.
 - Colors, attributes, and moves and erasures within the line are understood. Other escape sequences and control characters are dropped, so a display that redraws several lines shows every version.
 - On the screen, tabs become spaces, and bytes that aren't UTF-8 become U+FFFD.
 - An unfinished line that's blank isn't shown.

@@ -97,8 +97,8 @@ of text, and leaves out the lists' spare room, braid's notes, the rows at a term
 frame that's being written. What the process really takes is only measured.
 
 ## What's only tested
-- Decoding, redraws and tabs, and that each character has the color that it would have if its command
-  had the terminal to itself.
+- Decoding, tabs and redraws, whose words are compared with a simulated terminal's, and that each
+  character has the color that it would have if its pipe had the terminal to itself.
 - That the log files have the exact bytes, and that a quiet command's pipe is read during a flood. The
   built program is tested with random bytes, floods and a stuck screen, and the simulated one with three
   commands writing at once and with a failing disk.

@@ -19,6 +19,8 @@ pub type Action =
   | move_to(u16)
   | move_left(u16)
   | move_right(u16)
+  | save_cursor
+  | restore_cursor
   | erase_rest
   | erase_all
 
@@ -73,6 +75,10 @@ fn Decoder.step(edit self, char: Char) -> Action? {
       @parameters.clear()
     }
     :escaped if char is ']' | 'P' | 'X' | '^' | '_' => @state = :string
+    :escaped if char is '7' | '8' => {
+      @state = :text
+      return if char == '7' { :save_cursor } else { :restore_cursor }
+    }
     :escaped | :intermediate if char is ' '..='/' => @state = :intermediate
     :escaped | :intermediate => @state = :text
     :control if char is ' '..='?' => if @parameters.size <= max_parameter_bytes {
@@ -112,6 +118,8 @@ fn Decoder.control_action(edit self, last: Char) -> Action? {
     'C' => :move_right(distance)
     'D' => :move_left(distance)
     'G' => :move_to(distance - 1)
+    's' if @parameters.is_empty() => :save_cursor
+    'u' if @parameters.is_empty() => :restore_cursor
     'K' | 'J' if number == 0 => :erase_rest
     'K' => :erase_all
     else => none

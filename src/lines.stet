@@ -1,4 +1,5 @@
 // The line that a command is writing, which it may redraw any number of times before it ends it.
+import unicode
 import ./decoder { Action, Glyph }
 import ./styles { Style }
 
@@ -6,16 +7,23 @@ const tab_width = 8
 
 pub data Cell { glyph: Glyph, style: Style }
 
-// `cursor` counts characters, and is past the end if the command has moved it there.
-pub type Line { pub readonly cells: List<Cell> = [], cursor: Int = 0 } where cursor >= 0
+// Commands move by a terminal's columns, of which a cell may stand for none, two or a whole gap.
+// So `ends` has the column after each cell, and `cursor` and `saved_cursor` are columns too.
+pub type Line {
+  pub readonly cells: List<Cell> = [],
+  ends: List<Int> = [],
+  cursor: Int = 0,
+  saved_cursor: Int? = none,
+}
+  claim @ends.size == @cells.size and @cursor >= 0 and (@saved_cursor else 0) >= 0
 
 pub fn Line.new() -> Line { Line {} }
 
 // The line's owner decides what to do with a line that has ended, and then clears it.
 pub fn Line.apply(edit self, action: Action, style: Style) {
   // Text that's written at the line's end is added to it, and takes nothing away.
-  claim if action is :print(glyph) and old @cursor == old @cells.size {
-    @cells == old @cells + [Cell { glyph, style }] and @cursor == @cells.size
+  claim if action is :print(glyph) and old @cursor == (old self).width() {
+    @cells == old @cells + [Cell { glyph, style }] and @cursor == @width()
   }
 
   // A tab after a gap adds the most.
@@ -27,8 +35,14 @@ pub fn Line.apply(edit self, action: Action, style: Style) {
     :move_to(column) => @cursor = column
     :move_left(distance) => @cursor = max(@cursor - distance, 0)
     :move_right(distance) => @cursor += distance
-    :erase_rest => @cells.truncate(@cursor)
-    :erase_all | :newline => @clear()
+    :save_cursor => @saved_cursor = @cursor
+    :restore_cursor => @cursor = @saved_cursor else @cursor
+    :erase_rest => @erase_rest()
+    :erase_all => {
+      @cursor = 0
+      @keep(0)
+    }
+    :newline => @clear()
   }
 }
 
@@ -41,15 +55,37 @@ pub spec fn Line.after(self, action: Action, style: Style) -> Line {
 // Unlike on a terminal, a redraw replaces all that was to its right, so "Done" over "Downloading"
 // doesn't leave "Doneloading". A gap becomes one space, so a short sequence can't make a huge line.
 fn Line.print(edit self, cell: Cell) {
-  @cells.truncate(@cursor)
-  if @cursor > @cells.size { @cells.push(Cell { glyph: ' ', style: styles.plain }) }
+  @erase_rest()
+  if @cursor > @width() { @push(Cell { glyph: ' ', style: styles.plain }) }
+  @cursor += unicode.char_width(cell.glyph)
+  @push(cell)
+}
+
+fn Line.width(self) -> Int { @ends.last() else 0 }
+
+// Adds a cell that ends at the cursor.
+fn Line.push(edit self, cell: Cell) {
   @cells.push(cell)
-  @cursor = @cells.size
+  @ends.push(@cursor)
+}
+
+// A wide character or a gap that the cursor is inside goes too.
+fn Line.erase_rest(edit self) {
+  if @cursor >= @width() { return }
+
+  // Characters of no width would otherwise pile up at the line's start.
+  @keep(if @cursor == 0 { 0 } else { @ends.partition_point(end => end <= @cursor) })
+}
+
+fn Line.keep(edit self, count: Size) {
+  @cells.truncate(count)
+  @ends.truncate(count)
 }
 
 pub fn Line.clear(edit self) {
-  @cells.clear()
+  @keep(0)
   @cursor = 0
+  @saved_cursor = none
 }
 
 pub fn is_blank(cells: [Cell]) -> Bool {

@@ -43,6 +43,14 @@ test "a redraw from a saved position collapses" {
   expect seen("got \u{1b}[s10%\u{1b}[u20%\u{1b}[u30%") == "got 30%"
 }
 
+test "a position that was saved on an earlier line erases nothing" {
+  expect seen("\u{1b}7one\ntwo\u{1b}8!") == "two!"
+}
+
+test "a character of no width is redrawn with the rest" {
+  expect seen("\u{200b}10%\r\u{200b}20%") == "\u{200b}20%"
+}
+
 test "tabs line up from the start of the command's text" {
   expect seen("\ta\tbc\td") == "        a       bc      d"
 }
