@@ -132,6 +132,24 @@ test "a trace keeps an indented last line that has no end" {
   expect stream.blocks_at(100ms) == ["a | Error\na ~   at f\n"]
 }
 
+test "a trace waits for a frame that has begun" {
+  var stream = new_stream()
+  stream.push("Error\n", 0ms)
+  expect stream.blocks_at(100ms) == []
+  stream.push("  at", 150ms)
+  expect stream.blocks_at(269ms) == []
+  stream.push(" f\n", 270ms)
+  expect stream.blocks_at(1s) == ["a | Error\na |   at f\n"]
+}
+
+test "a line doesn't wait for a later one that has begun and doesn't continue it" {
+  var stream = new_stream()
+  stream.push("one\n", 0ms)
+  expect stream.blocks_at(100ms) == []
+  stream.push(each("two", "\r"), 150ms)
+  expect stream.blocks_at(200ms) == ["a | one\n"]
+}
+
 test "runs that continuations chain together aren't held without end" {
   var stream = new_stream(), shown = List<Text>()
   for tick in 0..=4 {
