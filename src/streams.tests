@@ -286,3 +286,30 @@ test "a steady talker is never held back for longer than the wait" (passages: Pa
 
   expect play(talk).all(line => line.released - line.arrived <= 200ms)
 }
+
+type Pause = Int where 0 <= it < 200
+
+// A frame that begins so many milliseconds after the last one, and is written in two parts.
+data SlowFrame { pause: Pause, first_bytes: u8, pause_inside: Pause }
+
+type SlowFrames = List<SlowFrame> where it.size <= 5
+
+test "a trace with no silence of the wait is one block, wherever its writes end" (
+  frames: SlowFrames,
+  previews: Previews,
+) {
+  var stream = Stream.new(rows.labels(["a"], false)[0], :output, 200ms, previews), now = 0s
+  stream.push("Error\n", now)
+  line = "  at f\n"
+  for frame in frames {
+    at = 1 + frame.first_bytes % line.size
+    for (pause, part) in [(frame.pause, line[..at]), (frame.pause_inside, line[at..])] {
+      if part.is_empty() { continue }
+      now += 1ms * pause
+      expect stream.blocks_at(now) == []
+      stream.push(part, now)
+    }
+  }
+
+  expect stream.blocks_at(now + 200ms) == ["a | Error\n" + "a |   at f\n".repeat(frames.size)]
+}
