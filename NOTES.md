@@ -31,7 +31,7 @@
 - Each pipe remembers its own color.
 - Everything that's shown goes to standard output, including the commands' errors.
 - Indented and blank lines stay with the line above, and so do `Caused by:`, `stack backtrace:`, the end and the chain of a Python trace, and a Go goroutine's frames.
-- Such a group is cut after a silence of `--wait`, after ten times `--wait` in all, or at 256 KiB of rows.
+- Such a group is cut after a silence of `--wait`, when one of its lines has been unfinished for that long, after ten times `--wait` in all, or at 256 KiB of rows.
 - When such a line joins one run of lines to the next, they're held together. The earlier lines go once they've waited `--wait` and the pipe speaks again after a pause, or at 256 KiB of rows.
 - An unfinished line that begins within 10 ms of the line before it stays with that line too, except at a terminal's bottom.
 - Lines that are more than 10 ms apart count as one run if braid was too busy to look at their pipe in between.

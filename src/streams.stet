@@ -304,10 +304,9 @@ fn Stream.release_unfinished(edit self, now: Duration) {
   row = @label.row(:unfinished, @line.cells)
   spec made = Made { mark: :unfinished, cells: @line.cells, row: row.bytes }
   preview = Preview { cells: @line.cells, at: @clock(now) }
-  is_in_run = @tail_began() is not none
-  if edit @group is some(group)
-      and group.block.text.size + row.size <= max_group_bytes
-      and (is_in_run or group.trace.continued_by(@line.cells) is not none) {
+  if @tail_began() is not none
+      and edit @group is some(group)
+      and group.block.text.size + row.size <= max_group_bytes {
     group.block.text.add(row)
   } else {
     @release_group()
@@ -319,10 +318,12 @@ fn Stream.release_unfinished(edit self, now: Duration) {
   @release_group()
 }
 
-// When the unfinished line began, if that was in the group's run. It's then a report's last line.
+// When the unfinished line began, if it belongs with the group by its timing or by its text so far.
 fn Stream.tail_began(self) -> Duration? {
   began = try @changed
-  if began - (try @group).grew <= max_run_gap { began } else { none }
+  group = try @group
+  is_continuation = not @line.cells.is_empty() and group.trace.continued_by(@line.cells) is not none
+  if is_continuation or began - group.grew <= max_run_gap { began } else { none }
 }
 
 fn Stream.group_due(self) -> Duration? {
