@@ -153,6 +153,24 @@ def test_pause_and_continue():
     assert runner.communicate(timeout=20)[0] == b"a * ended by SIGTERM\n"
 
 
+def test_pause_during_a_stop():
+    """Pauses for longer than the whole stop may take. The command cleans up when it's told to."""
+    clean_up = "echo $$ > pid; until [ -e resumed ]; do sleep 0.02; done; echo bye; exit 0"
+    stray = "setsid sh -c 'echo $$ > pid; exec sleep 60' > /dev/null 2>&1"
+    runner = start("--grace=3s", f"a: trap '{clean_up}' INT; {stray} & wait")
+    stray_pid = take_pid("pid")
+    runner.send_signal(signal.SIGINT)
+    take_pid("pid")
+    runner.send_signal(signal.SIGTSTP)
+    wait_until(lambda: state(runner.pid) == "T")
+    time.sleep(6.5)
+    Path("resumed").touch()
+    runner.send_signal(signal.SIGCONT)
+    shown = runner.communicate(timeout=20)
+    assert shown == (b"a | bye\na * exited with 0\n", b""), shown
+    assert is_gone(stray_pid)
+
+
 for name, test in list(globals().items()):
     if name.startswith("test_"):
         test()
