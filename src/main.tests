@@ -183,6 +183,35 @@ test "a command that ignores the signal is killed after the grace period" {
   })
 }
 
+type Tenths = Int where 0 <= it < 100
+
+// Ctrl-Z pauses the commands too. SIGSTOP holds up only the runner, as a slow disk would.
+test "however a stop is held up, it still kills the command, and shows and logs all of it" (
+  is_ctrl_z: Bool,
+  before: Tenths,
+  held_up: Tenths,
+) {
+  with_tool(() => {
+    Exec.register("/bin/sh", Script { steps: [:stdout("half"), :sleep(1h)], ignores_signals: true })
+    process = start_command("--grace 2s a")
+    wait(1s)
+    process.signal(:int)
+    wait(10ms + 19ms * before)
+    if is_ctrl_z {
+      // The simulator doesn't pause a process that signals itself, so SIGSTOP does that for it.
+      process.signal(:tstp)
+      wait(1ms)
+    }
+
+    process.signal(:stop)
+    wait(100ms + 100ms * held_up)
+    process.signal(:cont)
+    if is_ctrl_z { expect process.wait_for_exit(1900ms - 19ms * before) is none }
+    expect process.wait_for_exit(3s) == 130
+    expect process.stdout() == "a ~ half\na * ended by SIGKILL\n" and process.stderr() == ""
+  })
+}
+
 test "a reader that goes away stops the commands" {
   with_tool(() => {
     script("a", [:sleep(1s), :stdout("one\n"), :sleep(1h)])
