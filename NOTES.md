@@ -50,4 +50,5 @@
 - SIGINT, SIGTERM, SIGHUP and SIGQUIT are passed on to each command's process group. If the screen is lost, they get SIGTERM.
 - When `--grace` is over, those groups are killed, along with processes that left them. One that had already detached itself is out of reach, and is reported if it holds a pipe.
 - A screen that's still behind 3 s after that is given up on.
+- A pause by Ctrl-Z doesn't count toward `--grace`. After `--grace`, neither does time in which braid is held up count toward giving up.
 - If braid itself gets SIGKILL, only each command's shell is killed with it.

@@ -105,6 +105,7 @@ fn Runner.run_with_pauses(edit self, signals: SignalQueue) {
     tasks.limit_waits(time_to_erase, () => @erase_footer())
     processes.pause_self()
     @signal_all(:cont)
+    if edit @stop is some(stop) { stop.resume(Clock.monotonic()) }
   }
 }
 
@@ -123,7 +124,7 @@ fn Runner.run_rounds(edit self, signals: SignalQueue, pauses: SignalQueue) -> Br
     @screen.pass_time(now - last_round)
     last_round = now
 
-    phase = @stop.map(stop => stop.phase(now))
+    phase: Phase? = if edit @stop is some(stop) { stop.begin_round(now) } else { none }
     for job in 0..@running.size { @tend(job, phase) }
     if phase is some(:killing) { processes.kill_orphans() }
     @screen.catch_up()

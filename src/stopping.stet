@@ -6,28 +6,52 @@ const echo_time = 200ms
 const time_to_die = 1s
 const time_to_show = 3s
 
+// After the grace period, a slow round counts as no more than this, so that no phase is skipped.
+const max_round_time = 100ms
+
 // - `asking`: the commands have been signaled, and may clean up.
 // - `killing`: they are killed, and their pipes are emptied even if the screen is behind.
 // - `abandoning`: a pipe that's still open is held by a process that's out of reach.
 // - `leaving`: the screen is stuck.
 pub type Phase = asking | killing | abandoning | leaving
 
-pub type Stop { began: MonotonicTime, kill_at: MonotonicTime }
+// `overtime` is the time that has counted since the grace period ended.
+pub type Stop {
+  began: MonotonicTime,
+  last_round: MonotonicTime,
+  grace_left: Duration,
+  overtime: Duration = 0s,
+}
+  claim @grace_left <= 0s or @overtime == 0s
 
 pub fn Stop.new(now: MonotonicTime, grace: Duration) -> Stop {
-  Stop { began: now, kill_at: now + grace }
+  Stop { began: now, last_round: now, grace_left: grace }
 }
 
 // A second Ctrl-C ends the grace period. Supervisors and terminals repeat other signals by
 // themselves.
 pub fn Stop.repeat(edit self, signal: unix.SignalKind, now: MonotonicTime) {
-  if signal is :int and now - @began >= echo_time { @kill_at = min(@kill_at, now) }
+  if signal is :int and now - @began >= echo_time { @grace_left = 0s }
 }
 
-pub fn Stop.phase(self, now: MonotonicTime) -> Phase {
-  if now < @kill_at { return :asking }
-  if now < @kill_at + time_to_die { return :killing }
-  if now < @kill_at + time_to_show { :abandoning } else { :leaving }
+// Leaves out the time since the last round, in which the commands were paused and couldn't clean
+// up.
+pub fn Stop.resume(edit self, now: MonotonicTime) { @last_round = now }
+
+pub fn Stop.begin_round(edit self, now: MonotonicTime) -> Phase {
+  // Nothing is killed until the grace period has been used up.
+  claim (result is :asking) == (old @grace_left > max(now - old @last_round, 0s))
+
+  // However long the runner is held up, it kills for ten rounds before it gives up on anything.
+  claim @overtime <= old @overtime + 100ms
+  claim (result is :abandoning | :leaving) == (@overtime >= 1s)
+
+  elapsed = max(now - @last_round, 0s)
+  @last_round = now
+  if @grace_left > 0s { @grace_left -= elapsed } else { @overtime += min(elapsed, max_round_time) }
+  if @grace_left > 0s { return :asking }
+  if @overtime < time_to_die { return :killing }
+  if @overtime < time_to_show { :abandoning } else { :leaving }
 }
 
 test "only a second Ctrl-C cuts the grace period short" {
@@ -35,8 +59,11 @@ test "only a second Ctrl-C cuts the grace period short" {
   var stop = Stop.new(start, 5s)
   stop.repeat(:int, start + 50ms)
   stop.repeat(:term, start + 1s)
-  expect [4s, 5s, 6s, 8s].map(time => stop.phase(start + time))
-    == [Phase.asking, :killing, :abandoning, :leaving]
+
+  var left_alone = copy stop, phases = List<Phase>()
+  for tick in 0..=800 { phases.push(left_alone.begin_round(start + 10ms * tick)) }
+  expect Phase.all.map(phase => phases.find(phase) else -1) == [0, 500, 600, 800]
+
   stop.repeat(:int, start + 2s)
-  expect stop.phase(start + 2s) == :killing
+  expect stop.begin_round(start + 2s) == :killing
 }
