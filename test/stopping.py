@@ -171,6 +171,18 @@ def test_pause_during_a_stop():
     assert is_gone(stray_pid)
 
 
+def test_reader_that_is_a_child_is_left_alone():
+    """`braid > >(tee file)` makes the reader braid's own child, as any `exec braid` may."""
+    reader = "{ cat; sleep 0.2; echo finished; }"
+    stubborn = "a: trap '' TERM; echo $$ > pid; sleep 60"
+    shell = ["bash", "-c", f'exec "$@" > >({reader})', "bash", PROGRAM, "--grace=100ms", stubborn]
+    runner = subprocess.Popen(shell, stdout=subprocess.PIPE)
+    take_pid("pid")
+    runner.terminate()
+    shown = runner.communicate(timeout=20)[0]
+    assert shown == b"a * ended by SIGKILL\nfinished\n", shown
+
+
 for name, test in list(globals().items()):
     if name.startswith("test_"):
         test()
