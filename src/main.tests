@@ -212,6 +212,41 @@ test "however a stop is held up, it still kills the command, and shows and logs 
   })
 }
 
+type Few = Size where it <= 3
+type StopCause = int | term | hup | quit | lost_screen
+
+// An inherited child is one from before `exec braid`. A stray is one that a dying command leaves.
+test "a stop kills all that the commands leave, and neither signals nor waits for anything else" (
+  cause: StopCause,
+  inherited: Few,
+  strays: Few,
+) {
+  with_tool(() => {
+    for at in 0..inherited {
+      Exec.orphans.push(exec.Orphan { pid: 9000 + at, is_running: true })
+    }
+
+    steps: List<ScriptStep> = [:sleep(900ms), :stdout("hi\n"), :sleep(2s)]
+    Exec.register("/bin/sh", Script { steps, ignores_signals: true })
+    process = start_command("--grace 10s a")
+    wait(1s)
+    match cause {
+      :int => process.signal(:int)
+      :term => process.signal(:term)
+      :hup => process.signal(:hup)
+      :quit => process.signal(:quit)
+      :lost_screen => process.close_output()
+    }
+
+    wait(1s)
+    stray_pids = List.filled_by(strays, at => 9100 + at)
+    for pid in stray_pids { Exec.orphans.push(exec.Orphan { pid, is_running: true }) }
+    expect (process.wait_for_exit(8s) is none) == (strays > 0)
+    expect process.wait_for_exit(1.5s) is not none
+    expect Exec.signal_adopted.calls.map(call => call.args.pid) == stray_pids
+  })
+}
+
 test "a reader that goes away stops the commands" {
   with_tool(() => {
     script("a", [:sleep(1s), :stdout("one\n"), :sleep(1h)])
