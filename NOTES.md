@@ -49,6 +49,7 @@
 - A log that can't be written ends there. The screen says so at once, and the commands go on. Logs aren't synced, so a power cut can lose their ends.
 - SIGINT, SIGTERM, SIGHUP and SIGQUIT are passed on to each command's process group. If the screen is lost, they get SIGTERM.
 - When `--grace` is over, those groups are killed, along with processes that left them. One that had already detached itself is out of reach, and is reported if it holds a pipe.
+- A child that braid inherited, such as the reader in `braid … > >(tee file)`, is neither signaled nor waited for. A process that such a child orphans during a stop is taken for a command's.
 - A screen that's still behind 3 s after that is given up on.
 - A pause by Ctrl-Z doesn't count toward `--grace`. After `--grace`, neither does time in which braid is held up count toward giving up.
 - If braid itself gets SIGKILL, only each command's shell is killed with it.

@@ -128,16 +128,28 @@ pub fn Running.ending(self) -> Ending? {
 // later.
 pub fn Running.signal(self, kind: unix.SignalKind) { _ = Exec.signal(@child, kind, true) }
 
+// The processes that this program has adopted. `inherited` has the children that it had before,
+// such as the reader in `braid … > >(tee file)`. Nothing collects those, so their numbers last.
+pub type Orphans { inherited: List<Int> }
+
 // From now on, a process whose parent dies becomes this program's child. That finds the ones that
-// left their command's group, as those under `timeout` do. Without /proc, only the groups are
-// reached.
-pub fn adopt_orphans() { _ = Exec.adopt_orphans() }
+// left their command's group, as those under `timeout` do. Returns none without /proc, and then
+// only the groups are reached.
+pub fn Orphans.adopt() -> Orphans? {
+  _ = Exec.adopt_orphans()
+  :ok(inherited) = Exec.adopted() else return none
+  Orphans { inherited }
+}
 
-pub fn has_orphans() -> Bool { Exec.adopted() is :ok(pids) and not pids.is_empty() }
+fn Orphans.running(self) -> List<Int> {
+  :ok(pids) = Exec.adopted() else return []
+  pids.filter(pid => not @inherited.has(pid))
+}
 
-pub fn kill_orphans() {
-  :ok(pids) = Exec.adopted() else return
-  for pid in pids { _ = Exec.signal_adopted(pid, :kill) }
+pub fn Orphans.are_running(self) -> Bool { not @running().is_empty() }
+
+pub fn Orphans.kill(self) {
+  for pid in @running() { _ = Exec.signal_adopted(pid, :kill) }
 }
 
 // Returns when this program is continued. Unlike SIGSTOP, SIGTSTP does nothing if there's no shell

@@ -7,7 +7,7 @@ import tasks
 import unix
 import ./commands { Job }
 import ./logs { JobLogs, LogFile }
-import ./processes { Ending, Running }
+import ./processes { Ending, Orphans, Running }
 import ./screen { Screen }
 import ./stopping { Phase, Stop }
 import ./streams { Source }
@@ -36,6 +36,7 @@ type Runner {
   screen: Screen,
   grace: Duration,
   stop: Stop? = none,
+  orphans: Orphans? = none,
   outcome: Outcome = Outcome {},
 }
   // A job's process, its logs and its rows on the screen all have the job's own position.
@@ -126,7 +127,7 @@ fn Runner.run_rounds(edit self, signals: SignalQueue, pauses: SignalQueue) -> Br
 
     phase: Phase? = if edit @stop is some(stop) { stop.begin_round(now) } else { none }
     for job in 0..@running.size { @tend(job, phase) }
-    if phase is some(:killing) { processes.kill_orphans() }
+    if phase is some(:killing) and @orphans is some(orphans) { orphans.kill() }
     @screen.catch_up()
     @show()
     if @is_over(phase) { return :over }
@@ -139,7 +140,7 @@ fn Runner.run_rounds(edit self, signals: SignalQueue, pauses: SignalQueue) -> Br
 fn Runner.is_over(self, phase: Phase?) -> Bool {
   if phase is some(:leaving) { return true }
   if @running.any(process => process is not none) or writer.state() is :writing { return false }
-  not (phase is some(:asking | :killing) and processes.has_orphans())
+  not (phase is some(:asking | :killing) and @orphans is some(orphans) and orphans.are_running())
 }
 
 fn Runner.handle(edit self, signal: unix.SignalKind) {
@@ -155,7 +156,7 @@ fn Runner.handle(edit self, signal: unix.SignalKind) {
 
 fn Runner.begin_stop(edit self, signal: unix.SignalKind) {
   @stop = Stop.new(Clock.monotonic(), @grace)
-  processes.adopt_orphans()
+  @orphans = Orphans.adopt()
   @signal_all(signal)
   @signal_all(:cont)  // A command that's paused can't act on the signal.
 }
