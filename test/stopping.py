@@ -4,6 +4,7 @@ import contextlib
 import os
 import signal
 import subprocess
+import sys
 import time
 from pathlib import Path
 
@@ -24,12 +25,12 @@ def wait_until(condition):
         time.sleep(0.01)
 
 
-def take_pid(name):
+def take_number(name):
     path = Path(name)
     wait_until(lambda: path.exists() and path.read_text().endswith("\n"))
-    pid = int(path.read_text())
+    number = int(path.read_text())
     path.unlink()
-    return pid
+    return number
 
 
 def state(pid):
@@ -47,7 +48,7 @@ def test_last_words_are_kept():
     for kind in signal.SIGINT, signal.SIGTERM, signal.SIGHUP:
         trap = f"trap 'sleep 0.2; echo bye; exit 0' {kind.name[3:]}"
         runner = start(f"a: exec 2>/dev/null; {trap}; echo $$ > pid; while :; do sleep 0.1; done")
-        take_pid("pid")
+        take_number("pid")
         runner.send_signal(kind)
         assert runner.communicate(timeout=20) == (b"a | bye\na * exited with 0\n", b"")
         assert runner.returncode == -kind
@@ -61,7 +62,7 @@ def test_stubborn_and_stray_processes_are_killed():
         "stray: setsid sh -c 'echo $$ > pid2; exec sleep 60' > /dev/null 2>&1 & wait",
         "background: sleep 60 & echo $! > pid3",
     )
-    pids = [take_pid(name) for name in ("pid1", "pid2", "pid3")]
+    pids = [take_number(name) for name in ("pid1", "pid2", "pid3")]
     runner.terminate()
     runner.communicate(timeout=20)
     assert all(is_gone(pid) for pid in pids)
@@ -69,9 +70,9 @@ def test_stubborn_and_stray_processes_are_killed():
 
 def test_second_interrupt_kills():
     runner = start("--grace=1h", "a: trap 'echo $$ > pid' INT; echo $$ > pid; sleep 60; sleep 60")
-    take_pid("pid")
+    take_number("pid")
     runner.send_signal(signal.SIGINT)
-    take_pid("pid")
+    take_number("pid")
     time.sleep(0.3)
     runner.send_signal(signal.SIGINT)
     assert runner.communicate(timeout=20)[0] == b"a * ended by SIGKILL\n"
@@ -79,7 +80,7 @@ def test_second_interrupt_kills():
 
 def test_unreachable_process_is_reported():
     runner = start("--grace=0s", "a: (setsid sleep 60 & echo $! > daemon); mv daemon pid")
-    pid = take_pid("pid")
+    pid = take_number("pid")
     try:
         runner.terminate()
         out, errors = runner.communicate(timeout=20)
@@ -93,7 +94,7 @@ def test_unreachable_flood_does_not_fill_memory():
     """Once the grace period is over, a pipe is read even if the screen is behind."""
     detach = "(setsid timeout 60 yes & echo $! > daemon); mv daemon pid"
     runner = start("--grace=0s", f"a-command-with-a-long-name: {detach}")
-    pid = take_pid("pid")
+    pid = take_number("pid")
     try:
         runner.terminate()
         while runner.stdout.read(1 << 16):
@@ -119,9 +120,49 @@ def test_full_pipe_is_logged_behind_a_stuck_screen():
     assert runner.stderr.read() == b""
 
 
+# Fills its output pipe, at the given size, with copies of a text, and says how many it wrote.
+FILL_PIPE = """
+import fcntl, os, sys, time
+name, size, text = sys.argv[1], int(sys.argv[2]), bytes.fromhex(sys.argv[3])
+fcntl.fcntl(1, fcntl.F_SETPIPE_SZ, size)
+os.set_blocking(1, False)
+written = 0
+try:
+    while written < 2 * size:
+        written += os.write(1, text * (4096 // len(text)))
+except BlockingIOError:
+    pass
+with open(f"{name}.count", "w") as count:
+    print(written // len(text), file=count)
+time.sleep(60)
+"""
+
+
+def check_full_pipes_are_logged(pipes, stdout):
+    """Each pipe is a command's name, `out` or `err`, a size and the text that fills it."""
+    Path("fill.py").write_text(FILL_PIPE)
+    commands = [
+        f"{name}: exec '{sys.executable}' fill.py {name} {size} {text.hex()}"
+        + (" >&2" if source == "err" else "")
+        for name, source, size, text in pipes
+    ]
+    runner = start("--grace=0s", "--color=always", *commands, stdout=stdout)
+    counts = [take_number(f"{name}.count") for name, *_ in pipes]
+    runner.terminate()
+    assert runner.wait(timeout=60) == -signal.SIGTERM
+    for (name, source, _, text), count in zip(pipes, counts):
+        kept = Path(f"braid-logs/{name}.{source}.log").read_bytes()
+        assert kept == text * count, (name, len(kept), len(text) * count)
+    assert runner.stderr.read() == b""
+
+
+def test_largest_pipe_is_logged_behind_a_stuck_screen():
+    check_full_pipes_are_logged([("a-command", "out", 1 << 20, b"\n")], subprocess.PIPE)
+
+
 def test_stuck_screen_does_not_block_a_stop():
     runner = start("--grace=100ms", "loud: yes", "shy: sleep 0.5; echo hi; echo $$ > pid; sleep 60")
-    pid = take_pid("pid")
+    pid = take_number("pid")
     wait_until(lambda: Path("braid-logs/shy.out.log").read_text() == "hi\n")
     runner.terminate()
     assert runner.wait(timeout=20) == -signal.SIGTERM
@@ -130,7 +171,7 @@ def test_stuck_screen_does_not_block_a_stop():
 
 def test_lost_screen_stops_the_commands():
     runner = start("loud: yes", "shy: echo $$ > pid; sleep 60")
-    pid = take_pid("pid")
+    pid = take_number("pid")
     runner.stdout.close()
     assert runner.wait(timeout=20) == 141
     assert is_gone(pid)
@@ -143,7 +184,7 @@ def test_lost_screen_stops_the_commands():
 
 def test_pause_and_continue():
     runner = start("a: echo $$ > pid; exec sleep 60")
-    pid = take_pid("pid")
+    pid = take_number("pid")
     for _ in range(2):
         runner.send_signal(signal.SIGTSTP)
         wait_until(lambda: state(runner.pid) == "T" and state(pid) == "T")
@@ -158,9 +199,9 @@ def test_pause_during_a_stop():
     clean_up = "echo $$ > pid; until [ -e resumed ]; do sleep 0.02; done; echo bye; exit 0"
     stray = "setsid sh -c 'echo $$ > pid; exec sleep 60' > /dev/null 2>&1"
     runner = start("--grace=3s", f"a: trap '{clean_up}' INT; {stray} & wait")
-    stray_pid = take_pid("pid")
+    stray_pid = take_number("pid")
     runner.send_signal(signal.SIGINT)
-    take_pid("pid")
+    take_number("pid")
     runner.send_signal(signal.SIGTSTP)
     wait_until(lambda: state(runner.pid) == "T")
     time.sleep(6.5)
@@ -177,7 +218,7 @@ def test_reader_that_is_a_child_is_left_alone():
     stubborn = "a: trap '' TERM; echo $$ > pid; sleep 60"
     shell = ["bash", "-c", f'exec "$@" > >({reader})', "bash", PROGRAM, "--grace=100ms", stubborn]
     runner = subprocess.Popen(shell, stdout=subprocess.PIPE)
-    take_pid("pid")
+    take_number("pid")
     runner.terminate()
     shown = runner.communicate(timeout=20)[0]
     assert shown == b"a * ended by SIGKILL\nfinished\n", shown
