@@ -1,6 +1,7 @@
 #!/usr/bin/env python3
 """Stops the built program in each way, and checks that no command's process outlives it."""
 import contextlib
+import itertools
 import os
 import signal
 import subprocess
@@ -158,6 +159,14 @@ def check_full_pipes_are_logged(pipes, stdout):
 
 def test_largest_pipe_is_logged_behind_a_stuck_screen():
     check_full_pipes_are_logged([("a-command", "out", 1 << 20, b"\n")], subprocess.PIPE)
+
+
+def test_any_full_pipe_is_logged_at_a_stop():
+    """What a pipe's bytes cost to show, and how fast the screen is, mustn't matter to its log."""
+    kinds = list(itertools.product(["out", "err"], [64 << 10, 1 << 20], [b"\n", b"\t\t", b"text\n"]))
+    for width, stdout in (3, subprocess.PIPE), (200, subprocess.PIPE), (200, subprocess.DEVNULL):
+        pipes = [(f"{at:0{width}}", *kind) for at, kind in enumerate(kinds)]
+        check_full_pipes_are_logged(pipes, stdout)
 
 
 def test_stuck_screen_does_not_block_a_stop():
