@@ -8,10 +8,6 @@
 - **Can a pause be seen in a pipe that isn't being read?** No, since a pipe keeps no times. If a
   command's pipe is 64 KiB ahead of the screen for the whole of a pause, the report after it counts as
   part of the flood, and can be parted at the flood's next 8 KiB. Its indented lines still stay together.
-- **Which gives way at a stop, a command's last words or my memory?** Once `--grace` is over, a pipe is
-  read even if the screen is behind, and a process that's out of reach can flood it. Memory wins at 8 MiB
-  of waiting rows. That's room for a usual 64 KiB pipe that's full of blank lines, under a name of 80
-  characters. If more is left, and the screen doesn't take it within a second, the log is reported as incomplete.
 
 ## Rules that must always hold
 1. No line on my screen holds text from two commands, and each line says whose it is.
@@ -37,7 +33,7 @@
 - Lines that are more than 10 ms apart count as one run if braid was too busy to look at their pipe in between.
 - A command's lines are shown in the order they were read, except that its other pipe's lines come after a group or a run and not inside it, and a flood on one pipe may pass a group on the other.
 - A line that has had its usual wait passes a group on the other pipe if that pipe is flooding: it has 64 KiB waiting for the screen, or its group has reached 8 KiB or comes from a steady talker. It's then behind only what's already waiting for the screen, and the other commands' turns.
-- A flood is slowed, and none of its lines is dropped. A pipe with 64 KiB waiting for the screen isn't read, or logged, until some of that is shown or `--grace` is over. Its waits don't run meanwhile, but the command's other pipe goes on as usual.
+- A flood is slowed, and none of its lines is dropped until a stop's `--grace` is over. A pipe with 64 KiB waiting for the screen isn't read, or logged, until some of that is shown or `--grace` is over. Its waits don't run meanwhile, but the command's other pipe goes on as usual.
 - Text that's written after a carriage return, a backspace or a move left replaces the rest of the line. Moves count a terminal's columns, but a move past the end shows as one space. A saved cursor position lasts until its line ends.
 - Colors, attributes, and moves and erasures within the line are understood. Other escape sequences and control characters are dropped, so a display that redraws several lines shows every version.
 - On the screen, tabs become spaces, and bytes that aren't UTF-8 become U+FFFD.
@@ -50,6 +46,7 @@
 - SIGINT, SIGTERM, SIGHUP and SIGQUIT are passed on to each command's process group. If the screen is lost, they get SIGTERM.
 - When `--grace` is over, those groups are killed, along with processes that left them. One that had already detached itself is out of reach, and is reported if it holds a pipe.
 - A child that braid inherited, such as the reader in `braid … > >(tee file)`, is neither signaled nor waited for. A process that such a child orphans during a stop is taken for a command's.
-- A screen that's still behind 3 s after that is given up on.
+- For a second after that, pipes are read until 8 MiB of their rows are waiting. What's left in one then, up to Linux's usual limit of 1 MiB, goes only to its log, and a note says so.
+- A screen that's still behind 3 s after `--grace` is given up on.
 - A pause by Ctrl-Z doesn't count toward `--grace`. After `--grace`, neither does time in which braid is held up count toward giving up.
 - If braid itself gets SIGKILL, only each command's shell is killed with it.

@@ -61,7 +61,8 @@ The proofs start from a line's characters. Decoding the bytes into those, with t
 redraws, is only tested.
 
 **From a pipe to the screen.**
-- Each piece that's read goes once to its own pipe's decoder.
+- Each piece that's read goes once to its own pipe's decoder, except for what's still in a pipe when
+  a stop gives up on it, which is only logged.
 - A line gets one row at its newline, with its pipe's mark, or a `+` row when it's too long to take
   more. Waiting never ends a line or changes it, and can only add a `~` row.
 - While rows are held in groups and runs, none is lost, repeated or reordered. When a pipe closes, none
@@ -87,7 +88,7 @@ that the file then has those bytes, are only tested.
 
 **Memory.**
 - A pipe with 64 KiB of its own rows in line for the screen isn't read until `--grace` is over, and one
-  with 8 MiB is never read.
+  with 8 MiB is read only for its log.
 - Whatever a pipe is flooded with, and however slow the screen is, its rows that are held or in line
   come to at most 33 MiB, plus 17 KiB for each character of the padded name. What's kept of an
   unfinished line or an unfinished escape sequence has a limit too.

@@ -7,7 +7,7 @@ import tasks
 import unix
 import ./commands { Job }
 import ./logs { JobLogs, LogFile }
-import ./processes { Ending, Orphans, Running }
+import ./processes { Ending, Orphans, Read, Running }
 import ./screen { Screen }
 import ./stopping { Phase, Stop }
 import ./streams { Source }
@@ -18,6 +18,9 @@ const poll_interval = 10ms
 
 // How long Ctrl-Z may wait for the footer to be erased.
 const time_to_erase = 200ms
+
+// The largest pipe that Linux gives a user, unless it's configured otherwise.
+const max_pipe_bytes = 1 << 20
 
 pub data Outcome {
   has_failed_command: Bool = false,
@@ -73,8 +76,9 @@ pub fn run(jobs: [Job], take logs: List<JobLogs>, take screen: Screen, grace: Du
   // There's no other way from a pipe to a file or the screen.
   claim never uses network.io except [Running.read]
   claim never uses files except [LogFile.add, processes.start]
-  claim never uses Running.read except [Runner.read]
-  claim never uses LogFile.add except [Runner.read]
+  claim never uses Running.read except [Runner.read_and_log]
+  claim never uses LogFile.add except [Runner.read_and_log]
+  claim never uses Runner.read_and_log except [Runner.read, Runner.log_rest]
   claim never uses Screen.push except [Runner.read]
 
   var runner = Runner { jobs: proof_only(jobs), logs, screen, grace }
@@ -173,18 +177,22 @@ fn Runner.tend(edit self, job: Size, phase: Phase?) {
     runner.screen.has_room(read_job, source) or phase is some(:killing | :abandoning | :leaving)
   }
 
+  // Nothing is kept from the screen until the command is about to be given up on.
+  claim before Runner.log_rest(_, _, _) { phase is some(:abandoning | :leaving) }
+
+  is_giving_up = phase is some(:abandoning | :leaving)
   is_past_grace = phase is not none and phase is not some(:asking)
   if is_past_grace and @running[job] is some(process) { process.signal(:kill) }
   for source in Source.all {
     // A process that can't be killed may flood for as long as its pipe is read.
-    if @screen.is_full(job, source) { continue }
-    if is_past_grace or @screen.has_room(job, source) { @read(job, source) }
+    may_read = not @screen.is_full(job, source) and (is_past_grace or @screen.has_room(job, source))
+    if is_giving_up { @log_rest(job, source) } else if may_read { @read(job, source) }
   }
 
   process = @running[job] else return
   if process.ending() is some(ending) {
     @end(job, ending)
-  } else if phase is some(:abandoning | :leaving) {
+  } else if is_giving_up {
     for source in Source.all { @screen.close(job, source) }
     @report_incomplete_log(job, "its pipes are still open")
     @end(job, :abandoned)
@@ -201,14 +209,31 @@ fn Runner.read(edit self, job: Size, source: Source) {
 
   claim Screen.push.calls.size == if Running.read returned :bytes(_) { 1 } else { 0 }
 
+  if @read_and_log(job, source) is :bytes(bytes) { @screen.push(job, source, bytes) }
+}
+
+// Empties a pipe into its log alone, which takes no memory and no room on the screen.
+fn Runner.log_rest(edit self, job: Size, source: Source) {
+  var logged = 0
+  while logged <= max_pipe_bytes and @read_and_log(job, source) is :bytes(bytes) {
+    logged += bytes.size
+  }
+
+  if logged > 0 {
+    @screen.close(job, source)
+    @screen.notice(job, "the rest of its {source.name} stream is only in its log")
+  }
+}
+
+fn Runner.read_and_log(edit self, job: Size, source: Source) -> Read {
   // If a piece is lost, the outcome says so.
   claim if LogFile.add failed or Running.read returned :broken { @outcome.has_incomplete_log }
 
-  edit process = @running[job] else return
-  match process.read(source) {
+  edit process = @running[job] else return :nothing
+  piece = process.read(source)
+  match piece {
     :bytes(bytes) => {
       @logs[job].of(source).add(bytes) catch e { @report_incomplete_log(job, "{e}") }
-      @screen.push(job, source, bytes)
     }
     :nothing => {}
     :closed => @screen.close(job, source)
@@ -217,6 +242,8 @@ fn Runner.read(edit self, job: Size, source: Source) {
       @report_incomplete_log(job, "its pipe couldn't be read")
     }
   }
+
+  piece
 }
 
 fn Runner.report_incomplete_log(edit self, job: Size, reason: Str) {

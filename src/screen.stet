@@ -107,7 +107,7 @@ pub fn Screen.has_room(self, job: Size, source: Source) -> Bool {
   @turns.waiting_bytes(job, source) < max_waiting_bytes
 }
 
-// Whether this pipe mustn't be read, even for a command's last words.
+// Whether this pipe mustn't be given more, even a command's last words.
 pub fn Screen.is_full(self, job: Size, source: Source) -> Bool {
   claim result == (@released_bytes(job, source) >= 8 << 20)
 

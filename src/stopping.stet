@@ -11,7 +11,8 @@ const max_round_time = 100ms
 
 // - `asking`: the commands have been signaled, and may clean up.
 // - `killing`: they are killed, and their pipes are emptied even if the screen is behind.
-// - `abandoning`: a pipe that's still open is held by a process that's out of reach.
+// - `abandoning`: what's left in a pipe is only logged. One that's still open after that is held by
+//   a process that's out of reach.
 // - `leaving`: the screen is stuck.
 pub type Phase = asking | killing | abandoning | leaving
 

@@ -98,13 +98,15 @@ def test_unreachable_flood_does_not_fill_memory():
     pid = take_number("pid")
     try:
         runner.terminate()
-        while runner.stdout.read(1 << 16):
-            pass
+        last_rows = b""
+        while chunk := runner.stdout.read(1 << 16):
+            last_rows = last_rows[-1000:] + chunk
         peak_kb = os.wait4(runner.pid, 0)[2].ru_maxrss
     finally:
         with contextlib.suppress(ProcessLookupError):
             os.kill(pid, signal.SIGTERM)
     assert peak_kb < 64 << 10, peak_kb
+    assert b" * the rest of its output stream is only in its log\n" in last_rows
 
 
 def test_full_pipe_is_logged_behind_a_stuck_screen():
