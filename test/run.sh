@@ -42,3 +42,7 @@ fi
 
 expect_exit 2 "$PROGRAM" --logs noise1 'touch started'
 test ! -e started
+
+# A command may clean the folder that its own logs are in.
+expect_exit 3 "$PROGRAM" 'a: echo one; rm -r braid-logs; echo two'
+grep -q '^a \* the log is incomplete: ' out
