@@ -160,6 +160,37 @@ test "a full disk is reported, and the screen goes on" {
   })
 }
 
+type Meddling = leave | remove | empty | add_to
+
+test "whatever is done to a log during a run, I'm told exactly if it ends up wrong" {
+  meddling = each(Meddling.all)
+  (path, written) = each(("braid-logs/a.out.log", "one\ntwo\n"), ("braid-logs/a.err.log", "no\n"))
+  moment = each(1s, 3s, 5s)
+  with_tool(() => {
+    script("a", [
+      :sleep(2s),
+      :stdout("one\n"),
+      :stderr("no\n"),
+      :sleep(2s),
+      :stdout("two\n"),
+      :sleep(2s),
+    ])
+    process = start_command("a")
+    wait(moment)
+    main_host().edit_disk(disk => match meddling {
+      :leave => {}
+      :remove => _ = disk.files.swap_remove(path)
+      :empty => disk.files[path] = []
+      :add_to => disk.files[path].push('x')
+    })
+
+    exit_code = process.wait_for_exit(1m)
+    is_exact = read_file(path) == written
+    expect exit_code == if is_exact { 0 } else { 3 }
+    expect process.stdout().count("a * the log is incomplete: ") == if is_exact { 0 } else { 1 }
+  })
+}
+
 test "a signal is passed on, and ends the runner too" {
   with_tool(() => {
     script("a", [:stdout("half"), :sleep(1h)])
