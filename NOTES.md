@@ -43,6 +43,7 @@
 - When the window's size changes, the unfinished lines are laid out and drawn again at once.
 - A run is refused if another is writing one of its logs, or if a log is a symbolic link.
 - A log that can't be written ends there. The screen says so at once, and the commands go on. Logs aren't synced, so a power cut can lose their ends.
+- A log also counts as incomplete if, when its command ends, another program has removed it or changed its size. Renaming it is fine, and bytes that are overwritten in place aren't noticed.
 - SIGINT, SIGTERM, SIGHUP and SIGQUIT are passed on to each command's process group. If the screen is lost, they get SIGTERM.
 - When `--grace` is over, those groups are killed, along with processes that left them. One that had already detached itself is out of reach, and is reported if it holds a pipe.
 - A child that braid inherited, such as the reader in `braid … > >(tee file)`, is neither signaled nor waited for. A process that such a child orphans during a stop is taken for a command's.

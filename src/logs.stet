@@ -1,4 +1,5 @@
 // The files that keep each pipe's exact bytes.
+import file_details
 import io
 import ./commands { Name }
 import ./streams { Source }
@@ -6,6 +7,7 @@ import ./streams { Source }
 // For proofs, `name` is the file's name in its folder, and `given` is all that was meant for it.
 pub type LogFile {
   file: io.File,
+  size: Int = 0,
   pub readonly has_failed: Bool = false,
   pub readonly name: ProofOnly<Text>,
   pub readonly given: ProofOnly<List<u8>> = proof_only([]),
@@ -81,4 +83,14 @@ pub fn LogFile.add(edit self, bytes: [u8]) {
   @has_failed = true
   @file.add(bytes)
   @has_failed = false
+  @size += bytes.size
+}
+
+// Fails if another program has removed the file or changed its size, which no write would notice.
+// A log that has failed already doesn't fail again.
+pub fn LogFile.check(self) {
+  if @has_failed { return }
+  metadata = file_details.metadata_of(@file)
+  if metadata.links == 0 { fail @file.error(:missing) }
+  if metadata.size != @size { fail @file.error(:changed) }
 }

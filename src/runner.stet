@@ -75,7 +75,7 @@ pub fn run(jobs: [Job], take logs: List<JobLogs>, take screen: Screen, grace: Du
 
   // There's no other way from a pipe to a file or the screen.
   claim never uses network.io except [Running.read]
-  claim never uses files except [LogFile.add, processes.start]
+  claim never uses files except [LogFile.add, LogFile.check, processes.start]
   claim never uses Running.read except [Runner.read_and_log]
   claim never uses LogFile.add except [Runner.read_and_log]
   claim never uses Runner.read_and_log except [Runner.read, Runner.log_rest]
@@ -252,7 +252,13 @@ fn Runner.report_incomplete_log(edit self, job: Size, reason: Str) {
 }
 
 fn Runner.end(edit self, job: Size, ending: Ending) {
+  claim if LogFile.check failed { @outcome.has_incomplete_log }
+
   @running[job] = none
+  for source in Source.all {
+    @logs[job].of(source).check() catch e { @report_incomplete_log(job, "{e}") }
+  }
+
   if ending is not :exited(0) { @outcome.has_failed_command = true }
   @screen.notice(job, ending.message())
 }
