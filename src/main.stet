@@ -60,6 +60,10 @@ fn exit_code(outcome: Outcome) -> u8 {
 }
 
 fn main() -> u8 {
+  claim every runner.run(_, _, _, _) returned outcome {
+    if outcome.has_incomplete_log { result == 3 }
+  }
+
   options = cli.read<Options>("braid") catch e { return cli.report(e) }
   jobs = commands.parse(options.commands) catch e { return report(exit_not_started, e.message()) }
   names = jobs.map(job => job.name)

@@ -73,6 +73,9 @@ spec fn are_for(jobs: [Job], logs: [JobLogs], screen: Screen) -> Bool {
 pub fn run(jobs: [Job], take logs: List<JobLogs>, take screen: Screen, grace: Duration) -> Outcome {
   proved require are_for(jobs, logs, screen) and every pair in logs { pair.are_new() }
 
+  // The outcome is the one that the rounds left.
+  claim every Runner.run_with_pauses(ran, _) returned _ { result == ran.outcome }
+
   // There's no other way from a pipe to a file or the screen.
   claim never uses network.io except [Running.read]
   claim never uses files except [LogFile.add, LogFile.check, processes.start]
@@ -228,6 +231,11 @@ fn Runner.log_rest(edit self, job: Size, source: Source) {
 fn Runner.read_and_log(edit self, job: Size, source: Source) -> Read {
   // If a piece is lost, the outcome says so.
   claim if LogFile.add failed or Running.read returned :broken { @outcome.has_incomplete_log }
+
+  // When a pipe closes, the screen stops waiting for it.
+  claim after Running.read(_, _) returned :closed | :broken {
+    Screen.close(job: job, source: source) called
+  }
 
   edit process = @running[job] else return :nothing
   piece = process.read(source)

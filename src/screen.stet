@@ -135,10 +135,21 @@ pub fn Screen.push(edit self, job: Size, source: Source, bytes: [u8]) {
   @feeds[job].stream(source).push(bytes, @now)
 }
 
-pub fn Screen.close(edit self, job: Size, source: Source) { @feeds[job].stream(source).close(@now) }
+pub fn Screen.close(edit self, job: Size, source: Source) {
+  // That pipe's stream is closed, and no other.
+  claim Stream.close.calls.size == 1
+  claim before Stream.close(stream, _) { identical(stream, (old @feeds)[job].stream(source)) }
+
+  @feeds[job].stream(source).close(@now)
+}
 
 // Adds a row of the runner's own. If the job's pipes have closed, it follows all of their text.
 pub fn Screen.notice(edit self, job: Size, message: Str) {
+  claim every Label.notice(_, said) returned row {
+    said == message and @turns.history(job).last() == Block { source: none, text: row }
+  }
+
+  claim Label.notice.calls.size == 1
   claim every source: Source {
     @released_bytes(job, source) == (old self).released_bytes(job, source)
   }

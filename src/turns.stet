@@ -113,7 +113,7 @@ spec fn is_turn(text: Str, before: [Block], after: [Block]) -> Bool {
   count >= 1
     and after == before[count..]
     and text.bytes == joined(before[..count])
-    and (count == 1 or text.size <= max_turn_bytes)
+    and (count == 1 or text.size <= 8 << 10)
 }
 
 spec fn joined(blocks: [Block]) -> [u8] {

@@ -4,15 +4,17 @@
 const escape: u8 = 0x1b
 
 // `text` is what's left without the color sequences, which go from an escape to an m. `sequence` is
-// the latest of those, which `is_in_sequence` says hasn't ended yet.
+// the latest of those, which `is_in_sequence` says hasn't ended yet. A byte that has no place in
+// one counts as text, so that no other sequence can pass for a color.
 pub spec data View { text: List<u8>, sequence: List<u8>, is_in_sequence: Bool }
 
 pub spec fn view(bytes: [u8]) -> View {
   byte = bytes.last() else return View { text: [], sequence: [], is_in_sequence: false }
   before = view(bytes[..bytes.size - 1])
-  if before.is_in_sequence {
+  fits = if before.sequence.size == 1 { byte == '[' } else { byte is '0'..='9' | ';' | 'm' }
+  if before.is_in_sequence and fits {
     View { ..before, sequence: before.sequence + [byte], is_in_sequence: byte != 'm' }
-  } else if byte == escape {
+  } else if byte == escape and not before.is_in_sequence {
     View { ..before, sequence: [byte], is_in_sequence: true }
   } else {
     View { ..before, text: before.text + [byte] }
@@ -55,7 +57,11 @@ pub proof fn after_sequence(before: [u8], sequence: [u8]) {
 }
 
 proof fn inside_sequence(before: [u8], start: [u8]) {
-  require not view(before).is_in_sequence, start.first() == escape, not start.has('m')
+  require not view(before).is_in_sequence, start.first() == escape
+  require every at in 1..start.size {
+    if at == 1 { start[at] == '[' } else { start[at] is '0'..='9' | ';' }
+  }
+
   claim view(before + start) == View { ..view(before), sequence: start, is_in_sequence: true }
 
   if start.size > 1 { inside_sequence(before, start[..start.size - 1]) }
