@@ -8,6 +8,23 @@
 - **Can a pause be seen in a pipe that isn't being read?** No, since a pipe keeps no times. If a
   command's pipe is 64 KiB ahead of the screen for the whole of a pause, the report after it counts as
   part of the flood, and can be parted at the flood's next 8 KiB. Its indented lines still stay together.
+- **Should a stop reach everything that a command ever started?** It doesn't. A process whose parent had
+  already exited survives if it ignores the signal and has its output redirected, as after
+  `(db > log 2>&1 &); npm start` and Ctrl-C. One under `timeout` is killed without being asked first, and
+  SIGKILL to braid kills only the shells. Tracking every descendant would reach them, but would also kill
+  daemons that are meant to stay, such as a build server.
+- **Should braid say when a stop gives up on a slow screen?** It drops the rows that are still waiting and
+  says nothing, since it ends by the signal and the logs are whole. It could say so on standard error,
+  though that's often the same stuck screen.
+- **Should a display that moves up a row to redraw be collapsed?** Each version is shown, as with
+  `docker compose`. Collapsing it would mean holding finished lines back, or taking them off the screen.
+- **Is a color a command's or a pipe's?** SPEC.md says a child's, but each pipe has its own, since the order
+  of writes to two pipes isn't known. So a color that's set on standard output doesn't reach the errors.
+- **Should unfinished lines that don't fit at a terminal's bottom get ordinary rows?** They're cut or only
+  counted, so a narrow or short window can hide one until it ends. Ordinary rows would show them all, but
+  wouldn't be redrawn in place.
+- **Should braid wrap long finished lines itself?** The terminal does, so the later rows have no name.
+  Wrapping would name each row, but would put breaks into text that's copied.
 
 ## Rules that must always hold
 1. No line on my screen holds text from two commands, and each line says whose it is.
@@ -24,7 +41,6 @@
 - A command's input is /dev/null, and it can't open the terminal, so it can't ask questions.
 - A command has ended when its shell has exited and both its pipes have closed. A process that it leaves with its output redirected runs on.
 - A command that fails doesn't stop the others.
-- Each pipe remembers its own color.
 - Everything that's shown goes to standard output, including the commands' errors.
 - Indented and blank lines stay with the line above, and so do `Caused by:`, `stack backtrace:`, the end and the chain of a Python trace, and a Go goroutine's frames.
 - Such a group is cut after a silence of `--wait`, when one of its lines has been unfinished for that long, after ten times `--wait` in all, or at 256 KiB of rows.
@@ -38,14 +54,13 @@
 - Colors, attributes, and moves and erasures within the line are understood. Other escape sequences and control characters are dropped, so a display that redraws several lines shows every version.
 - On the screen, tabs become spaces, and bytes that aren't UTF-8 become U+FFFD.
 - An unfinished line that's blank isn't shown.
-- A terminal wraps a long finished line itself, with no name on the later rows.
 - At a terminal's bottom, long unfinished lines are cut to share half the window. If there are more than it has rows, the rest are only counted. In a window too narrow for a name, a mark and a character, the terminal cuts those rows.
-- When the window's size changes, the unfinished lines are laid out and drawn again at once.
+- When the window's size changes, the unfinished lines are laid out and drawn again at once. An old `~` row can stay behind if the terminal rewraps it out of the window, as tmux does, or if I press Enter.
 - A run is refused if another is writing one of its logs, or if a log is a symbolic link.
 - A log that can't be written ends there. The screen says so at once, and the commands go on. Logs aren't synced, so a power cut can lose their ends.
 - A log also counts as incomplete if, when its command ends, another program has removed it or changed its size. Renaming it is fine, and bytes that are overwritten in place aren't noticed.
 - SIGINT, SIGTERM, SIGHUP and SIGQUIT are passed on to each command's process group. If the screen is lost, they get SIGTERM.
-- When `--grace` is over, those groups are killed, along with processes that left them. One that had already detached itself is out of reach, and is reported if it holds a pipe.
+- When `--grace` is over, the groups of the commands that haven't ended are killed, along with any process that has lost its parent since the stop began. Any other is out of reach, and is reported if it holds a pipe.
 - A child that braid inherited, such as the reader in `braid … > >(tee file)`, is neither signaled nor waited for. A process that such a child orphans during a stop is taken for a command's.
 - For a second after that, pipes are read until 8 MiB of their rows are waiting. What's left in one then, up to Linux's usual limit of 1 MiB, goes only to its log, and a note says so.
 - A screen that's still behind 3 s after `--grace` is given up on.

@@ -83,8 +83,11 @@ things happen: that a pipe does get read, and that held rows are let go after th
 - After a failed write, that log is never added to again, so it has no gap. A failed write or read
   marks the run as incomplete for good. Its exit code is then 3, unless it ends by a signal.
 
-The proofs end at the calls to the system. That a log starts empty, that a pipe is read to its end, and
-that the file then has those bytes, are only tested.
+The proofs end at the calls to the system. That a log starts empty, that a pipe is read to its end, that
+the file then has those bytes, and that its removal is noticed, are only tested.
+
+**Stopping.** However long braid is held up, the timetable allows ten rounds of killing before it gives
+up on a command. Leaving a Ctrl-Z pause out of `--grace`, and which processes are killed, are only tested.
 
 **Memory.**
 - A pipe with 64 KiB of its own rows in line for the screen isn't read until `--grace` is over, and one
@@ -111,8 +114,9 @@ frame that's being written. What the process really takes is only measured.
 - Recognizing traces, the waits, and when an unfinished line is shown.
 - That a redraw at a terminal's bottom never erases a finished line or leaves a stale row, for generated
   text with wide characters, narrow windows and resizes. That's on one simulated terminal. It doesn't
-  cover how others rewrap their rows, or a resize between measuring the window and writing the frame.
-- Stopping and pausing real processes.
+  cover a resize between measuring the window and writing the frame, or how others rewrap their rows:
+  tmux can leave a stale `~` row when its window shrinks.
+- Stopping and pausing real processes, including with full pipes of up to 1 MiB and a stuck screen.
 
 That a shown character is never a control character is part of its type, which is checked at run time
 as the bytes are decoded.
