@@ -86,8 +86,9 @@ things happen: that a pipe does get read, and that held rows are let go after th
 The proofs end at the calls to the system. That a log starts empty, that a pipe is read to its end, that
 the file then has those bytes, and that its removal is noticed, are only tested.
 
-**Stopping.** However long braid is held up, the timetable allows ten rounds of killing before it gives
-up on a command. Leaving a Ctrl-Z pause out of `--grace`, and which processes are killed, are only tested.
+**Stopping.** However long braid is held up, the timetable allows at least nine rounds of killing
+before it gives up on a command. Leaving a Ctrl-Z pause out of `--grace`, and which processes are
+killed, are only tested.
 
 **Memory.**
 - A pipe with 64 KiB of its own rows in line for the screen isn't read until `--grace` is over, and one

@@ -25,7 +25,13 @@ pub type Stop {
 }
   claim @grace_left <= 0s or @overtime == 0s
 
+  // However long the runner is held up, it kills for nine rounds before it gives up on anything.
+  claim every method except [begin_round] { @overtime == old @overtime }
+  claim every method { @overtime <= old @overtime + 100ms }
+
 pub fn Stop.new(now: MonotonicTime, grace: Duration) -> Stop {
+  claim result.grace_left == grace and result.overtime == 0s
+
   Stop { began: now, last_round: now, grace_left: grace }
 }
 
@@ -40,11 +46,8 @@ pub fn Stop.repeat(edit self, signal: unix.SignalKind, now: MonotonicTime) {
 pub fn Stop.resume(edit self, now: MonotonicTime) { @last_round = now }
 
 pub fn Stop.begin_round(edit self, now: MonotonicTime) -> Phase {
-  // Nothing is killed until the grace period has been used up.
+  // Killing begins when the grace period has been used up, and goes on for a second of overtime.
   claim (result is :asking) == (old @grace_left > max(now - old @last_round, 0s))
-
-  // However long the runner is held up, it kills for ten rounds before it gives up on anything.
-  claim @overtime <= old @overtime + 100ms
   claim (result is :abandoning | :leaving) == (@overtime >= 1s)
 
   elapsed = max(now - @last_round, 0s)
