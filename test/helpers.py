@@ -1,0 +1,40 @@
+"""Starts the built program and watches processes, for the scripts beside this file."""
+import os
+import subprocess
+import time
+from pathlib import Path
+
+PROGRAM = os.environ["PROGRAM"]
+
+
+def start(*arguments, stdout=subprocess.PIPE):
+    # It gets a group of its own, as it would from a shell.
+    return subprocess.Popen(
+        [PROGRAM, *arguments], stdout=stdout, stderr=subprocess.PIPE, preexec_fn=os.setpgrp
+    )
+
+
+def wait_until(condition):
+    deadline = time.monotonic() + 20
+    while not condition():
+        assert time.monotonic() < deadline, "waited too long"
+        time.sleep(0.01)
+
+
+def take_number(name):
+    path = Path(name)
+    wait_until(lambda: path.exists() and path.read_text().endswith("\n"))
+    number = int(path.read_text())
+    path.unlink()
+    return number
+
+
+def state(pid):
+    try:
+        return Path(f"/proc/{pid}/stat").read_text().rsplit(")", 1)[1].split()[0]
+    except (FileNotFoundError, ProcessLookupError):
+        return "X"
+
+
+def is_gone(pid):
+    return state(pid) in "XZ"
