@@ -1,9 +1,25 @@
 #!/usr/bin/env python3
 """Checks what a stop does to each process in a command's session, and to those outside it."""
+import itertools
+import os
+import resource
+import shlex
 import signal
+import sys
+import time
 from pathlib import Path
 
-from helpers import is_gone, start, take_number
+from helpers import is_gone, start, state, take_number, wait_until
+
+resource.setrlimit(resource.RLIMIT_CORE, (0, 0))  # SIGQUIT would dump cores.
+
+STOP_SIGNALS = signal.SIGINT, signal.SIGTERM, signal.SIGHUP, signal.SIGQUIT
+
+# Each kind of place that a process can have in a session, by name.
+PLACES = {
+    "-".join(place): place
+    for place in itertools.product(["together", "apart"], ["child", "orphan"], ["piped", "redirected"])
+}
 
 # A service that takes a moment to save its work.
 Path("db").write_text("""
@@ -30,6 +46,49 @@ def test_db_in_another_group_is_asked():
     for line in "timeout 30 sh db; true", "bash -c 'set -m; sh db & wait'":
         assert stop_db(line, signal.SIGINT) == "saved after INT\n"
         assert stop_db(line, signal.SIGTERM) == "saved after TERM\n"
+
+
+def service(name, *arguments):
+    return shlex.join([sys.executable, str(Path(__file__).with_name("service.py")), name, *arguments])
+
+
+def start_services(grace, services):
+    """Runs each service in a command of its own. Returns braid, and the services' numbers."""
+    Path("finish").unlink(missing_ok=True)
+    commands = [f"{name}: {service(name, *how)}; exec sleep 60" for name, how in services.items()]
+    runner = start(f"--grace={grace}", *commands)
+    return runner, [take_number(f"{name}.pid") for name in services]
+
+
+def heard(name):
+    return Path(f"{name}.heard").read_text().split()
+
+
+def test_every_process_is_asked_once():
+    for kind in STOP_SIGNALS:
+        runner, pids = start_services("1h", PLACES)
+        runner.send_signal(kind)
+        wait_until(lambda: all(heard(name) for name in PLACES))
+        time.sleep(0.1)
+        Path("finish").touch()
+        assert runner.wait(timeout=20) == -kind
+        wait_until(lambda: all(map(is_gone, pids)))
+        for name in PLACES:
+            assert heard(name) == [kind.name, "saved"], (name, heard(name))
+
+
+def test_every_paused_process_is_asked_once():
+    """Linux sends SIGHUP to a group that's still paused when it loses its parent."""
+    runner, pids = start_services("1h", PLACES)
+    for pid in pids:
+        os.kill(pid, signal.SIGSTOP)
+    wait_until(lambda: all(state(pid) == "T" for pid in pids))
+    Path("finish").touch()
+    runner.terminate()
+    assert runner.wait(timeout=20) == -signal.SIGTERM
+    wait_until(lambda: all(map(is_gone, pids)))
+    for name in PLACES:
+        assert heard(name) == ["SIGTERM", "saved"], (name, heard(name))
 
 
 for name, test in list(globals().items()):
