@@ -7,8 +7,10 @@ import tasks
 import unix
 import ./commands { Job }
 import ./logs { JobLogs, LogFile }
+import ./members
 import ./processes { Ending, Orphans, Read, Running }
 import ./screen { Screen }
+import ./sessions { Sessions }
 import ./stopping { Phase, Stop }
 import ./streams { Source }
 import ./writer
@@ -78,7 +80,13 @@ pub fn run(jobs: [Job], take logs: List<JobLogs>, take screen: Screen, grace: Du
 
   // There's no other way from a pipe to a file or the screen.
   claim never uses network.io except [Running.read]
-  claim never uses files except [LogFile.add, LogFile.check, processes.start]
+  claim never uses files except [
+    LogFile.add,
+    LogFile.check,
+    processes.start,
+    members.list_pids,
+    members.read,
+  ]
   claim never uses Running.read except [Runner.read_and_log]
   claim never uses LogFile.add except [Runner.read_and_log]
   claim never uses Runner.read_and_log except [Runner.read, Runner.log_rest]
@@ -162,10 +170,13 @@ fn Runner.handle(edit self, signal: unix.SignalKind) {
 }
 
 fn Runner.begin_stop(edit self, signal: unix.SignalKind) {
-  @stop = Stop.new(Clock.monotonic(), @grace)
   @orphans = Orphans.adopt()
-  @signal_all(signal)
-  @signal_all(:cont)  // A command that's paused can't act on the signal.
+  @running_sessions().ask(signal)
+  @stop = Stop.new(Clock.monotonic(), @grace)
+}
+
+fn Runner.running_sessions(self) -> Sessions {
+  Sessions.new(@running.filter_map(process => process?.id()))
 }
 
 fn Runner.signal_all(self, signal: unix.SignalKind) {

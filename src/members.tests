@@ -1,0 +1,41 @@
+import system { FakeDisk }
+
+with Fs, Disk, FileInfo, FileControl = FakeDisk.new()
+
+// What Linux gives for a process in /proc/PID/stat.
+pub data Stat {
+  pid: Int,
+  session: Int,
+  name: Text = "db",
+  state: Text = "S",
+  threads: Int = 1,
+  start_time: Int = 500,
+}
+
+pub fn Stat.path(self) -> Text { "/proc/{@pid}/stat" }
+
+pub fn Stat.bytes(self) -> List<u8> {
+  concat([
+    "{@pid} ({@name}) {@state} 1 {@pid} {@session} 0 -1 4194560 134 0 0 0 0 0 0 0 20 0 {@threads} ",
+    "0 {@start_time} 448352256 444 18446744073709551615 1 1 1 0 0 0 0 0 0 0 0 0 17 3 0 0 0 0 0\n",
+  ])
+}
+
+fn add(stat: Stat) { Fs.files[stat.path()] = stat.bytes() }
+
+test "no name that a process gives itself changes how it's read" (name: Text) {
+  plain = Stat { pid: 9, session: 7 }
+  expect parse(9, plain.bytes())?.session == 7
+  expect parse(9, Stat { ..plain, name: "{name}) Z 1 1 1 ({name}" }.bytes())
+    == parse(9, plain.bytes())
+}
+
+test "the living processes of the given sessions are found, oldest first" {
+  add(Stat { pid: 10, session: 7, start_time: 600 })
+  add(Stat { pid: 11, session: 70 })
+  add(Stat { pid: 12, session: 7, state: "Z" })
+  add(Stat { pid: 100, session: 7, state: "Z", threads: 2 })
+  add(Stat { pid: 99, session: 8, state: "T" })
+  Fs.files["/proc/uptime"] = []
+  expect find([7, 8]).map(member => member.pid) == [99, 100, 10]
+}
