@@ -36,6 +36,7 @@ def stop_db(line, kind, grace="1h", log="braid-logs/a.out.log"):
     """Stops a command that starts db, and returns what db had written when braid ended."""
     runner = start(f"--grace={grace}", f"a: {line}")
     pid = take_number("pid")
+    time.sleep(0.1)  # A subshell that started db has exited by now.
     runner.send_signal(kind)
     assert runner.wait(timeout=20) == -kind
     assert is_gone(pid), line
@@ -46,6 +47,17 @@ def test_db_in_another_group_is_asked():
     for line in "timeout 30 sh db; true", "bash -c 'set -m; sh db & wait'":
         assert stop_db(line, signal.SIGINT) == "saved after INT\n"
         assert stop_db(line, signal.SIGTERM) == "saved after TERM\n"
+
+
+def test_db_is_waited_for_after_its_command_has_ended():
+    for db in "sh db", "timeout 30 sh db":
+        line = f"({db} > log 2>&1 &); exec sleep 30"
+        assert stop_db(line, signal.SIGTERM, log="log") == "saved after TERM\n"
+
+
+def test_stubborn_db_is_killed_after_its_command_has_ended():
+    line = "(trap '' INT TERM; sh db > log 2>&1 &); exec sleep 30"
+    assert stop_db(line, signal.SIGTERM, grace="1s", log="log") == ""
 
 
 def service(name, *arguments):
