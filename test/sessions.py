@@ -103,6 +103,71 @@ def test_every_paused_process_is_asked_once():
         assert heard(name) == ["SIGTERM", "saved"], (name, heard(name))
 
 
+def test_a_stop_lasts_as_long_as_any_process():
+    """Each place gets a run of its own, so that no other keeps braid waiting."""
+    for (name, place), ending in itertools.product(PLACES.items(), ["saves", "grace", "ctrl-c"]):
+        runner, [pid] = start_services("400ms" if ending == "grace" else "1h", {name: place})
+        began = time.monotonic()
+        runner.send_signal(signal.SIGINT)
+        if ending == "grace":
+            wait_until(lambda: is_gone(pid) or runner.poll() is not None)
+            assert time.monotonic() - began >= 0.4, name
+        else:
+            wait_until(lambda: heard(name))
+            time.sleep(0.4)
+            assert runner.poll() is None and not is_gone(pid), (name, ending)
+        if ending == "saves":
+            Path("finish").touch()
+        if ending == "ctrl-c":
+            runner.send_signal(signal.SIGINT)
+        shown = runner.communicate(timeout=20)
+        assert is_gone(pid), (name, ending)
+        assert ("saved" in heard(name)) == (ending == "saves"), (name, ending)
+        assert shown == (f"{name} * ended by SIGINT\n".encode(), b""), shown
+        assert runner.returncode == -signal.SIGINT
+
+
+def test_process_that_keeps_replacing_itself_is_waited_for_and_killed():
+    """A look at /proc can miss both the old process and the new one. Each adds a byte to a file."""
+    Path("hop").write_text('trap "" TERM; echo >> hops; [ $1 = 0 ] || sh hop $(($1 - 1)) &')
+    hops = Path("hops")
+    for option in "+m", "-m":
+        hops.write_text("")
+        line = f"bash -c 'set {option}; sh hop 20000 &' > /dev/null 2>&1; exec sleep 60"
+        runner = start("--grace=500ms", f"a: {line}")
+        wait_until(lambda: hops.stat().st_size > 10)
+        began = time.monotonic()
+        runner.terminate()
+        assert runner.wait(timeout=20) == -signal.SIGTERM
+        assert time.monotonic() - began >= 0.5
+        count = hops.stat().st_size
+        time.sleep(0.2)
+        assert hops.stat().st_size == count
+
+
+def test_nothing_outside_the_covered_sessions_is_touched():
+    Path("finish").unlink(missing_ok=True)
+    detached = "orphan", "redirected"
+    lines = {
+        "daemon": f"setsid {service('daemon', 'together', *detached)}; echo $$ > pid; sleep 60",
+        "left": service("left", "together", *detached),
+        "left-apart": service("left-apart", "apart", *detached),
+    }
+    names = [*lines, "stranger"]
+    os.system(service("stranger", "together", *detached))
+    runner = start("--grace=0s", *(f"{name}: {line}" for name, line in lines.items()))
+    pids = [take_number(f"{name}.pid") for name in names]
+    take_number("pid")
+    for _ in "left", "left-apart":
+        assert runner.stdout.readline().endswith(b" * exited with 0\n")
+    runner.terminate()
+    assert runner.wait(timeout=20) == -signal.SIGTERM
+    Path("finish").touch()
+    wait_until(lambda: all(map(is_gone, pids)))
+    for name in names:
+        assert heard(name) == ["saved"], name
+
+
 for name, test in list(globals().items()):
     if name.startswith("test_"):
         test()
