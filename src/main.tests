@@ -5,7 +5,10 @@ import server/scenarios { CommandResult, main_host, read_file, run_command, star
 
 with scenarios
 
-fn with_tool(scene: fn()) { scenarios.run(main, autostart: false, scene) }
+// The machine's /proc lists only the processes that a test puts there.
+fn with_tool(scene: fn()) {
+  scenarios.run(main, autostart: false, files: [("/proc/uptime", "")], scene)
+}
 
 fn script(shell_line: Text, steps: List<ScriptStep>, code: Int = 0) {
   Exec.register("/bin/sh", Script { steps, code }, [shell_line])
@@ -211,6 +214,18 @@ test "a command that ignores the signal is killed after the grace period" {
     expect process.wait_for_exit(9s) is none
     expect process.wait_for_exit(2s) == 130
     expect process.stdout() == "a * ended by SIGKILL\n"
+  })
+}
+
+test "without /proc, a stop waits out the grace period, since it can't see who is left" {
+  scenarios.run(main, autostart: false, () => {
+    script("a", [:sleep(1h)])
+    process = start_command("--grace 2s a")
+    wait(1s)
+    process.signal(:term)
+    expect process.wait_for_exit(2s) is none
+    expect process.wait_for_exit(2s) == 143
+    expect process.stdout() == "a * ended by SIGTERM\n"
   })
 }
 

@@ -2,6 +2,9 @@
 import io
 import unix
 
+// A machine that's busy starting and ending processes mustn't hold up a round for good.
+const max_listings = 10
+
 // `busy` is on a processor or in line for one.
 pub type State = busy | waiting | paused | dead
 
@@ -26,31 +29,59 @@ pub fn Member.signal(self, kind: unix.SignalKind) {
   _ = ProcessControl.signal_exact(@pid, @start_time, kind)
 }
 
+// Signals its whole group, unless it has left that, when the number could be a stranger's by now.
+// A dead process stays in its group until it's collected. Returns whether it was still there.
+pub fn Member.signal_group(self, kind: unix.SignalKind) -> Bool {
+  group = Pid.of(@group) else return false
+  if @read_again()?.group != group { return false }
+  _ = ProcessControl.signal_group(group, kind)
+  true
+}
+
 // Returns the same process as it is now, if it can still be read.
 pub fn Member.read_again(self) -> Member? {
-  latest = try (read(@pid) catch _ { none })
+  latest = read(@pid) catch _ { return none }
   if latest.start_time == @start_time { latest } else { none }
 }
 
-// Returns the living processes in these sessions, oldest first.
-pub fn find(sessions: [Int]) -> List<Member> {
-  claim every member in result { sessions.has(member.session) }
+// `members` has the oldest first. Unless it's complete, there may be others.
+pub data Census { members: List<Member>, is_complete: Bool }
 
-  var found = List<Member>()
-  pids = list_pids() catch _ { return [] }
-  for pid in pids {
-    process = (read(pid) catch _ { none }) else continue
-    if sessions.has(process.session) and process.state is not :dead { found.push(process) }
+pub fn find(sessions: [Int]) -> Census {
+  claim every member in result.members { sessions.has(member.session) }
+
+  // A process that dies before it's read may leave a child that wasn't listed, so look again.
+  var found = List<Member>(), seen = Set<Int>(), is_complete = false
+  for _ in 0..max_listings {
+    pids = list_pids() catch _ { break }
+    is_complete = true
+    for pid in pids {
+      if seen.has(pid) { continue }
+      process = read(pid) catch e {
+        // The system may hide other users' processes, which couldn't be signaled anyway.
+        if e.reason is not :denied { is_complete = false }
+        continue
+      }
+
+      seen.add(pid)
+      if process.state is :dead { is_complete = false }
+      if sessions.has(process.session) { found.push(process) }
+    }
+
+    if is_complete { break }
   }
 
-  found.sorted_by(member => (member.start_time, member.pid))
+  Census { members: found.sorted_by(member => (member.start_time, member.pid)), is_complete }
 }
 
 fn list_pids() -> List<Pid> {
   io.list_names("/proc").filter_map(name => Pid.of(try name.to_int()))
 }
 
-fn read(pid: Pid) -> Member? { parse(pid, io.read("/proc/{pid}/stat")) }
+fn read(pid: Pid) -> Member {
+  path: Path = "/proc/{pid}/stat"
+  parse(pid, io.read(path)) else fail io.error(path, :invalid)
+}
 
 // The second field is the process's name, in parentheses, which may hold any bytes.
 fn parse(pid: Pid, stat: [u8]) -> Member? {

@@ -123,6 +123,15 @@ pub fn Running.ending(self) -> Ending? {
   }
 }
 
+// From now on `ending` doesn't collect the shell, so no other session can get its number.
+pub fn Running.hold_number(self) { Exec.defer_reaping(@child, true) }
+
+// Collects a shell that has ended. Dropping it uncollected would kill its group.
+pub fn Running.release_number(self) {
+  Exec.defer_reaping(@child, false)
+  _ = @ending()
+}
+
 // Signals the command's whole process group. The shell isn't collected until the command has ended,
 // so the group's number can't have been reused. A process that may not be signaled is abandoned
 // later.
@@ -133,8 +142,7 @@ pub fn Running.signal(self, kind: unix.SignalKind) { _ = Exec.signal(@child, kin
 pub type Orphans { inherited: List<Int> }
 
 // From now on, a process whose parent dies becomes this program's child. That finds the ones that
-// left their command's group, as those under `timeout` do. Returns none without /proc, and then
-// only the groups are reached.
+// left their command's session. Returns none without /proc.
 pub fn Orphans.adopt() -> Orphans? {
   _ = Exec.adopt_orphans()
   :ok(inherited) = Exec.adopted() else return none

@@ -33,7 +33,8 @@ pub data Outcome {
 
 type Break = over | paused
 
-// `running` has none for a job that has ended.
+// `running` has none for a job that has ended. `sessions` are those that the stop covers, and
+// `stopped` keeps the shells that have ended during it, whose numbers still name their sessions.
 type Runner {
   jobs: ProofOnly<List<Job>>,
   running: List<Running?> = [],
@@ -41,6 +42,8 @@ type Runner {
   screen: Screen,
   grace: Duration,
   stop: Stop? = none,
+  sessions: Sessions? = none,
+  stopped: List<Running> = [],
   orphans: Orphans? = none,
   outcome: Outcome = Outcome {},
 }
@@ -103,6 +106,8 @@ pub fn run(jobs: [Job], take logs: List<JobLogs>, take screen: Screen, grace: Du
     tasks.cancel_when(() => runner.run_with_pauses(signals), () => writer.write_frames())
   })
 
+  for process in runner.stopped { process.release_number() }
+
   runner.outcome
 }
 
@@ -141,6 +146,7 @@ fn Runner.run_rounds(edit self, signals: SignalQueue, pauses: SignalQueue) -> Br
     last_round = now
 
     phase: Phase? = if edit @stop is some(stop) { stop.begin_round(now) } else { none }
+    if phase is some(current) { @tend_sessions(current) }
     for job in 0..@running.size { @tend(job, phase) }
     if phase is some(:killing) and @orphans is some(orphans) { orphans.kill() }
     @screen.catch_up()
@@ -152,10 +158,14 @@ fn Runner.run_rounds(edit self, signals: SignalQueue, pauses: SignalQueue) -> Br
   }
 }
 
-fn Runner.is_over(self, phase: Phase?) -> Bool {
+fn Runner.is_over(edit self, phase: Phase?) -> Bool {
   if phase is some(:leaving) { return true }
   if @running.any(process => process is not none) or writer.state() is :writing { return false }
-  not (phase is some(:asking | :killing) and @orphans is some(orphans) and orphans.are_running())
+  if phase is not some(:asking | :killing) { return true }
+
+  // The orphans come last, since a process that ends in a session may leave one.
+  if edit @sessions is some(covered) and covered.may_be_running() { return false }
+  not (@orphans is some(orphans) and orphans.are_running())
 }
 
 fn Runner.handle(edit self, signal: unix.SignalKind) {
@@ -171,7 +181,13 @@ fn Runner.handle(edit self, signal: unix.SignalKind) {
 
 fn Runner.begin_stop(edit self, signal: unix.SignalKind) {
   @orphans = Orphans.adopt()
-  @running_sessions().ask(signal)
+  for entry in @running {
+    if entry is some(process) { process.hold_number() }
+  }
+
+  covered = @running_sessions()
+  covered.ask(signal)
+  @sessions = covered
   @stop = Stop.new(Clock.monotonic(), @grace)
 }
 
@@ -185,6 +201,11 @@ fn Runner.signal_all(self, signal: unix.SignalKind) {
   }
 }
 
+fn Runner.tend_sessions(edit self, phase: Phase) {
+  edit covered = @sessions else return
+  if phase is not :asking { covered.kill() }
+}
+
 fn Runner.tend(edit self, job: Size, phase: Phase?) {
   // Until the commands are being killed, a pipe is only read if the screen has room for it.
   claim before Runner.read(runner, read_job, source) {
@@ -196,7 +217,6 @@ fn Runner.tend(edit self, job: Size, phase: Phase?) {
 
   is_giving_up = phase is some(:abandoning | :leaving)
   is_past_grace = phase is not none and phase is not some(:asking)
-  if is_past_grace and @running[job] is some(process) { process.signal(:kill) }
   for source in Source.all {
     // A process that can't be killed may flood for as long as its pipe is read.
     may_read = not @screen.is_full(job, source) and (is_past_grace or @screen.has_room(job, source))
@@ -273,7 +293,7 @@ fn Runner.report_incomplete_log(edit self, job: Size, reason: Str) {
 fn Runner.end(edit self, job: Size, ending: Ending) {
   claim if LogFile.check failed { @outcome.has_incomplete_log }
 
-  @running[job] = none
+  if @running[job].take() is some(process) and @stop is not none { @stopped.push(process) }
   for source in Source.all {
     @logs[job].of(source).check() catch e { @report_incomplete_log(job, "{e}") }
   }

@@ -168,6 +168,16 @@ def test_nothing_outside_the_covered_sessions_is_touched():
         assert heard(name) == ["saved"], name
 
 
+def test_session_number_is_not_freed_during_a_stop():
+    """If the shell were collected, a stranger's session could get its number."""
+    runner, [pid] = start_services("1h", {"a": PLACES["apart-orphan-redirected"]})
+    runner.terminate()
+    assert runner.stdout.readline() == b"a * ended by SIGTERM\n"
+    assert state(os.getsid(pid)) == "Z"
+    Path("finish").touch()
+    assert runner.wait(timeout=20) == -signal.SIGTERM
+
+
 for name, test in list(globals().items()):
     if name.startswith("test_"):
         test()
