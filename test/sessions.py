@@ -60,6 +60,20 @@ def test_stubborn_db_is_killed_after_its_command_has_ended():
     assert stop_db(line, signal.SIGTERM, grace="1s", log="log") == ""
 
 
+def test_background_db_gets_sigterm_after_ctrl_c():
+    for line in "sh db & wait", "sh db & sleep 30":
+        assert stop_db(line, signal.SIGINT, grace="3s") == "saved after TERM\n"
+    line = "(sh db > log 2>&1 &); sleep 30"
+    assert stop_db(line, signal.SIGINT, grace="3s", log="log") == "saved after TERM\n"
+
+
+def test_slow_cleanup_is_not_interrupted():
+    """It ignores SIGINT only once it has heard it, and so does the `sleep` that it then starts."""
+    clean_up = 'trap "" INT; sleep 3 && echo saved; exit 0'
+    line = f"trap '{clean_up}' INT; echo $$ > pid; for _ in $(seq 300); do sleep 0.1; done"
+    assert stop_db(line, signal.SIGINT, grace="5s") == "saved\n"
+
+
 def service(name, *arguments):
     return shlex.join([sys.executable, str(Path(__file__).with_name("service.py")), name, *arguments])
 
