@@ -1,7 +1,9 @@
 // These tests run the real main on a simulated machine, where each command plays a script.
 import exec { Script, ScriptStep }
+import unix
 import extra/tui
 import server/scenarios { CommandResult, main_host, read_file, run_command, start_command, wait }
+import ./fake_proc { Stat }
 
 with scenarios
 
@@ -290,6 +292,73 @@ test "a stop kills all that the commands leave, and neither signals nor waits fo
     expect (process.wait_for_exit(8s) is none) == (strays > 0)
     expect process.wait_for_exit(1.5s) is not none
     expect Exec.signal_adopted.calls.map(call => call.args.pid) == stray_pids
+  })
+}
+
+type Change = stays | flips_ignored | leaves_session | is_replaced | is_born
+data OtherProcess { is_in_session: Bool, ignores_stop: Bool, ignores_rest: Bool, change: Change }
+type OtherProcesses = List<OtherProcess> where it.size <= 6
+
+fn show_in_proc(stat: Stat) { scenarios.write_file(stat.path(), stat.bytes()) }
+
+fn requests_to(pid: Int) -> List<unix.SignalKind> {
+  ProcessControl.signal_exact.calls
+    .filter(call => call.args.pid == pid and call.args.what is not :cont)
+    .map(call => call.args.what)
+}
+
+// Each process's change comes just after the stop has begun.
+test "at half of the grace period, just those that couldn't hear the signal get SIGTERM, once" (
+  others: OtherProcesses,
+) {
+  (signal, bit) = each(
+    (unix.SignalKind.hup, u32(1)),
+    (unix.SignalKind.int, u32(2)),
+    (unix.SignalKind.quit, u32(4)),
+    (unix.SignalKind.term, u32(0x4000)),
+  )
+
+  with_tool(() => {
+    script("a", [:sleep(1h)])
+    process = start_command("--grace 400ms a")
+    wait(1s)
+    stats = List.filled_by(others.size, at => Stat {
+      pid: 100 + at,
+      session: if others[at].is_in_session { unix.first_child_pid + 1 } else { 50 },
+      ignored_signals: (if others[at].ignores_stop { bit } else { 0 })
+        | (if others[at].ignores_rest { 0x4007 ^ bit } else { 0 }),
+    })
+
+    for at, stat in stats {
+      if others[at].change is not :is_born { show_in_proc(stat) }
+    }
+
+    process.signal(signal)
+    wait(50ms)
+    for at, stat in stats {
+      show_in_proc(match others[at].change {
+        :stays | :is_born => stat
+        :flips_ignored => Stat { ..stat, ignored_signals: stat.ignored_signals ^ bit }
+        :leaves_session => Stat { ..stat, session: stat.pid }
+        :is_replaced => Stat { ..stat, start_time: 900 }
+      })
+    }
+
+    for (pause, is_past_half) in [(140ms, false), (30ms, true), (5s, true)] {
+      wait(pause)
+      for at, other in others {
+        var expected = List<unix.SignalKind>()
+        if other.is_in_session and other.change is not :is_born {
+          expected.push(signal)
+          is_still_there = other.change is :stays | :flips_ignored
+          if is_past_half and other.ignores_stop and is_still_there { expected.push(:term) }
+        }
+
+        expect requests_to(100 + at) == expected
+      }
+    }
+
+    expect process.exit_code() == Int(signal.exit_code())
   })
 }
 

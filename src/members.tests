@@ -1,25 +1,7 @@
 import system { FakeDisk }
+import ./fake_proc { Stat }
 
 with Fs, Disk, FileInfo, FileControl = FakeDisk.new()
-
-// What Linux gives for a process in /proc/PID/stat.
-pub data Stat {
-  pid: Int,
-  session: Int,
-  name: Text = "db",
-  state: Text = "S",
-  threads: Int = 1,
-  start_time: Int = 500,
-}
-
-pub fn Stat.path(self) -> Text { "/proc/{@pid}/stat" }
-
-pub fn Stat.bytes(self) -> List<u8> {
-  concat([
-    "{@pid} ({@name}) {@state} 1 {@pid} {@session} 0 -1 4194560 134 0 0 0 0 0 0 0 20 0 {@threads} ",
-    "0 {@start_time} 448352256 444 18446744073709551615 1 1 1 0 0 0 0 0 0 0 0 0 17 3 0 0 0 0 0\n",
-  ])
-}
 
 fn add(stat: Stat) { Fs.files[stat.path()] = stat.bytes() }
 
