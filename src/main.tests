@@ -1,5 +1,6 @@
 // These tests run the real main on a simulated machine, where each command plays a script.
 import exec { Script, ScriptStep }
+import sim
 import unix
 import extra/tui
 import server/scenarios { CommandResult, main_host, read_file, run_command, start_command, wait }
@@ -311,6 +312,7 @@ fn requests_to(pid: Int) -> List<unix.SignalKind> {
 test "at half of the grace period, just those that couldn't hear the signal get SIGTERM, once" (
   others: OtherProcesses,
 ) {
+  sim.set_max_delay(0ms)  // Otherwise each read in /proc would move the times below by 2 ms.
   (signal, bit) = each(
     (unix.SignalKind.hup, u32(1)),
     (unix.SignalKind.int, u32(2)),

@@ -15,6 +15,7 @@ pub type Member {
   pub readonly group: Int,
   pub readonly session: Int,
   pub readonly state: State,
+  ignored_signals: u64,
 }
 
 // The first process is never a command's.
@@ -22,6 +23,10 @@ pub type Pid = Int where it > 1
 
 // Whether it has left the group of the shell that began its session.
 pub fn Member.is_apart(self) -> Bool { @group != @session }
+
+pub fn Member.ignores(self, kind: unix.SignalKind) -> Bool {
+  ((@ignored_signals >> (kind.number - 1)) & 1) == 1
+}
 
 // Can't reach a later process with the same number. It fails for one that has gone or may not be
 // signaled, and neither can be helped.
@@ -100,6 +105,7 @@ fn parse(pid: Pid, stat: [u8]) -> Member? {
     group: try number(fields, 5),
     session: try number(fields, 6),
     state,
+    ignored_signals: try u64.of(try number(fields, 33)),
   }
 }
 

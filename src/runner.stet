@@ -185,7 +185,7 @@ fn Runner.begin_stop(edit self, signal: unix.SignalKind) {
     if entry is some(process) { process.hold_number() }
   }
 
-  covered = @running_sessions()
+  var covered = @running_sessions()
   covered.ask(signal)
   @sessions = covered
   @stop = Stop.new(Clock.monotonic(), @grace)
@@ -203,7 +203,11 @@ fn Runner.signal_all(self, signal: unix.SignalKind) {
 
 fn Runner.tend_sessions(edit self, phase: Phase) {
   edit covered = @sessions else return
-  if phase is not :asking { covered.kill() }
+  if phase is not :asking {
+    covered.kill()
+  } else if @stop is some(stop) and stop.is_half_over() {
+    covered.ask_the_deaf()
+  }
 }
 
 fn Runner.tend(edit self, job: Size, phase: Phase?) {

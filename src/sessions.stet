@@ -5,7 +5,13 @@ import unix
 import ./members { Member }
 
 // A session has its shell's number, which can't be reused until the shell is collected.
-pub type Sessions { shells: List<exec.ChildId>, numbers: List<Int>, are_empty: Bool }
+// `deaf` has the processes that ignored the signal when they were asked, until they're asked again.
+pub type Sessions {
+  shells: List<exec.ChildId>,
+  numbers: List<Int>,
+  deaf: List<Member> = [],
+  are_empty: Bool,
+}
 
 pub fn Sessions.new(take shells: List<exec.ChildId>) -> Sessions {
   numbers = shells.map(shell => Exec.pid(shell))
@@ -13,8 +19,9 @@ pub fn Sessions.new(take shells: List<exec.ChildId>) -> Sessions {
 }
 
 // Sends each process the signal, once, and continues it so that it can act on that.
-pub fn Sessions.ask(self, signal: unix.SignalKind) {
+pub fn Sessions.ask(edit self, signal: unix.SignalKind) {
   found = members.find(@numbers).members
+  @deaf = found.filter(member => member.ignores(signal))
 
   // These go first, since Linux hangs up on a group that's still paused when its parent dies.
   for member in reverse found {
@@ -33,6 +40,15 @@ fn ask_if_apart(member: Member, signal: unix.SignalKind) {
   if not member.is_apart() { return }
   member.signal(signal)
   member.signal(:cont)
+}
+
+// Does nothing the second time.
+pub fn Sessions.ask_the_deaf(edit self) {
+  for member in @deaf {
+    if member.read_again()?.session == member.session { member.signal(:term) }
+  }
+
+  @deaf.clear()
 }
 
 pub fn Sessions.kill(edit self) {

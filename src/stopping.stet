@@ -20,6 +20,7 @@ pub type Phase = asking | killing | abandoning | leaving
 pub type Stop {
   began: MonotonicTime,
   last_round: MonotonicTime,
+  grace: Duration,
   grace_left: Duration,
   overtime: Duration = 0s,
 }
@@ -32,7 +33,7 @@ pub type Stop {
 pub fn Stop.new(now: MonotonicTime, grace: Duration) -> Stop {
   claim result.grace_left == grace and result.overtime == 0s
 
-  Stop { began: now, last_round: now, grace_left: grace }
+  Stop { began: now, last_round: now, grace, grace_left: grace }
 }
 
 // A second Ctrl-C ends the grace period. Supervisors and terminals repeat other signals by
@@ -58,6 +59,8 @@ pub fn Stop.begin_round(edit self, now: MonotonicTime) -> Phase {
   if @overtime < time_to_show { :abandoning } else { :leaving }
 }
 
+pub fn Stop.is_half_over(self) -> Bool { @grace_left <= @grace / 2 }
+
 test "only a second Ctrl-C cuts the grace period short" {
   start = Clock.monotonic()
   var stop = Stop.new(start, 5s)
@@ -70,4 +73,12 @@ test "only a second Ctrl-C cuts the grace period short" {
 
   stop.repeat(:int, start + 2s)
   expect stop.begin_round(start + 2s) == :killing
+}
+
+test "a pause doesn't count toward half of the grace period" {
+  start = Clock.monotonic()
+  var stop = Stop.new(start, 4s)
+  stop.resume(start + 1h)
+  expect stop.begin_round(start + 1h + 1999ms) == :asking and not stop.is_half_over()
+  expect stop.begin_round(start + 1h + 2s) == :asking and stop.is_half_over()
 }
