@@ -74,6 +74,17 @@ def test_slow_cleanup_is_not_interrupted():
     assert stop_db(line, signal.SIGINT, grace="5s") == "saved\n"
 
 
+def test_process_under_timeout_is_paused():
+    runner = start("a: timeout 30 sh -c 'echo $$ > pid; exec sleep 30'; true")
+    pid = take_number("pid")
+    runner.send_signal(signal.SIGTSTP)
+    wait_until(lambda: state(runner.pid) == "T" and state(pid) == "T")
+    runner.send_signal(signal.SIGCONT)
+    wait_until(lambda: state(pid) != "T")
+    runner.terminate()
+    assert runner.wait(timeout=20) == -signal.SIGTERM and is_gone(pid)
+
+
 def service(name, *arguments):
     return shlex.join([sys.executable, str(Path(__file__).with_name("service.py")), name, *arguments])
 
