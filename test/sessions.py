@@ -185,6 +185,10 @@ def test_nothing_outside_the_covered_sessions_is_touched():
     take_number("pid")
     for _ in "left", "left-apart":
         assert runner.stdout.readline().endswith(b" * exited with 0\n")
+    runner.send_signal(signal.SIGTSTP)
+    wait_until(lambda: state(runner.pid) == "T")
+    assert all(state(pid) != "T" for pid in pids)
+    runner.send_signal(signal.SIGCONT)
     runner.terminate()
     assert runner.wait(timeout=20) == -signal.SIGTERM
     Path("finish").touch()
@@ -201,6 +205,42 @@ def test_session_number_is_not_freed_during_a_stop():
     assert state(os.getsid(pid)) == "Z"
     Path("finish").touch()
     assert runner.wait(timeout=20) == -signal.SIGTERM
+
+
+def check_pause(runner, pids):
+    runner.send_signal(signal.SIGTSTP)
+    wait_until(lambda: all(state(pid) == "T" for pid in [runner.pid, *pids]))
+    runner.send_signal(signal.SIGCONT)
+    wait_until(lambda: all(state(pid) in "RS" for pid in pids))
+    time.sleep(0.1)  # braid listens for Ctrl-Z again once it has continued them all.
+
+
+def test_every_process_is_paused_and_goes_on():
+    """The second pause comes during a stop, when some of the commands have ended."""
+    runner, pids = start_services("1h", PLACES)
+    check_pause(runner, pids)
+    runner.terminate()
+    wait_until(lambda: all(heard(name) for name in PLACES))
+    assert runner.stdout.readline().endswith(b" * ended by SIGTERM\n")
+    check_pause(runner, pids)
+    Path("finish").touch()
+    assert runner.wait(timeout=20) == -signal.SIGTERM
+    for name in PLACES:
+        assert heard(name) == ["SIGTERM", "saved"], (name, heard(name))
+
+
+def test_shells_with_job_control_do_not_notice_a_pause():
+    """If one saw its job paused, its `wait` would return, and it would end the job as it exited."""
+    line = "echo $$ > pid; exec sleep 60"
+    for _ in range(4):
+        line = f"set -m; bash -c {shlex.quote(line)} & wait; echo noticed"
+    runner = start(f"a: exec bash -c {shlex.quote(line)} 2>/dev/null")
+    pid = take_number("pid")
+    for _ in range(10):
+        check_pause(runner, [pid])
+    assert Path("braid-logs/a.out.log").read_text() == ""
+    runner.terminate()
+    assert runner.wait(timeout=20) == -signal.SIGTERM and is_gone(pid)
 
 
 for name, test in list(globals().items()):
