@@ -132,11 +132,6 @@ pub fn Running.release_number(self) {
   _ = @ending()
 }
 
-// Signals the command's whole process group. The shell isn't collected until the command has ended,
-// so the group's number can't have been reused. A process that may not be signaled is abandoned
-// later.
-pub fn Running.signal(self, kind: unix.SignalKind) { _ = Exec.signal(@child, kind, true) }
-
 // The processes that this program has adopted. `inherited` has the children that it had before,
 // such as the reader in `braid … > >(tee file)`. Nothing collects those, so their numbers last.
 pub type Orphans { inherited: List<Int> }

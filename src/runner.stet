@@ -122,10 +122,11 @@ fn Runner.start(edit self, job: Job) {
 // Ctrl-Z is only caught during the rounds, so that between them it can have its usual effect.
 fn Runner.run_with_pauses(edit self, signals: SignalQueue) {
   while sockets.receive_signals([:tstp], pauses => @run_rounds(signals, pauses)) is :paused {
-    @signal_all(:stop)
+    covered = copy @sessions else @running_sessions()
+    covered.pause()
     tasks.limit_waits(time_to_erase, () => @erase_footer())
     processes.pause_self()
-    @signal_all(:cont)
+    covered.resume()
     if edit @stop is some(stop) { stop.resume(Clock.monotonic()) }
   }
 }
@@ -193,12 +194,6 @@ fn Runner.begin_stop(edit self, signal: unix.SignalKind) {
 
 fn Runner.running_sessions(self) -> Sessions {
   Sessions.new(@running.filter_map(process => process?.id()))
-}
-
-fn Runner.signal_all(self, signal: unix.SignalKind) {
-  for entry in @running {
-    if entry is some(process) { process.signal(signal) }
-  }
 }
 
 fn Runner.tend_sessions(edit self, phase: Phase) {

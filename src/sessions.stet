@@ -1,8 +1,12 @@
 // Signals all of some commands' processes. Each command's shell leads a session, and the first
 // process group in it. A group is signaled as one where that's possible, since no fork slips past.
 import exec
+import tasks
 import unix
 import ./members { Member }
+
+// How long a pause waits for processes to stop in order. One that may not be signaled never does.
+const time_to_pause = 500ms
 
 // A session has its shell's number, which can't be reused until the shell is collected.
 // `deaf` has the processes that ignored the signal when they were asked, until they're asked again.
@@ -57,6 +61,38 @@ pub fn Sessions.kill(edit self) {
   for member in @remaining() {
     if not killed.has(member.group) and member.signal_group(:kill) { killed.add(member.group) }
   }
+}
+
+// A group is paused after its parent and continued before it. Otherwise a shell with job control
+// would see its job stop, and carry on without it.
+pub fn Sessions.pause(self) {
+  @signal_first_groups(:stop)
+  deadline = Clock.monotonic() + time_to_pause
+  var paused = Set.of(@numbers)
+  loop {
+    found = members.find(@numbers).members
+    if found.all(member => paused.has(member.group)) { return }
+    for member in found {
+      if not paused.has(member.group) and member.signal_group(:stop) { paused.add(member.group) }
+      wait_while_busy(member, deadline)
+    }
+
+    if Clock.monotonic() >= deadline { return }
+  }
+}
+
+fn wait_while_busy(member: Member, deadline: MonotonicTime) {
+  while Clock.monotonic() < deadline and member.read_again()?.state is some(:busy) {
+    if tasks.sleep(1ms) is not :woke { return }
+  }
+}
+
+pub fn Sessions.resume(self) {
+  for member in reverse members.find(@numbers).members {
+    if member.is_apart() { member.signal(:cont) }
+  }
+
+  @signal_first_groups(:cont)
 }
 
 pub fn Sessions.may_be_running(edit self) -> Bool {
