@@ -43,10 +43,10 @@ pub fn Member.signal_group(self, kind: unix.SignalKind) -> Bool {
   true
 }
 
-// Returns the same process as it is now, if it can still be read.
+// Returns the same process as it is now, unless it has gone or left its session.
 pub fn Member.read_again(self) -> Member? {
   latest = read(@pid) catch _ { return none }
-  if latest.start_time == @start_time { latest } else { none }
+  if latest.start_time == @start_time and latest.session == @session { latest } else { none }
 }
 
 // `members` has the oldest first. Unless it's complete, there may be others.

@@ -7,7 +7,7 @@ import tasks
 import unix
 import ./commands { Job }
 import ./logs { JobLogs, LogFile }
-import ./members
+import ./members { Member }
 import ./processes { Ending, Orphans, Read, Running }
 import ./screen { Screen }
 import ./sessions { Sessions }
@@ -94,6 +94,10 @@ pub fn run(jobs: [Job], take logs: List<JobLogs>, take screen: Screen, grace: Du
   claim never uses LogFile.add except [Runner.read_and_log]
   claim never uses Runner.read_and_log except [Runner.read, Runner.log_rest]
   claim never uses Screen.push except [Runner.read]
+
+  // Nor is there another way to signal a process by its number, or to kill a session.
+  claim never uses ProcessControl except [Member.signal, Member.signal_group, processes.pause_self]
+  claim never uses Sessions.kill except [Runner.tend_sessions]
 
   var runner = Runner { jobs: proof_only(jobs), logs, screen, grace }
   sockets.receive_signals([:int, :term, :hup, :quit, :winch], signals => {
@@ -197,6 +201,9 @@ fn Runner.running_sessions(self) -> Sessions {
 }
 
 fn Runner.tend_sessions(edit self, phase: Phase) {
+  // The sessions are killed in every round after the grace period, and in none before.
+  claim Sessions.kill called == (phase is not :asking and old @sessions is not none)
+
   edit covered = @sessions else return
   if phase is not :asking {
     covered.kill()

@@ -16,6 +16,15 @@ pub type Sessions {
   deaf: List<Member> = [],
   are_empty: Bool,
 }
+  claim every member in @deaf { @numbers.has(member.session) }
+
+  // Whatever else is in /proc, only a process that was read in one of these sessions is signaled.
+  claim every method {
+    before Member.signal(member, _) { (old @numbers).has(member.session) }
+  }
+  claim every method {
+    before Member.signal_group(member, _) { (old @numbers).has(member.session) }
+  }
 
 pub fn Sessions.new(take shells: List<exec.ChildId>) -> Sessions {
   numbers = shells.map(shell => Exec.pid(shell))
@@ -49,7 +58,7 @@ fn ask_if_apart(member: Member, signal: unix.SignalKind) {
 // Does nothing the second time.
 pub fn Sessions.ask_the_deaf(edit self) {
   for member in @deaf {
-    if member.read_again()?.session == member.session { member.signal(:term) }
+    if member.read_again() is not none { member.signal(:term) }
   }
 
   @deaf.clear()

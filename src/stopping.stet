@@ -39,6 +39,8 @@ pub fn Stop.new(now: MonotonicTime, grace: Duration) -> Stop {
 // A second Ctrl-C ends the grace period. Supervisors and terminals repeat other signals by
 // themselves.
 pub fn Stop.repeat(edit self, signal: unix.SignalKind, now: MonotonicTime) {
+  claim signal is :int or @grace_left == old @grace_left
+
   if signal is :int and now - @began >= echo_time { @grace_left = 0s }
 }
 
