@@ -108,8 +108,9 @@ def test_every_process_is_asked_once():
         wait_until(lambda: all(heard(name) for name in PLACES))
         time.sleep(0.1)
         Path("finish").touch()
-        assert runner.wait(timeout=20) == -kind
-        wait_until(lambda: all(map(is_gone, pids)))
+        # The runtime sends itself the signal and then exits, which can outrun SIGQUIT alone.
+        assert runner.wait(timeout=20) == -kind or (kind, runner.returncode) == (signal.SIGQUIT, 131)
+        assert all(map(is_gone, pids))
         for name in PLACES:
             assert heard(name) == [kind.name, "saved"], (name, heard(name))
 
@@ -123,7 +124,7 @@ def test_every_paused_process_is_asked_once():
     Path("finish").touch()
     runner.terminate()
     assert runner.wait(timeout=20) == -signal.SIGTERM
-    wait_until(lambda: all(map(is_gone, pids)))
+    assert all(map(is_gone, pids))
     for name in PLACES:
         assert heard(name) == ["SIGTERM", "saved"], (name, heard(name))
 
