@@ -1,30 +1,9 @@
 # Notes
 
 ## Open questions
-- **Which gives way, a report's being whole or the limit of `--wait`?** They clash when a report takes
-  a few milliseconds to write: its first line has had its wait, while its last may still get an
-  indented line. The report wins. A run that's over within 100 ms (or half of `--wait`, if that's
-  less) is held whole for its last line's wait, and only a longer one counts as a steady talker.
-- **Can a pause be seen in a pipe that isn't being read?** No, since a pipe keeps no times. If a
-  command's pipe is 64 KiB ahead of the screen for the whole of a pause, the report after it counts as
-  part of the flood, and can be parted at the flood's next 8 KiB. Its indented lines still stay together.
-- **Should a stop reach everything that a command ever started?** It doesn't. A process whose parent had
-  already exited survives if it ignores the signal and has its output redirected, as after
-  `(db > log 2>&1 &); npm start` and Ctrl-C. One under `timeout` is killed without being asked first, and
-  SIGKILL to braid kills only the shells. Tracking every descendant would reach them, but would also kill
-  daemons that are meant to stay, such as a build server.
-- **Should braid say when a stop gives up on a slow screen?** It drops the rows that are still waiting and
-  says nothing, since it ends by the signal and the logs are whole. It could say so on standard error,
-  though that's often the same stuck screen.
-- **Should a display that moves up a row to redraw be collapsed?** Each version is shown, as with
-  `docker compose`. Collapsing it would mean holding finished lines back, or taking them off the screen.
-- **Is a color a command's or a pipe's?** SPEC.md says a child's, but each pipe has its own, since the order
-  of writes to two pipes isn't known. So a color that's set on standard output doesn't reach the errors.
-- **Should unfinished lines that don't fit at a terminal's bottom get ordinary rows?** They're cut or only
-  counted, so a narrow or short window can hide one until it ends. Ordinary rows would show them all, but
-  wouldn't be redrawn in place.
-- **Should braid wrap long finished lines itself?** The terminal does, so the later rows have no name.
-  Wrapping would name each row, but would put breaks into text that's copied.
+- **Should a process with a session of its own be asked before it's killed?** If its parent dies during a
+  stop, as in `setsid db & wait`, it's killed unasked when `--grace` is over. That's the limit on what a stop
+  covers, and it's taken as an exception to rule 10. Asking it, or sparing it, would remove the exception.
 
 ## Rules that must always hold
 1. No line on my screen holds text from two commands, and each line says whose it is.
@@ -35,6 +14,9 @@
 6. One command's colors and progress bars never touch another's lines.
 7. When I stop the runner, my commands stop too, and their last words are kept.
 8. A flood can't fill my memory.
+9. When braid has ended after a stop, nothing that it's allowed to kill still runs in the session of a command that the stop covered.
+10. braid kills no process that was there when the stop began until it has been asked and `--grace` is over, unless I press Ctrl-C again.
+11. A stop never touches a process that none of my commands started, apart from an inherited child's orphan (below).
 
 ## Other rules
 - A name has only ASCII letters, digits, `_`, `-` and `.`. A command with none is named after its program, with `-2` and so on if that's taken.
@@ -47,11 +29,15 @@
 - When such a line joins one run of lines to the next, they're held together. The earlier lines go once they've waited `--wait` and the pipe speaks again after a pause, or at 256 KiB of rows.
 - An unfinished line that begins within 10 ms of the line before it stays with that line too, except at a terminal's bottom.
 - Lines that are more than 10 ms apart count as one run if braid was too busy to look at their pipe in between.
+- A short report's being whole wins over `--wait`. A run that's over within 100 ms, or half of `--wait` if that's less, is held whole for its last line's wait.
+- A pause can't be seen in a pipe that isn't being read. The report after such a pause counts as part of the flood, and can be parted at its next 8 KiB, though indented lines still stay together.
 - A command's lines are shown in the order they were read, except that its other pipe's lines come after a group or a run and not inside it, and a flood on one pipe may pass a group on the other.
 - A line that has had its usual wait passes a group on the other pipe if that pipe is flooding: it has 64 KiB waiting for the screen, or its group has reached 8 KiB or comes from a steady talker. It's then behind only what's already waiting for the screen, and the other commands' turns.
 - A flood is slowed, and none of its lines is dropped until a stop's `--grace` is over. A pipe with 64 KiB waiting for the screen isn't read, or logged, until some of that is shown or `--grace` is over. Its waits don't run meanwhile, but the command's other pipe goes on as usual.
 - Text that's written after a carriage return, a backspace or a move left replaces the rest of the line. Moves count a terminal's columns, but a move past the end shows as one space. A saved cursor position lasts until its line ends.
 - Colors, attributes, and moves and erasures within the line are understood. Other escape sequences and control characters are dropped, so a display that redraws several lines shows every version.
+- Each pipe has its own color, so one that's set on standard output doesn't reach the errors.
+- The terminal wraps long finished lines, so their later rows have no name.
 - On the screen, tabs become spaces, and bytes that aren't UTF-8 become U+FFFD.
 - An unfinished line that's blank isn't shown.
 - At a terminal's bottom, long unfinished lines are cut to share half the window. If there are more than it has rows, the rest are only counted. In a window too narrow for a name, a mark and a character, the terminal cuts those rows.
@@ -59,10 +45,15 @@
 - A run is refused if another is writing one of its logs, or if a log is a symbolic link.
 - A log that can't be written ends there. The screen says so at once, and the commands go on. Logs aren't synced, so a power cut can lose their ends.
 - A log also counts as incomplete if, when its command ends, another program has removed it or changed its size. Renaming it is fine, and bytes that are overwritten in place aren't noticed.
-- SIGINT, SIGTERM, SIGHUP and SIGQUIT are passed on to each command's process group. If the screen is lost, they get SIGTERM.
-- When `--grace` is over, the groups of the commands that haven't ended are killed, along with any process that has lost its parent since the stop began. Any other is out of reach, and is reported if it holds a pipe.
+- SIGINT, SIGTERM, SIGHUP and SIGQUIT each begin a stop, and are the signal that it sends. If the screen is lost, it sends SIGTERM. A paused process is continued, so that it can act on that.
+- A stop covers each command that hadn't ended when it began, including one whose pipes braid hadn't yet read to their end.
+- braid sends a process the stop's signal once, but a parent such as `timeout` may pass on its own copy too. A process that starts during a stop isn't asked, but is waited for and killed like the rest.
+- The SIGTERM at half of `--grace` goes by what a process ignored when the stop began, even if that was SIGTERM. It's left out if the killing has begun.
+- A command's note comes when it ends, though braid may go on waiting for the rest of its session.
+- When `--grace` is over, the covered sessions are killed, along with any of braid's descendants that has lost its parent since the stop began. Any other process is out of reach, as is one that braid may not signal, and is reported if it holds a pipe.
+- If /proc can't be read, only each shell's own process group is reached, and a stop lasts for all of `--grace` and a second more. A process that /proc hides isn't waited for unless it holds a pipe.
 - A child that braid inherited, such as the reader in `braid … > >(tee file)`, is neither signaled nor waited for. A process that such a child orphans during a stop is taken for a command's.
-- For a second after that, pipes are read until 8 MiB of their rows are waiting. What's left in one then, up to Linux's usual limit of 1 MiB, goes only to its log, and a note says so.
-- A screen that's still behind 3 s after `--grace` is given up on.
+- For a second after `--grace`, pipes are read until 8 MiB of their rows are waiting. What's left in one then, up to Linux's usual limit of 1 MiB, goes only to its log, and a note says so.
+- A screen that's still behind 3 s after `--grace` is given up on, silently.
 - A pause by Ctrl-Z doesn't count toward `--grace`. After `--grace`, neither does time in which braid is held up count toward giving up.
 - If braid itself gets SIGKILL, only each command's shell is killed with it.

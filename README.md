@@ -50,6 +50,23 @@ or the screen is incomplete, and 141 if its reader went away. After a signal, it
 The commands write to pipes, so many will drop their colors or buffer their output unless you ask, as
 with `FORCE_COLOR=1` or `PYTHONUNBUFFERED=1`. NOTES.md has the finer rules.
 
+## Stopping
+Each command runs in a session of its own, and its processes are all those in that session, whatever
+their group, parent or output. A stop covers each command that hadn't ended when it began.
+1. braid sends its signal to each of those processes, once.
+2. At half of `--grace`, any that was set to ignore the signal when the stop began gets SIGTERM. A shell's
+   background jobs ignore Ctrl-C, so that's when db hears of it in `db & npm start`.
+3. braid ends as soon as they've all gone. When `--grace` is over, or at a second Ctrl-C, it kills the rest.
+
+Ctrl-Z pauses the same processes, and they go on when braid does.
+
+**The session is the limit.** A process that has made its own, as by `setsid`, isn't asked or paused, and
+nor is whatever was left by a command that ended before the stop. These run on, unless they lose their
+parent during the stop, when they may be killed with the rest. So to start something that's meant to stay,
+give it its own session, no parent and none of braid's pipes:
+
+    $ braid 'web: setsid -f db > db.log 2>&1; npm start'
+
 ## What's proved
 **Rows.** These go by a small model of a terminal, src/viewer.stet.
 - Whatever a command writes, a row that's made from it is one line. It shows the command's name, the
@@ -86,9 +103,16 @@ things happen: that a pipe does get read, and that held rows are let go after th
 The proofs end at the calls to the system. That a log starts empty, that a pipe is read to its end, that
 the file then has those bytes, and that its removal is noticed, are only tested.
 
-**Stopping.** However long braid is held up, the timetable allows at least nine rounds of killing
-before it gives up on a command. Leaving a Ctrl-Z pause out of `--grace`, and which processes are
-killed, are only tested.
+**Stopping.**
+- Of the processes in /proc, only one that was read as being in a covered session is signaled, alone or
+  with its group.
+- The step that kills the sessions does so exactly when the timetable says that the grace period is over.
+  No repeated signal but Ctrl-C shortens that period.
+- However long braid is held up, the timetable allows at least nine rounds of killing before it gives up
+  on a command.
+
+Which sessions are covered, reading /proc, that every process is asked and has gone in the end, which
+orphans are killed, and leaving a Ctrl-Z pause out of `--grace`, are only tested.
 
 **Memory.**
 - A pipe with 64 KiB of its own rows in line for the screen isn't read until `--grace` is over, and one
@@ -117,7 +141,9 @@ frame that's being written. What the process really takes is only measured.
   text with wide characters, narrow windows and resizes. That's on one simulated terminal. It doesn't
   cover a resize between measuring the window and writing the frame, or how others rewrap their rows:
   tmux can leave a stale `~` row when its window shrinks.
-- Stopping and pausing real processes, including with full pipes of up to 1 MiB and a stuck screen.
+- Stopping and pausing real processes, including with full pipes of up to 1 MiB and a stuck screen, and with
+  a process at each kind of place in a session. Who gets SIGTERM at half of `--grace` is also tested with
+  generated processes in a simulated /proc.
 
 That a shown character is never a control character is part of its type, which is checked at run time
 as the bytes are decoded.
