@@ -1,26 +1,31 @@
 # Notes
 
 ## Open questions
-- **Should a process with a session of its own be asked before it's killed?** If its parent dies during a
-  stop, as in `setsid db & wait`, it's killed unasked when `--grace` is over. That's the limit on what a stop
-  covers, and it's taken as an exception to rule 10. Asking it, or sparing it, would remove the exception.
+- **Should restoring a saved cursor undo a move up or down?** The ticket leaves `ESC 7` and `ESC 8` as they were,
+  and text after a restore has always gone to the line where the cursor was saved. So it still does, if no newline
+  came between. Otherwise "save, move up, write, restore" would have the next text replace a line that it never touched.
 
 ## Rules that must always hold
 1. No line on my screen holds text from two commands, and each line says whose it is.
-2. Each command's log holds exactly the bytes that it wrote. If it can't, I'm told.
-3. An unfinished line is marked as unfinished. A line whose rest has been written isn't, however far behind the screen is.
+2. Each command's log holds exactly the bytes that it wrote, on pipes or on terminals, even if it exits at once or is stopped. If it can't, I'm told.
+3. An unfinished line is marked as unfinished. A line whose rest has been written isn't, however far behind the screen is, unless it's live.
 4. An unfinished line or a lone error is shown after a short wait, whoever is flooding, even its own command.
 5. A stack trace stays in one piece. A short report that a command writes in one go, after a pause, has no other command's line inside it.
 6. One command's colors and progress bars never touch another's lines.
 7. When I stop the runner, my commands stop too, and their last words are kept.
-8. A flood can't fill my memory.
+8. A flood can't fill my memory, and nor can a display, however tall or fast.
 9. When braid has ended after a stop, nothing that it's allowed to kill still runs in the session of a command that the stop covered.
-10. braid kills no process that was there when the stop began until it has been asked and `--grace` is over, unless I press Ctrl-C again.
+10. braid kills no process that was there when the stop began until it has been asked and `--grace` is over, unless I press Ctrl-C again. The exception is a process with its own session that loses its parent during the stop, which may be killed unasked.
 11. A stop never touches a process that none of my commands started, apart from an inherited child's orphan (below).
+12. A redraw keeps a line off my screen only if that line's own stream wrote over it or erased it.
+13. A display, however tall or fast, never crowds out another command's unfinished line.
 
 ## Other rules
 - A name has only ASCII letters, digits, `_`, `-` and `.`. A command with none is named after its program, with `-2` and so on if that's taken.
 - A command's input is /dev/null, and it can't open the terminal, so it can't ask questions.
+- What's said here of a pipe goes for each of a command's terminals too.
+- "My window" is the terminal on braid's standard output, even if TERM is `dumb`. SIGWINCH goes to each process in the command's session, and only if the terminals' size has changed.
+- `--pipes` without `--tty` changes nothing, but an unknown name is still refused. It takes the names that braid makes up too.
 - A command has ended when its shell has exited and both its pipes have closed. A process that it leaves with its output redirected runs on.
 - A command that fails doesn't stop the others.
 - Everything that's shown goes to standard output, including the commands' errors.
@@ -34,13 +39,20 @@
 - A command's lines are shown in the order they were read, except that its other pipe's lines come after a group or a run and not inside it, and a flood on one pipe may pass a group on the other.
 - A line that has had its usual wait passes a group on the other pipe if that pipe is flooding: it has 64 KiB waiting for the screen, or its group has reached 8 KiB or comes from a steady talker. It's then behind only what's already waiting for the screen, and the other commands' turns.
 - A flood is slowed, and none of its lines is dropped until a stop's `--grace` is over. A pipe with 64 KiB waiting for the screen isn't read, or logged, until some of that is shown or `--grace` is over. Its waits don't run meanwhile, but the command's other pipe goes on as usual.
-- Text that's written after a carriage return, a backspace or a move left replaces the rest of the line. Moves count a terminal's columns, but a move past the end shows as one space. A saved cursor position lasts until its line ends.
-- Colors, attributes, and moves and erasures within the line are understood. Other escape sequences and control characters are dropped, so a display that redraws several lines shows every version.
+- Text that's written after a carriage return, a backspace or a move left replaces the rest of the line. Moves count a terminal's columns, but a move past the end shows as one space. A saved cursor position lasts until the next newline.
+- Colors, attributes, moves and erasures within the line, moves up and down, and erasing downward are understood. Other escape sequences and control characters are dropped.
+- A move up that's stopped where it began still counts as one. `ESC[nA` and `B` keep the column.
+- An erased line that's then finished gets a blank row.
+- Once 2 seconds have passed without a move up, a move down finishes the live lines that it leaves above the cursor.
+- When a newline or a move up or down finds over 65,536 characters in a stream's live lines, the top ones are finished until the rest fit. A live line that gets a `+` row finishes those above it first.
+- A live line counts as unfinished for stack traces too, so a trace is cut above a line that stays live for longer than `--wait`.
+- Showing live lines never cuts a trace or a report. They wait up to one more `--wait` for finished lines that are being held back, and then go ahead of them.
+- Off a terminal, each live line has its own wait, and its own row each second. Its `~` row is repeated with the same text only if a finished row has come since, or the display's `~` rows were too large to remember.
 - Each pipe has its own color, so one that's set on standard output doesn't reach the errors.
 - The terminal wraps long finished lines, so their later rows have no name.
 - On the screen, tabs become spaces, and bytes that aren't UTF-8 become U+FFFD.
 - An unfinished line that's blank isn't shown.
-- At a terminal's bottom, long unfinished lines are cut to share half the window. If there are more than it has rows, the rest are only counted. In a window too narrow for a name, a mark and a character, the terminal cuts those rows.
+- At a terminal's bottom, long unfinished lines are cut to share half the window. If there are more than it has rows, the tallest displays lose their last lines first, and those are only counted. In a window too narrow for a name, a mark and a character, the terminal cuts those rows.
 - When the window's size changes, the unfinished lines are laid out and drawn again at once. An old `~` row can stay behind if the terminal rewraps it out of the window, as tmux does, or if I press Enter.
 - A run is refused if another is writing one of its logs, or if a log is a symbolic link.
 - A log that can't be written ends there. The screen says so at once, and the commands go on. Logs aren't synced, so a power cut can lose their ends.
