@@ -6,14 +6,15 @@ const name_characters =
 // A name labels lines and names log files, so it has no spaces, slashes or control characters.
 pub type Name = Text where is_name(it)
 
-pub data Job { name: Name, shell_line: Text }
+pub data Job { name: Name, shell_line: Text, has_terminals: Bool = false }
 
-pub type Problem = empty_command(position: Int) | repeated_name(Name)
+pub type Problem = empty_command(position: Int) | repeated_name(Name) | unknown_name(Text)
 
 pub fn Problem.message(self) -> Text {
   match self {
     :empty_command(position) => "command {position} is empty"
     :repeated_name(name) => "two commands are named {name}"
+    :unknown_name(name) => "--pipes: no command is named {name}"
   }
 }
 
@@ -56,6 +57,15 @@ pub fn parse(arguments: [Text]) -> List<Job> {
   }
 
   jobs
+}
+
+// With --tty, every command gets terminals but those that `piped` names.
+pub fn choose_terminals(edit jobs: [Job], is_tty: Bool, piped: [Text]) {
+  for name in piped {
+    if not jobs.any(job => job.name == name) { fail Problem.unknown_name(name) }
+  }
+
+  for edit job in jobs { job.has_terminals = is_tty and not piped.has(job.name) }
 }
 
 spec fn has_given_names(taken: Set<Text>, arguments: [Text]) -> Bool {

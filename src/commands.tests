@@ -34,3 +34,11 @@ test "no two commands share a name" (arguments: List<Argument>) {
 
   expect Set.of(jobs.map(job => job.name)).size == arguments.size
 }
+
+test "--pipes keeps just the commands that it names off terminals" {
+  var jobs = parse(["make a", "make b", "db: true"])
+  choose_terminals(edit jobs, false, ["db"])
+  expect jobs.map(job => job.has_terminals) == [false, false, false]
+  choose_terminals(edit jobs, true, ["db", "make-2", "db"])
+  expect jobs.map(job => job.has_terminals) == [true, false, false]
+}

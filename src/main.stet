@@ -24,6 +24,8 @@ data Options {
   wait: Wait = 200ms,          // how long to wait for the rest of a line or a stack trace
   grace: Grace = 5s,           // how long the commands get to stop before they're killed
   color: ColorChoice = :auto,  // whether to show colors
+  tty: Bool,                   // give the commands terminals instead of pipes
+  pipes: List<Text>,           // keep this command on pipes under --tty
 }
 
 type ShellLines = List<Text> where it.size > 0
@@ -32,7 +34,7 @@ type Grace = Duration where it >= 0s, "can't be negative"
 type ColorChoice = auto | always | off
 
 Options is cli.Cli {
-  commands as "COMMAND", logs as "--logs FOLDER", color as "--color"
+  commands as "COMMAND", logs as "--logs FOLDER", color as "--color", pipes as "--pipes NAME"
 }
 
 fn has_colors(choice: ColorChoice) -> Bool {
@@ -41,6 +43,12 @@ fn has_colors(choice: ColorChoice) -> Bool {
     :always => true
     :off => false
   }
+}
+
+fn read_jobs(options: Options) -> List<commands.Job> {
+  var jobs = commands.parse(options.commands)
+  commands.choose_terminals(edit jobs, options.tty, options.pipes)
+  jobs
 }
 
 fn report(exit_code: u8, message: Str) -> u8 {
@@ -65,7 +73,7 @@ fn main() -> u8 {
   }
 
   options = cli.read<Options>("braid") catch e { return cli.report(e) }
-  jobs = commands.parse(options.commands) catch e { return report(exit_not_started, e.message()) }
+  jobs = read_jobs(options) catch e { return report(exit_not_started, e.message()) }
   names = jobs.map(job => job.name)
   folder: Path = if options.logs is some(chosen) { chosen.path() } else { "braid-logs" }
   log_files = logs.open_all(folder, names) catch e {
@@ -76,7 +84,7 @@ fn main() -> u8 {
   display = screen.Options {
     wait: options.wait,
     has_colors: has_colors(options.color),
-    window: writer.window(),
+    window: writer.window_for_footer(),
   }
 
   outcome = runner.run(jobs, log_files, Screen.new(names, display), options.grace)

@@ -153,6 +153,28 @@ test "a command that can't start is reported, and the others run" {
   })
 }
 
+test "an unknown name after --pipes is refused before any log is touched" {
+  with_tool(() => {
+    script("hello", [:stdout("hello\n")])
+    expect run_command("'web: hello'").exit_code == 0
+    expect run_command("{each("--tty", "")} --pipes wbe 'web: hello'")
+      == CommandResult { exit_code: 2, stderr: "braid: --pipes: no command is named wbe\n" }
+    expect read_file("braid-logs/web.out.log") == "hello\n"
+  })
+}
+
+test "a command whose terminals can't be had couldn't start, and the others run" {
+  with_tool(() => {
+    script("a", [:stdout("never\n")])
+    script("b", [:stdout("hi\n")])
+    Exec.open_terminal.answer_next(:failed(:denied))
+    expect run_command("--tty --pipes b a b") == CommandResult {
+      exit_code: 1,
+      stdout: "a * couldn't start: access is denied\nb | hi\nb * exited with 0\n",
+    }
+  })
+}
+
 test "a full disk is reported, and the screen goes on" {
   with_tool(() => {
     script("a", [:sleep(2s), :stdout("one\n"), :sleep(1s), :stdout("two\n")])

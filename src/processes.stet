@@ -1,10 +1,14 @@
-// A running command and its two pipes.
+// A running command and its two pipes. Under --tty those are terminals, which are read the same
+// way.
 import exec
 import net
 import system
 import tasks
 import unix
+import ./commands { Job }
+import ./footer { Window }
 import ./streams { Source }
+import ./terminals
 
 // One read is about as much as a turn shows, so that a flood's share of the loop is small too.
 const max_read_bytes = 16 << 10
@@ -40,30 +44,63 @@ pub fn Ending.message(self) -> Text {
   }
 }
 
-// In a session of its own, a command can't open the terminal and write to it around the runner.
-pub fn start(shell_line: Str) -> Running {
+// `size` is for the job's terminals, if it has them.
+pub fn start(job: Job, size: Window) -> Running {
   claim if succeeds {
-    result.shell_line == shell_line
+    result.shell_line == job.shell_line
       and result.read_from(:output) == []
       and result.read_from(:error) == []
   }
 
+  if not job.has_terminals { return start_on_pipes(job.shell_line) }
+  start_on_terminals(job.shell_line, size)
+}
+
+fn start_on_pipes(shell_line: Str) -> Running {
   // The two pipes aren't swapped.
   claim if succeeds {
     (any Exec.stream(_, of) returned pipe { of == :output and pipe == result.output })
       and any Exec.stream(_, of) returned pipe { of == :error and pipe == result.error }
   }
 
-  options = exec.Start { output: :pipe, error: :pipe, group: :new_session }
-  child = match exec.start(exec.any_program("/bin/sh", ["-c", "--", shell_line]), options) {
-    :started(started) => started
-    :not_runnable => fail Ending.not_started(:invalid)
-    :failed(reason) => fail Ending.not_started(reason)
-  }
-
+  child = start_shell(shell_line, exec.Start { output: :pipe, error: :pipe })
   output = Exec.stream(child, :output) else panic("the output is a pipe")
   error = Exec.stream(child, :error) else panic("the error stream is a pipe")
   Running { child, output, error, shell_line: proof_only(shell_line) }
+}
+
+// The command's sides are dropped here, so that each terminal ends when the command has closed it.
+fn start_on_terminals(shell_line: Str, size: Window) -> Running {
+  (output, its_output) = terminals.open(size)
+  (error, its_error) = terminals.open(size)
+  child = start_shell(shell_line, exec.Start {
+    output: :conn(its_output.id()),
+    error: :conn(its_error.id()),
+    // A terminal counts as input, though nothing is ever written to these.
+    input_permit: exec.any_input(),
+    // A pager would wait for a key forever.
+    settings: [
+      exec.EnvVar { name: "PAGER", value: "cat" },
+      exec.EnvVar { name: "GIT_PAGER", value: "cat" },
+    ],
+  })
+
+  Running {
+    child,
+    output: output.into_id(),
+    error: error.into_id(),
+    shell_line: proof_only(shell_line),
+  }
+}
+
+// In a session of its own, a command can't open the terminal and write to it around the runner.
+fn start_shell(shell_line: Str, options: exec.Start) -> exec.Child {
+  command = exec.any_program("/bin/sh", ["-c", "--", shell_line])
+  match exec.start(command, exec.Start { ..options, group: :new_session }) {
+    :started(child) => child
+    :not_runnable => fail system.FsError.invalid
+    :failed(reason) => fail reason
+  }
 }
 
 // Doesn't wait.

@@ -13,6 +13,7 @@ import ./screen { Screen }
 import ./sessions { Sessions }
 import ./stopping { Phase, Stop }
 import ./streams { Source }
+import ./terminals
 import ./writer
 
 // How often to look for a change that the system can't announce.
@@ -120,7 +121,10 @@ fn Runner.start(edit self, job: Job) {
 
   index = @running.size
   @running.push(none)
-  @running[index] = processes.start(job.shell_line) catch ending { return @end(index, ending) }
+  size = terminals.size_within(writer.window(), @screen.label_columns(index))
+  @running[index] = processes.start(job, size) catch reason {
+    return @end(index, :not_started(reason))
+  }
 }
 
 // Ctrl-Z is only caught during the rounds, so that between them it can have its usual effect.

@@ -95,6 +95,8 @@ pub fn Screen.new(names: [Name], options: Options) -> Screen {
 
 pub fn Screen.is_terminal(self) -> Bool { @window is not none }
 
+pub fn Screen.label_columns(self, job: Size) -> Int { @feeds[job].label.columns() }
+
 pub fn Screen.resize(edit self, window: Window) {
   if @window != window { @footer.note_resize() }
   @window = window

@@ -44,11 +44,13 @@ fn write(frame: Str) -> State {
 }
 
 // Returns none unless standard output is a terminal that can redraw.
-pub fn window() -> Window? {
-  if not Terminal.is_terminal(:output) or Env.get("TERM") is some(kind) and kind == "dumb" {
-    return none
-  }
+pub fn window_for_footer() -> Window? {
+  if Env.get("TERM") is some(kind) and kind == "dumb" { none } else { window() }
+}
 
+// Returns none unless standard output is a terminal that has a size.
+pub fn window() -> Window? {
+  if not Terminal.is_terminal(:output) { return none }
   :ok(columns, rows) = Terminal.size(:output) else return none
   if columns > 0 and rows > 0 { Window { columns, rows } } else { none }
 }
