@@ -13,11 +13,13 @@ import ./terminals
 // One read is about as much as a turn shows, so that a flood's share of the loop is small too.
 const max_read_bytes = 16 << 10
 
-// A pipe is none once it has closed. For proofs, it keeps its command and all that it has read.
+// A pipe is none once it has closed, and `size` is none unless they're terminals. For proofs, it
+// keeps its command and all that it has read.
 pub type Running {
   child: exec.Child,
   output: net.ConnId?,
   error: net.ConnId?,
+  size: Window? = none,
   pub readonly shell_line: ProofOnly<Text>,
   output_read: ProofOnly<List<u8>> = proof_only([]),
   error_read: ProofOnly<List<u8>> = proof_only([]),
@@ -89,6 +91,7 @@ fn start_on_terminals(shell_line: Str, size: Window) -> Running {
     child,
     output: output.into_id(),
     error: error.into_id(),
+    size,
     shell_line: proof_only(shell_line),
   }
 }
@@ -144,6 +147,20 @@ pub fn Running.read(edit self, source: Source) -> Read {
 
 pub fn Running.pipe(self, source: Source) -> net.ConnId? {
   if source is :output { @output } else { @error }
+}
+
+pub fn Running.has_terminals(self) -> Bool { @size is not none }
+
+// Returns whether it has terminals, and they had another size.
+pub fn Running.resize(edit self, size: Window) -> Bool {
+  if @size is none or @size == size { return false }
+  @size = size
+  for source in Source.all {
+    // This fails only for a terminal that has been hung up, which nobody can write to.
+    if @pipe(source) is some(terminal) { _ = Exec.resize(terminal, size.rows, size.columns) }
+  }
+
+  true
 }
 
 pub fn Running.id(self) -> exec.ChildId { @child.id() }

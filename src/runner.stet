@@ -158,6 +158,7 @@ fn Runner.run_rounds(edit self, signals: SignalQueue, pauses: SignalQueue) -> Br
     if phase is some(current) { @tend_sessions(current) }
     for job in 0..@running.size { @tend(job, phase) }
     if phase is some(:killing) and @orphans is some(orphans) { orphans.kill() }
+    @resize_terminals()
     @screen.catch_up()
     @show()
     if @is_over(phase) { return :over }
@@ -310,6 +311,18 @@ fn Runner.end(edit self, job: Size, ending: Ending) {
 
   if ending is not :exited(0) { @outcome.has_failed_command = true }
   @screen.notice(job, ending.message())
+}
+
+fn Runner.resize_terminals(edit self) {
+  if not @running.any(entry => entry is some(process) and process.has_terminals()) { return }
+  window = writer.window() else return
+  var resized = List<exec.ChildId>()
+  for job in 0..@running.size {
+    size = terminals.size_within(window, @screen.label_columns(job))
+    if edit @running[job] is some(process) and process.resize(size) { resized.push(process.id()) }
+  }
+
+  if not resized.is_empty() { Sessions.new(resized).announce_resize() }
 }
 
 fn Runner.show(edit self) {

@@ -104,6 +104,14 @@ pub fn Sessions.resume(self) {
   @signal_first_groups(:cont)
 }
 
+// The system would only do this for a controlling terminal, which no command has.
+pub fn Sessions.announce_resize(self) {
+  @signal_first_groups(:winch)
+  for member in members.find(@numbers).members {
+    if member.is_apart() { member.signal(:winch) }
+  }
+}
+
 pub fn Sessions.may_be_running(edit self) -> Bool {
   _ = @remaining()
   not @are_empty

@@ -82,6 +82,32 @@ def test_terminals_fit_the_window():
         assert log("a.out") == log("web.out") == b"40 94\n"
 
 
+def test_resize_reaches_each_process_after_both_terminals():
+    """The second resize comes while braid is stopped."""
+    Path("watch.py").write_text("""if True:
+        import os, signal, sys
+        signal.pthread_sigmask(signal.SIG_BLOCK, [signal.SIGWINCH])
+        os.system(f"echo 0 > {sys.argv[1]}")
+        while signal.sigtimedwait([signal.SIGWINCH], 60):
+            print(*os.get_terminal_size(1), *os.get_terminal_size(2))
+    """)
+    watch = f"{sys.executable} watch.py"
+    commands = f"a: {watch} a; true", f"b: timeout 60 {watch} b; true", f"c: {watch} c &", f"p: {watch} p"
+    for term in "xterm", "dumb":
+        runner, window = start_in_window(24, 80, "--pipes=p", *commands, term=term)
+        for name in "abcp":
+            take_number(name)
+        set_size(window, 50, 120)
+        wait_until(lambda: all(log(f"{name}.out") == b"116 50 116 50\n" for name in "abc"))
+        runner.send_signal(signal.SIGSTOP)
+        set_size(window, 5, 10)
+        runner.send_signal(signal.SIGCONT)
+        wait_until(lambda: all(log(f"{name}.out") == b"116 50 116 50\n20 5 20 5\n" for name in "abc"))
+        runner.terminate()
+        assert runner.wait(timeout=20) == -signal.SIGTERM
+        assert b"Traceback" not in log("p.err")
+
+
 def test_logs_are_exact_when_commands_exit_at_once():
     odd = b"a\nb\r\n\tc\x00\x03\x04\x13\x1a\xff\x1b[2Ano end"
     long = os.urandom(200_000) + odd
