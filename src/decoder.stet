@@ -1,4 +1,4 @@
-// Turns a pipe's bytes into the few things that a command may do to its own line. Nothing that a
+// Turns a pipe's bytes into the few things that a command may do to its own lines. Nothing that a
 // command writes is passed on as it is, so no escape sequence of its own reaches the screen.
 import ./styles { Style }
 
@@ -19,10 +19,15 @@ pub type Action =
   | move_to(u16)
   | move_left(u16)
   | move_right(u16)
+  | move_up(u16)
+  | move_down(u16)
+  | previous_line(u16)
+  | next_line(u16)
   | save_cursor
   | restore_cursor
   | erase_rest
   | erase_all
+  | erase_below
 
 // `control` is inside ESC[…, and `string` is inside a title, a link or the like.
 type State = text | escaped | intermediate | control | string
@@ -115,12 +120,17 @@ fn Decoder.control_action(edit self, last: Char) -> Action? {
   number: u16 = if @parameters.is_empty() { 0 } else { try u16.of(try @parameters.to_int()) }
   distance = max(number, 1)
   match last {
+    'A' => :move_up(distance)
+    'B' => :move_down(distance)
     'C' => :move_right(distance)
     'D' => :move_left(distance)
+    'E' => :next_line(distance)
+    'F' => :previous_line(distance)
     'G' => :move_to(distance - 1)
     's' if @parameters.is_empty() => :save_cursor
     'u' if @parameters.is_empty() => :restore_cursor
-    'K' | 'J' if number == 0 => :erase_rest
+    'J' if number == 0 => :erase_below
+    'K' if number == 0 => :erase_rest
     'K' => :erase_all
     else => none
   }

@@ -12,14 +12,15 @@ pub data Cell { glyph: Glyph, style: Style }
 pub type Line {
   pub readonly cells: List<Cell> = [],
   ends: List<Int> = [],
-  cursor: Int = 0,
-  saved_cursor: Int? = none,
+  pub readonly cursor: Int = 0,
+  pub readonly saved_cursor: Int? = none,
 }
   claim @ends.size == @cells.size and @cursor >= 0 and (@saved_cursor else 0) >= 0
 
 pub fn Line.new() -> Line { Line {} }
 
-// The line's owner decides what to do with a line that has ended, and then clears it.
+// The line's owner decides what to do with a line that has ended, and then clears it. It also
+// does the part of an action that reaches other lines.
 pub fn Line.apply(edit self, action: Action, style: Style) {
   // Text that's written at the line's end is added to it, and takes nothing away.
   claim if action is :print(glyph) and old @cursor == (old self).width() {
@@ -35,9 +36,11 @@ pub fn Line.apply(edit self, action: Action, style: Style) {
     :move_to(column) => @cursor = column
     :move_left(distance) => @cursor = max(@cursor - distance, 0)
     :move_right(distance) => @cursor += distance
+    :move_up(_) | :move_down(_) => {}
+    :previous_line(_) | :next_line(_) => @cursor = 0
     :save_cursor => @saved_cursor = @cursor
     :restore_cursor => @cursor = @saved_cursor else @cursor
-    :erase_rest => @erase_rest()
+    :erase_rest | :erase_below => @erase_rest()
     :erase_all => {
       @cursor = 0
       @keep(0)
@@ -80,6 +83,14 @@ fn Line.erase_rest(edit self) {
 fn Line.keep(edit self, count: Size) {
   @cells.truncate(count)
   @ends.truncate(count)
+}
+
+// For a cursor that comes from another line.
+pub fn Line.place_cursor(edit self, column: Int, saved_column: Int?) {
+  proved require column >= 0 and (saved_column else 0) >= 0
+
+  @cursor = column
+  @saved_cursor = saved_column
 }
 
 pub fn Line.clear(edit self) {

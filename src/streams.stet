@@ -8,6 +8,7 @@
 // while the pipe is being read. The rest of a line or a trace may be in the pipe the whole time
 // that it isn't, so that time mustn't count as silence.
 import ./decoder { Action, Decoder }
+import ./displays { Display, Draft }
 import ./lines { Cell, Line }
 import ./rows { Label, Mark }
 import ./styles { Style }
@@ -53,9 +54,6 @@ type Run { began: Duration, grew: Duration, bytes: Int = 0 }
 // The earlier groups that a run has joined to the latest one. `due` is when they may leave it.
 type Lead { block: Block, due: Duration }
 
-// An unfinished line as it was last shown. The line is shown again, whole, when it ends.
-type Preview { cells: List<Cell>, at: Duration }
-
 // The blocks that have been released, oldest first.
 type Ready { blocks: Deque<Block> = Deque(), bytes: Int = 0 }
   claim @bytes == @text().size
@@ -64,7 +62,7 @@ type Ready { blocks: Deque<Block> = Deque(), bytes: Int = 0 }
 // A row that was made from a line, with the line's mark and characters.
 pub spec data Made { mark: Mark, cells: List<Cell>, row: List<u8> }
 
-// `changed` is when the line first changed after it was last looked at. `footer_cells` stay
+// `footer_cells` stay
 // until their finished line is released, so that it doesn't vanish in between. For proofs, `made`
 // has every row so far, and `given` has the text of every block that has been taken.
 pub type Stream {
@@ -74,9 +72,7 @@ pub type Stream {
   previews: Previews,
   unread_time: Duration = 0s,
   reader: Decoder = Decoder.new(),
-  line: Line = Line.new(),
-  changed: Duration? = none,
-  preview: Preview? = none,
+  display: Display = Display.new(),
   pub readonly footer_cells: List<Cell> = [],
   run: Run? = none,
   lead: Lead? = none,
@@ -97,11 +93,11 @@ pub type Stream {
   claim if @group is some(group) { ends_row(group.block.text) }
 
   // An unfinished line only counts as shown if it's the latest row.
-  claim if @preview is some(preview) { @last_made(:unfinished, preview.cells) }
+  claim if @top().preview is some(preview) { @last_made(:unfinished, preview.cells) }
 
   // However much the command writes, what's kept of a line and what's held back have limits.
-  claim @line.cells.size <= 65_544 and @footer_cells.size <= 65_544
-  claim if @preview is some(preview) { preview.cells.size <= 65_544 }
+  claim @top().line.cells.size <= 65_544 and @footer_cells.size <= 65_544
+  claim if @top().preview is some(preview) { preview.cells.size <= 65_544 }
   claim @held_back().size <= (256 << 10) + @max_row_bytes()
   claim if @group is some(group) {
     group.block.text.size <= @max_row_bytes() and (@lead?.block.text.size else 0) < 256 << 10
@@ -113,7 +109,7 @@ pub spec fn Stream.max_row_bytes(self) -> Int { @label.max_bytes(65_544) }
 pub spec fn Stream.byte_cost(self) -> Int { @label.max_bytes(9) }
 
 // The bytes of the rows that are held, counting the current line's characters at their most.
-spec fn Stream.load(self) -> Int { @held().size + rows.max_cell_bytes * @line.cells.size }
+spec fn Stream.load(self) -> Int { @held().size + rows.max_cell_bytes * @top().line.cells.size }
 
 // The most that can come to be held unless more is read. An unfinished line may yet get a row, and
 // another if the pipe closes in the middle of a character.
@@ -121,7 +117,7 @@ pub spec fn Stream.weight(self) -> Int {
   claim result >= @held().size
 
   @load()
-    + (if @has_unseen_text() { @max_row_bytes() } else { 0 })
+    + (if @top().has_unseen_text() { @max_row_bytes() } else { 0 })
     + if @reader.partial_char.is_empty() { 0 } else { @byte_cost() + @max_row_bytes() }
 }
 
@@ -143,7 +139,7 @@ spec fn Stream.last_made(self, mark: Mark, cells: [Cell]) -> Bool {
 
 // Whether the only row that has been made since `before` is of the line as it was then.
 spec fn Stream.made_line_of(self, before: Stream, mark: Mark) -> Bool {
-  @last_made(mark, before.line.cells) and @made[..@made.size - 1] == before.made
+  @last_made(mark, before.top().line.cells) and @made[..@made.size - 1] == before.made
 }
 
 pub fn Stream.new(label: Label, source: Source, wait: Duration, previews: Previews) -> Stream {
@@ -157,6 +153,9 @@ pub fn Stream.new(label: Label, source: Source, wait: Duration, previews: Previe
 pub fn Stream.skip_time(edit self, elapsed: Duration) { @unread_time += elapsed }
 
 fn Stream.clock(self, now: Duration) -> Duration { now - @unread_time }
+
+// The next line to be finished, which in a plain display is the only one.
+fn Stream.top(self) -> read Draft { @display.drafts[0] }
 
 pub fn Stream.push(edit self, bytes: [u8], now: Duration) {
   claim Decoder.decode.calls.size == 1
@@ -183,46 +182,66 @@ pub fn Stream.push(edit self, bytes: [u8], now: Duration) {
 pub fn Stream.close(edit self, now: Duration) {
   // Nothing stays held back, and a last line with no end is shown and marked.
   claim @held_back() == []
-  claim lines.is_blank(@line.cells) or @last_made(:unfinished, @line.cells)
+  claim lines.is_blank(@top().line.cells) or @last_made(:unfinished, @top().line.cells)
   claim @weight() <= (old self).weight()
 
   var reader = replace(edit @reader, Decoder.new())
   reader.finish((action, style) => @apply(action, style, now))
-  if @has_unseen_text() { @release_unfinished(now) }
-  @changed = none
+  @finish_lines(@display.end_redraw(), now)
+  for at in 0..@display.drafts.size {
+    if @display.drafts[at].has_unseen_text() { @release_unfinished(at, now) }
+  }
+
+  @display = Display.new()
   @footer_cells.clear()
   @release_group()
 }
 
 fn Stream.apply(edit self, action: Action, style: Style, now: Duration) {
   // A line gets one row, at its newline or when it's too long to take more, and the next begins.
-  spec is_cut = action is :print(_) | :tab and (old @line).cells.size >= 65_536
+  spec is_cut = action is :print(_) | :tab and (old @top().line).cells.size >= 65_536
   claim if action is :newline {
-    @made_line_of(old self, @mark) and @line == Line.new()
+    @made_line_of(old self, @mark) and @top().line == Line.new()
   } else if is_cut {
-    @made_line_of(old self, :cut) and @line == Line.new().after(action, style)
+    @made_line_of(old self, :cut) and @top().line == Line.new().after(action, style)
   } else {
-    @made == old @made and @line == (old @line).after(action, style)
+    @made == old @made and @top().line == (old @top().line).after(action, style)
   }
 
   claim @load() <= (old self).load() + @byte_cost() and @reader == old @reader
 
-  if action is :newline {
-    @end_line(@mark, now)
+  if action is :newline and @display.is_plain() {
+    @end_line(0, @mark, now)
+    @display.scroll()
     return
   }
 
-  if action is :print(_) | :tab and @line.cells.size >= max_line_size { @end_line(:cut, now) }
-  @line.apply(action, style)
-  if @changed is none { @changed = @clock(now) }
+  cursor = @display.cursor()
+  if action is :print(_) | :tab and @display.drafts[cursor].line.cells.size >= max_line_size {
+    @finish_lines(cursor, now)
+    @end_line(0, :cut, now)
+    @display.restart_line()
+  }
+
+  due = @display.apply(action, style, @clock(now))
+  if due > 0 { @finish_lines(due, now) }
 }
 
-fn Stream.end_line(edit self, mark: Mark, now: Duration) {
-  claim @made_line_of(old self, mark) and @line == Line.new()
-  claim @held().size <= (old self).held().size + @label.max_bytes(old @line.cells.size)
+fn Stream.finish_lines(edit self, count: Size, now: Duration) {
+  for at in 0..count {
+    if not @display.drafts[at].is_finished { @end_line(at, @mark, now) }
+  }
 
-  row = @label.row(mark, @line.cells)
-  spec made = Made { mark, cells: @line.cells, row: row.bytes }
+  @display.finish(count)
+}
+
+fn Stream.end_line(edit self, at: Size, mark: Mark, now: Duration) {
+  claim @made_line_of(old self, mark) and @top().line == Line.new()
+  claim @held().size <= (old self).held().size + @label.max_bytes(old @top().line.cells.size)
+
+  cells = @display.drafts[at].line.cells[..]
+  row = @label.row(mark, cells)
+  spec made = Made { mark, cells, row: row.bytes }
   row_bytes = row.size  // Reading this later would copy every row.
   clock = @clock(now)
 
@@ -233,7 +252,7 @@ fn Stream.end_line(edit self, mark: Mark, now: Duration) {
   is_steady = clock - run_began > min(max_report_time, @wait / 2)
   if edit @group is some(group)
       and group.block.text.size + row.size <= max_group_bytes
-      and group.trace.continued_by(@line.cells) is some(trace) {
+      and group.trace.continued_by(@display.drafts[at].line.cells) is some(trace) {
     group.block.text.add(row)
     group.trace = trace
     group.grew = clock
@@ -242,7 +261,7 @@ fn Stream.end_line(edit self, mark: Mark, now: Duration) {
     if @run_has_room() { @move_group_to_lead() } else { @release_group() }
     @group = Group {
       block: Block { text: row, began: now, due: now + @wait },
-      trace: traces.begun_by(@line.cells),
+      trace: traces.begun_by(@display.drafts[at].line.cells),
       opened: clock,
       grew: clock,
       is_steady,
@@ -251,9 +270,6 @@ fn Stream.end_line(edit self, mark: Mark, now: Duration) {
 
   @made = proof_only(@made + [made])
   @run = Run { began: run_began, grew: clock, bytes: (@run?.bytes else 0) + row_bytes }
-  @line.clear()
-  @changed = none
-  @preview = none
 }
 
 fn Stream.run_has_room(self) -> Bool {
@@ -286,25 +302,21 @@ fn Stream.release_lead(edit self) {
   if edit @run is some(run) { run.bytes = 0 }
 }
 
-fn Stream.has_unseen_text(self) -> Bool {
-  not lines.is_blank(@line.cells)
-    and not (@preview is some(preview) and preview.cells == @line.cells)
-}
-
 fn Stream.show_preview(edit self, now: Duration) {
-  if @previews is :in_blocks and @has_unseen_text() { @release_unfinished(now) }
-  @changed = none
+  if @previews is :in_blocks and @top().has_unseen_text() { @release_unfinished(0, now) }
+  @display.note_seen(0)
   @release_group()
   if @previews is :in_footer {
-    @footer_cells = if lines.is_blank(@line.cells) { [] } else { @line.cells }
+    cells = @top().line.cells
+    @footer_cells = if lines.is_blank(cells) { [] } else { cells }
   }
 }
 
-fn Stream.release_unfinished(edit self, now: Duration) {
-  row = @label.row(:unfinished, @line.cells)
-  spec made = Made { mark: :unfinished, cells: @line.cells, row: row.bytes }
-  preview = Preview { cells: @line.cells, at: @clock(now) }
-  if @tail_began() is not none
+// The row may join the group, so release that next.
+fn Stream.release_unfinished(edit self, at: Size, now: Duration) {
+  row = @label.row(:unfinished, @display.drafts[at].line.cells)
+  spec made = Made { mark: :unfinished, cells: @display.drafts[at].line.cells, row: row.bytes }
+  if @tail_began(at) is not none
       and edit @group is some(group)
       and group.block.text.size + row.size <= max_group_bytes {
     group.block.text.add(row)
@@ -314,21 +326,22 @@ fn Stream.release_unfinished(edit self, now: Duration) {
   }
 
   @made = proof_only(@made + [made])
-  @preview = preview
-  @release_group()
+  @display.note_preview(at, @clock(now))
 }
 
-// When the unfinished line began, if it belongs with the group by its timing or by its text so far.
-fn Stream.tail_began(self) -> Duration? {
-  began = try @changed
+// When an unfinished line began, if it belongs with the group by its timing or by its text so far.
+// A live line may be older than the group's last, and then counts from that.
+fn Stream.tail_began(self, at: Size) -> Duration? {
   group = try @group
-  is_continuation = not @line.cells.is_empty() and group.trace.continued_by(@line.cells) is not none
+  began = max(try @display.drafts[at].changed, group.grew)
+  cells = @display.drafts[at].line.cells
+  is_continuation = not cells.is_empty() and group.trace.continued_by(cells) is not none
   if is_continuation or began - group.grew <= max_run_gap { began } else { none }
 }
 
 fn Stream.group_due(self) -> Duration? {
   group = try @group
-  min((@tail_began() else group.grew) + @wait, group.opened + @wait * max_group_waits)
+  min((@tail_began(0) else group.grew) + @wait, group.opened + @wait * max_group_waits)
 }
 
 // Only a steady talker is parted from its latest group. A report waits for it, to stay whole.
@@ -341,13 +354,14 @@ fn Stream.lead_due(self) -> Duration? {
 fn Stream.run_due(self) -> Duration? { (try @run).grew + max_run_gap }
 
 fn Stream.preview_due(self) -> Duration? {
-  due = (try @changed) + @wait
-  if @preview is some(preview) { max(due, preview.at + preview_interval) } else { due }
+  if not @display.is_plain() { return none }
+  due = (try @top().changed) + @wait
+  if @top().preview is some(preview) { max(due, preview.at + preview_interval) } else { due }
 }
 
 // Returns the time at which `catch_up` will next have something to do, if the pipe is read.
 pub fn Stream.due(self) -> Duration? {
-  dues = [@run_due(), @group_due(), @lead_due(), @preview_due()]
+  dues = [@run_due(), @group_due(), @lead_due(), @preview_due(), @display.redraw_due()]
   (try dues.filter_map(due => due).min()) + @unread_time
 }
 
@@ -358,12 +372,16 @@ pub fn earlier(a: Duration?, b: Duration?) -> Duration? {
 // Releases whatever has waited long enough.
 pub fn Stream.catch_up(edit self, now: Duration) {
   // Time never ends a line or changes it. It can only show it, marked as unfinished.
-  claim @line == old @line
+  claim @top().line == old @top().line
   claim @made == old @made or @made_line_of(old self, :unfinished)
   claim @weight() <= (old self).weight()
 
   clock = @clock(now)
   if @run_due() is some(due) and due <= clock { @run = none }
+  if @display.redraw_due() is some(due) and due <= clock {
+    @finish_lines(@display.end_redraw(), now)
+  }
+
   if @preview_due() is some(due) and due <= clock { @show_preview(now) }
   if @group_due() is some(due) and due <= clock { @release_group() }
   if @lead_due() is some(due) and due <= clock { @release_lead() }
