@@ -149,6 +149,9 @@ fn Display.beyond_limits(self) -> Size {
 
 // Lets go of the top `count` drafts, which have their rows.
 pub fn Display.finish(edit self, count: Size) {
+  // A `~` row no longer stands for its line once a finished row has come after it.
+  if @drafts[..count].any(draft => not draft.is_finished) { @forget_previews() }
+
   above = min(count, @cursor())
   for at in above..count {
     edit draft = @drafts[at]
@@ -158,6 +161,13 @@ pub fn Display.finish(edit self, count: Size) {
   }
 
   @drafts.remove_range(0, above)
+}
+
+// Their times are kept, so that no line is shown again any sooner.
+fn Display.forget_previews(edit self) {
+  for edit draft in @drafts {
+    if edit draft.preview is some(preview) { preview.cells = [] }
+  }
 }
 
 // Empties the top line, whose text has its row.

@@ -52,6 +52,58 @@ test "the oldest live lines are finished when there's too much in them" {
   expect shown("^Aone\n{a}{b}c\n") == "| one + {a}{b} | c"
 }
 
+test "a live line is shown after the wait, and finished 2 seconds after the last move up" {
+  var stream = new_stream(200ms)
+  write(edit stream, "one\ntwo\nthree\n", 0s)
+  expect rows_at(edit stream, 1s) == ["| one", "| two", "| three"]
+  write(edit stream, "^2A^2KTWO\r^2B", 1s)
+  expect rows_at(edit stream, 1199ms) == []
+  expect rows_at(edit stream, 1200ms) == ["~ TWO"]
+  expect rows_at(edit stream, 3199ms) == []
+  expect rows_at(edit stream, 3200ms) == ["| TWO"]
+  write(edit stream, "four\n", 4s)
+  expect rows_at(edit stream, 4200ms) == ["| four"]
+  expect stream.due() is none
+}
+
+test "the 2 seconds don't run while the pipe isn't read" {
+  var stream = new_stream(200ms)
+  write(edit stream, "^Aone\n", 0s)
+  stream.skip_time(1h)
+  expect rows_at(edit stream, 1h + 2s) == ["~ one"]
+}
+
+test "a live line gets a row each second if it keeps changing, and a new one doesn't wait for that" {
+  var stream = new_stream(200ms), seen = List<Text>()
+  for tick in 0..=25 {
+    write(edit stream, "^9F^Jtitle\n{tick}\n{if tick >= 5 { "new\n" } else { "" }}", 100ms * tick)
+    seen.append(rows_at(edit stream, 100ms * tick))
+  }
+
+  expect seen == ["~ title", "~ 2", "~ new", "~ 12", "~ 22"]
+}
+
+test "a last line is shown again at the close only if a finished one has come after it" {
+  (ending, rest) = each(("", "| x ~ y"), ("^A", ""))
+  var stream = new_stream(200ms)
+  write(edit stream, "^Ax\ny{ending}", 0s)
+  expect rows_at(edit stream, 1s) == ["~ x", "~ y"]
+  stream.close(1s)
+  expect rows_at(edit stream, 1s).join(" ") == rest
+}
+
+test "a trace that's written slowly above a display stays whole, and the display is still shown" {
+  var stream = new_stream(200ms), seen = List<Text>()
+  trace = ["Error"] + List.filled(10, "  at f")
+  for tick, line in trace + ["next", "last"] {
+    write(edit stream, "^9F^J{line}\n{"busy\n".repeat(9)}", 100ms * tick)
+    seen.append(rows_at(edit stream, 100ms * tick))
+    if tick == 4 { expect seen.has("~ busy") }
+  }
+
+  expect seen.join("").contains(trace.map(line => "| {line}").join(""))
+}
+
 table Distance | lines: Size {
   one          | 1
   two          | 2
@@ -137,4 +189,24 @@ test "however a stream moves, its lines end as in a plain model" (steps: List<St
   model.finish_above(model.cursor)
   rest = model.lines.filter_map(line => line).filter(text => not text.is_empty())
   expect rows_at(edit stream, now) == model.rows + rest.map(text => "~ {text}")
+}
+
+test "whatever is shown meanwhile, the finished lines are the same, and no live line is left unseen" (
+  steps: List<Step>,
+) {
+  var stream = new_stream(200ms), model = Model {}, now = 0s, seen = List<Text>()
+  for at, step in steps {
+    write(edit stream, step.text("{at}"), now)
+    model.play(step, "{at}")
+    if step is not :second { continue }
+    now += 1s
+    seen.append(rows_at(edit stream, now))
+    for text in model.lines.filter_map(line => line) {
+      expect text.is_empty() or seen.has("~ {text}")
+    }
+  }
+
+  stream.close(now)
+  model.finish_above(model.cursor)
+  expect (seen + rows_at(edit stream, now)).filter(row => row.starts_with("|")) == model.rows
 }

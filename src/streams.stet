@@ -312,6 +312,23 @@ fn Stream.show_preview(edit self, now: Duration) {
   }
 }
 
+// These go ahead of what's held back, or a display would cut each trace that's written above it.
+fn Stream.release_live_lines(edit self, now: Duration) {
+  var text = ""
+  for at in 0..@display.drafts.size {
+    draft = @display.drafts[at]
+    if not (@draft_due(draft) is some(due) and due <= @clock(now)) { continue }
+    if draft.has_unseen_text() {
+      text.add(@label.row(:unfinished, draft.line.cells))
+      @display.note_preview(at, @clock(now))
+    }
+
+    @display.note_seen(at)
+  }
+
+  if not text.is_empty() { @ready.push(Block { text, began: now, due: now }) }
+}
+
 // The row may join the group, so release that next.
 fn Stream.release_unfinished(edit self, at: Size, now: Duration) {
   row = @label.row(:unfinished, @display.drafts[at].line.cells)
@@ -353,10 +370,15 @@ fn Stream.lead_due(self) -> Duration? {
 // which also counts the time that the runner was busy.
 fn Stream.run_due(self) -> Duration? { (try @run).grew + max_run_gap }
 
+fn Stream.draft_due(self, draft: Draft) -> Duration? {
+  due = (try draft.changed) + @wait
+  if draft.preview is some(preview) { max(due, preview.at + preview_interval) } else { due }
+}
+
+// Live lines give the group one more wait, so that they seldom have to go ahead of it.
 fn Stream.preview_due(self) -> Duration? {
-  if not @display.is_plain() { return none }
-  due = (try @top().changed) + @wait
-  if @top().preview is some(preview) { max(due, preview.at + preview_interval) } else { due }
+  due = try @display.drafts.filter_map(draft => @draft_due(draft)).min()
+  if @display.is_plain() or @group is none { due } else { due + @wait }
 }
 
 // Returns the time at which `catch_up` will next have something to do, if the pipe is read.
@@ -382,9 +404,11 @@ pub fn Stream.catch_up(edit self, now: Duration) {
     @finish_lines(@display.end_redraw(), now)
   }
 
-  if @preview_due() is some(due) and due <= clock { @show_preview(now) }
+  is_plain = @display.is_plain()
+  if is_plain and @preview_due() is some(due) and due <= clock { @show_preview(now) }
   if @group_due() is some(due) and due <= clock { @release_group() }
   if @lead_due() is some(due) and due <= clock { @release_lead() }
+  if not is_plain and @preview_due() is some(due) and due <= clock { @release_live_lines(now) }
 }
 
 pub fn Stream.oldest_ready(self) -> read Block? { @ready.blocks.first() }
