@@ -37,12 +37,14 @@ type Redraw { at: Duration, had_newline: Bool = false }
 
 // `drafts` go from the top down to the lowest line so far, and all the lines above them are
 // finished. `height` is how far the cursor is above the lowest line, and `reach` how far it can go.
+// `changed` is when any line first changed after they were all last looked at.
 pub type Display {
   pub readonly drafts: List<Draft> = [Draft {}],
   height: Size = 0,
   saved_height: Size? = none,
   reach: Size = 0,
   redraw: Redraw? = none,
+  pub readonly changed: Duration? = none,
 }
 
 pub fn Display.new() -> Display { Display {} }
@@ -55,6 +57,7 @@ pub fn Display.cursor(self) -> Size { @drafts.size - 1 - @height }
 
 // Returns how many of the top drafts are now due. Give them their rows, and then call `finish`.
 pub fn Display.apply(edit self, action: Action, style: Style, now: Duration) -> Size {
+  if @changed is none { @changed = now }
   var due = 0
   match action {
     :newline => return @newline()
@@ -161,6 +164,7 @@ pub fn Display.finish(edit self, count: Size) {
   }
 
   @drafts.remove_range(0, above)
+  if @is_plain() { @changed = @drafts[0].changed }
 }
 
 // Their times are kept, so that no line is shown again any sooner.
@@ -177,6 +181,7 @@ pub fn Display.restart_line(edit self) {
   draft.changed = none
   draft.preview = none
   @saved_height = none
+  if @is_plain() { @changed = none }
 }
 
 // A newline in a plain display. Unlike `apply` and `finish`, this reuses the line's memory.
@@ -194,6 +199,11 @@ pub fn Display.end_redraw(edit self) -> Size {
 }
 
 pub fn Display.note_seen(edit self, at: Size) { @drafts[at].changed = none }
+
+pub fn Display.note_all_seen(edit self) {
+  @changed = none
+  for edit draft in @drafts { draft.changed = none }
+}
 
 pub fn Display.note_preview(edit self, at: Size, now: Duration) {
   @drafts[at].preview = Preview { cells: @drafts[at].line.cells, at: now }

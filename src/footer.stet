@@ -14,7 +14,8 @@ const wrap_on = "\u{1b}[?7h"
 
 pub data Window { columns: Int, rows: Int }
 
-pub data Unfinished { label: read Label, cells: [Cell] }
+// One stream's unfinished lines, from the top down.
+pub data Unfinished { label: read Label, lines: [List<Cell>] }
 
 pub type Footer { drawn: List<Text> = [], is_damaged: Bool = false }
 
@@ -49,29 +50,47 @@ pub fn Footer.frame(edit self, finished: Str, take wanted: List<Text>) -> Text {
 }
 
 // Long lines share half the window. If need be, the footer takes all but the cursor's own row.
+// Both are shared out by stream, so a display's height takes nothing from another stream's share.
 pub fn layout(unfinished: [Unfinished], window: Window) -> List<Text> {
-  var laid_out = List<Text>()
-  for line in unfinished {
-    rows_each = max(window.rows / 2 / unfinished.size, 1)
-    laid_out.append(wrap(line, window.columns - line.label.columns(), rows_each))
-  }
+  wrapped = unfinished.map(stream => {
+    rows_each = max(window.rows / 2 / unfinished.size / stream.lines.size, 1)
+    stream.lines.flat_map(cells => wrap(stream.label, cells, window.columns, rows_each))
+  })
 
   max_rows = max(window.rows - 1, 1)
-  if laid_out.size > max_rows {
-    hidden = laid_out.size - (max_rows - 1)
-    laid_out.truncate(max_rows - 1)
-    laid_out.push("({hidden} more unfinished lines)\n")
-  }
+  wanted = wrapped.map(own => own.size)
+  room = if wanted.sum() > max_rows { max_rows - 1 } else { max_rows }
+  var laid_out = List<Text>()
+  for at, count in share(wanted, room) { laid_out.extend(wrapped[at][..count]) }
+  hidden = wanted.sum() - laid_out.size
+  if hidden > 0 { laid_out.push("({hidden} more unfinished lines)\n") }
 
   // In a window of one row, a newline would scroll the row out of the cursor's reach.
   if window.rows == 1 { laid_out.map(row => row.trim_suffix("\n")) } else { laid_out }
 }
 
-fn wrap(line: Unfinished, columns: Int, max_rows: Int) -> List<Text> {
+// Deals out the rows one at a time, to each stream in turn that wants another. Those that want only
+// one go first, in case there isn't even a row each.
+fn share(wanted: [Int], room: Size) -> List<Int> {
+  var shares = List.filled(wanted.size, 0), left = room
+  for round in 0..(wanted.max() else 0) + 1 {
+    for at, count in wanted {
+      is_its_turn = if round == 0 { count == 1 } else { shares[at] < min(count, round) }
+      if is_its_turn and left > 0 {
+        shares[at] += 1
+        left -= 1
+      }
+    }
+  }
+
+  shares
+}
+
+fn wrap(label: Label, cells: [Cell], columns: Int, max_rows: Int) -> List<Text> {
   var wrapped = List<Text>(), at = 0
-  while at < line.cells.size and wrapped.size < max_rows {
-    end = at + cells_that_fit(line.cells[at..], columns)
-    wrapped.push(line.label.row(:unfinished, line.cells[at..end]))
+  while at < cells.size and wrapped.size < max_rows {
+    end = at + cells_that_fit(cells[at..], columns - label.columns())
+    wrapped.push(label.row(:unfinished, cells[at..end]))
     at = end
   }
 

@@ -9,8 +9,9 @@ import ./styles
 fn laid_out(text: Str, count: Size, columns: Int, height: Int) -> Text {
   labels = rows.labels(["a"], false)
   cells = text.char_list().map(char => Cell { glyph: Glyph(char), style: styles.plain })
+  lines: List<List<Cell>> = [cells]
   var unfinished = List<Unfinished>()
-  for _ in 0..count { unfinished.push(Unfinished { label: labels[0], cells }) }
+  for _ in 0..count { unfinished.push(Unfinished { label: labels[0], lines }) }
   layout(unfinished, Window { columns, rows: height }).join("")
 }
 
@@ -212,4 +213,55 @@ test "rows that a resize cut or dropped are drawn again" {
   ] {
     play(before, [:print(0, :output, :wide), :print(1, :error, :letter), :settle, :resize(after)])
   }
+}
+
+// What's on the terminal after this much time.
+fn Session.after(edit self, elapsed: Duration) -> List<Text> {
+  @screen.pass_time(elapsed)
+  @screen.catch_up()
+  while @show() {}
+  @lines()
+}
+
+test "live lines are redrawn in place, and stay until their finished rows are shown" {
+  var session = Session.new(Window { columns: 80, rows: 24 })
+  session.screen.push(0, :output, "\u{1b}[Ax 1\ny 1\nz")
+  expect session.after(200ms) == ["a ~ x 1", "a ~ y 1", "a ~ z"]
+  session.screen.push(0, :output, "\u{1b}[2Fx 2\n\n")
+  expect session.after(200ms) == ["a ~ x 2", "a ~ y 1", "a ~ z"]
+  expect session.after(1800ms) == ["a ~ x 2", "a ~ y 1", "a ~ z"]
+  expect session.after(200ms) == ["a | x 2", "a | y 1", "a ~ z"]
+  session.screen.close(0, :output)
+  expect session.after(0s) == ["a | x 2", "a | y 1", "a ~ z"]
+}
+
+test "a display stays in view while lines are written above it faster than the wait" {
+  var session = Session.new(Window { columns: 80, rows: 24 })
+  for tick in 0..40 {
+    session.screen.push(0, :output, "\u{1b}[F\u{1b}[Jbuilt {tick}\nbusy\n")
+    last = session.after(50ms).last()
+    if tick >= 7 { expect last == "a ~ busy" }
+  }
+}
+
+test "displays of any height leave another command's line its rows" (heights: [u8; 3], rows: u8) {
+  var session = Session.new(Window { columns: 30, rows: 6 + rows % 30 })
+  for at, height in heights {
+    session.screen.push(at / 2, Source.all[at % 2], "\u{1b}[A" + "bar\n".repeat(1 + height % 100))
+  }
+
+  session.screen.push(2, :output, "x".repeat(1000))
+  bottom = session.after(200ms)
+  expect bottom.size < session.pane.rows
+  expect bottom.count(row => row.starts_with("c ~ x")) == max(session.pane.rows / 8, 1)
+  expect bottom.has("a ~ bar") and bottom.has("b ~ bar")
+  hidden = heights.sum(height => 1 + Int(height) % 100) - bottom.count(row => row.ends_with("bar"))
+  expect hidden == 0 or bottom.last() == "({hidden} more unfinished lines)"
+}
+
+test "in a window too low for both, it's the display that's only counted" {
+  var session = Session.new(Window { columns: 30, rows: 3 })
+  session.screen.push(0, :output, "\u{1b}[Ax\ny\n")
+  session.screen.push(1, :output, "half")
+  expect session.after(200ms) == ["b ~ half", "(2 more unfinished lines)"]
 }

@@ -212,8 +212,8 @@ fn Screen.footer_rows(self) -> List<Text> {
   var unfinished = List<Unfinished>()
   for feed in @feeds {
     for source in Source.all {
-      cells = feed.stream(source).footer_cells[..]
-      if not cells.is_empty() { unfinished.push(Unfinished { label: feed.label, cells }) }
+      lines = feed.stream(source).footer_lines[..]
+      if not lines.is_empty() { unfinished.push(Unfinished { label: feed.label, lines }) }
     }
   }
 

@@ -62,7 +62,7 @@ type Ready { blocks: Deque<Block> = Deque(), bytes: Int = 0 }
 // A row that was made from a line, with the line's mark and characters.
 pub spec data Made { mark: Mark, cells: List<Cell>, row: List<u8> }
 
-// `footer_cells` stay
+// `footer_lines` stay
 // until their finished line is released, so that it doesn't vanish in between. For proofs, `made`
 // has every row so far, and `given` has the text of every block that has been taken.
 pub type Stream {
@@ -73,7 +73,7 @@ pub type Stream {
   unread_time: Duration = 0s,
   reader: Decoder = Decoder.new(),
   display: Display = Display.new(),
-  pub readonly footer_cells: List<Cell> = [],
+  pub readonly footer_lines: List<List<Cell>> = [],
   run: Run? = none,
   lead: Lead? = none,
   group: Group? = none,
@@ -96,7 +96,7 @@ pub type Stream {
   claim if @top().preview is some(preview) { @last_made(:unfinished, preview.cells) }
 
   // However much the command writes, what's kept of a line and what's held back have limits.
-  claim @top().line.cells.size <= 65_544 and @footer_cells.size <= 65_544
+  claim @top().line.cells.size <= 65_544
   claim if @top().preview is some(preview) { preview.cells.size <= 65_544 }
   claim @held_back().size <= (256 << 10) + @max_row_bytes()
   claim if @group is some(group) {
@@ -193,7 +193,7 @@ pub fn Stream.close(edit self, now: Duration) {
   }
 
   @display = Display.new()
-  @footer_cells.clear()
+  @footer_lines.clear()
   @release_group()
 }
 
@@ -298,18 +298,39 @@ fn Stream.release_group(edit self) {
 fn Stream.release_lead(edit self) {
   lead = @lead.take() else return
   @ready.push(lead.block)
-  @footer_cells.clear()
   if edit @run is some(run) { run.bytes = 0 }
+  if @footer_lines.is_empty() { return }
+
+  // These lines leave the footer. A display that's changing waits for its next redraw, since it may
+  // be half drawn now.
+  if @display.changed is none {
+    @fill_footer()
+  } else if @display.is_plain() {
+    @footer_lines.clear()
+  }
+}
+
+fn Stream.fill_footer(edit self) {
+  @footer_lines.clear()
+  for draft in @display.drafts {
+    if not lines.is_blank(draft.line.cells) { @footer_lines.push(draft.line.cells) }
+  }
+
+  @display.note_all_seen()
 }
 
 fn Stream.show_preview(edit self, now: Duration) {
-  if @previews is :in_blocks and @top().has_unseen_text() { @release_unfinished(0, now) }
-  @display.note_seen(0)
-  @release_group()
+  is_plain = @display.is_plain()
   if @previews is :in_footer {
-    cells = @top().line.cells
-    @footer_cells = if lines.is_blank(cells) { [] } else { cells }
+    @fill_footer()
+  } else if is_plain {
+    if @top().has_unseen_text() { @release_unfinished(0, now) }
+    @display.note_all_seen()
+  } else {
+    @release_live_lines(now)
   }
+
+  if is_plain { @release_group() }
 }
 
 // These go ahead of what's held back, or a display would cut each trace that's written above it.
@@ -377,7 +398,11 @@ fn Stream.draft_due(self, draft: Draft) -> Duration? {
 
 // Live lines give the group one more wait, so that they seldom have to go ahead of it.
 fn Stream.preview_due(self) -> Duration? {
-  due = try @display.drafts.filter_map(draft => @draft_due(draft)).min()
+  due = match @previews {
+    :in_footer => (try @display.changed) + @wait
+    :in_blocks => try @display.drafts.filter_map(draft => @draft_due(draft)).min()
+  }
+
   if @display.is_plain() or @group is none { due } else { due + @wait }
 }
 
@@ -408,7 +433,7 @@ pub fn Stream.catch_up(edit self, now: Duration) {
   if is_plain and @preview_due() is some(due) and due <= clock { @show_preview(now) }
   if @group_due() is some(due) and due <= clock { @release_group() }
   if @lead_due() is some(due) and due <= clock { @release_lead() }
-  if not is_plain and @preview_due() is some(due) and due <= clock { @release_live_lines(now) }
+  if not is_plain and @preview_due() is some(due) and due <= clock { @show_preview(now) }
 }
 
 pub fn Stream.oldest_ready(self) -> read Block? { @ready.blocks.first() }
