@@ -121,6 +121,7 @@ fn Display.restore_height(edit self, now: Duration) -> Size {
 
 fn Display.go_to(edit self, height: Size) {
   edit left = @drafts[@cursor()].line
+  left.shrink()
   (column, saved_column) = (left.cursor, left.saved_cursor)
   @height = height
   @drafts[@cursor()].line.place_cursor(column, saved_column)
@@ -206,5 +207,7 @@ pub fn Display.note_all_seen(edit self) {
 }
 
 pub fn Display.note_preview(edit self, at: Size, now: Duration) {
+  // A preview can outlast its line's text, so these need a limit of their own.
+  if @drafts.sum(draft => draft.preview?.cells.size else 0) > max_live_cells { @forget_previews() }
   @drafts[at].preview = Preview { cells: @drafts[at].line.cells, at: now }
 }

@@ -9,9 +9,11 @@ pub data Cell { glyph: Glyph, style: Style }
 
 // Commands move by a terminal's columns, of which a cell may stand for none, two or a whole gap.
 // So `ends` has the column after each cell, and `cursor` and `saved_cursor` are columns too.
+// `longest` is the most cells that it has been cut back from, and still has the memory for.
 pub type Line {
   pub readonly cells: List<Cell> = [],
   ends: List<Int> = [],
+  longest: Size = 0,
   pub readonly cursor: Int = 0,
   pub readonly saved_cursor: Int? = none,
 }
@@ -81,8 +83,17 @@ fn Line.erase_rest(edit self) {
 }
 
 fn Line.keep(edit self, count: Size) {
+  @longest = max(@longest, @cells.size)
   @cells.truncate(count)
   @ends.truncate(count)
+}
+
+// Gives back the memory of a line that used to be much longer.
+pub fn Line.shrink(edit self) {
+  if @longest <= 2 * @cells.size { return }
+  @cells.shrink_to_fit()
+  @ends.shrink_to_fit()
+  @longest = 0
 }
 
 // For a cursor that comes from another line.

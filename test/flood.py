@@ -1,11 +1,10 @@
 #!/usr/bin/env python3
 """Floods the built program in each way, with a screen that can't keep up."""
-import os
 import subprocess
 import time
 from pathlib import Path
 
-PROGRAM = os.environ["PROGRAM"]
+from helpers import PROGRAM, peak_memory_kb
 
 FLOODS = {
     "lines": "yes a flood of lines",
@@ -15,11 +14,6 @@ FLOODS = {
     "endless": "tr '\\0' x < /dev/zero",
     "progress": "yes 50% | tr '\\n' '\\r'",
 }
-
-
-def peak_memory_kb(pid):
-    status = Path(f"/proc/{pid}/status").read_text()
-    return int(status.split("VmHWM:")[1].split()[0])
 
 
 def test_quiet_command_is_heard():

@@ -38,3 +38,8 @@ def state(pid):
 
 def is_gone(pid):
     return state(pid) in "XZ"
+
+
+def peak_memory_kb(pid):
+    status = Path(f"/proc/{pid}/status").read_text()
+    return int(status.split("VmHWM:")[1].split()[0])
