@@ -185,6 +185,14 @@ pub fn Display.restart_line(edit self) {
   if @is_plain() { @changed = none }
 }
 
+// A character in a plain display, which `apply` would treat the same.
+pub fn Display.print(edit self, cell: Cell, now: Duration) {
+  if @changed is none { @changed = now }
+  edit draft = @drafts[0]
+  if draft.changed is none { draft.changed = now }
+  draft.line.print(cell)
+}
+
 // A newline in a plain display. Unlike `apply` and `finish`, this reuses the line's memory.
 pub fn Display.scroll(edit self) {
   @restart_line()

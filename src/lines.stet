@@ -59,7 +59,7 @@ pub spec fn Line.after(self, action: Action, style: Style) -> Line {
 
 // Unlike on a terminal, a redraw replaces all that was to its right, so "Done" over "Downloading"
 // doesn't leave "Doneloading". A gap becomes one space, so a short sequence can't make a huge line.
-fn Line.print(edit self, cell: Cell) {
+pub fn Line.print(edit self, cell: Cell) {
   @erase_rest()
   if @cursor > @width() { @push(Cell { glyph: ' ', style: styles.plain }) }
   @cursor += unicode.char_width(cell.glyph)

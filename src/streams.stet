@@ -197,7 +197,7 @@ pub fn Stream.close(edit self, now: Duration) {
   @release_group()
 }
 
-fn Stream.apply(edit self, action: Action, style: Style, now: Duration) {
+inline fn Stream.apply(edit self, action: Action, style: Style, now: Duration) {
   // A line gets one row, at its newline or when it's too long to take more, and the next begins.
   spec is_cut = action is :print(_) | :tab and (old @top().line).cells.size >= 65_536
   claim if action is :newline {
@@ -210,6 +210,15 @@ fn Stream.apply(edit self, action: Action, style: Style, now: Duration) {
 
   claim @load() <= (old self).load() + @byte_cost() and @reader == old @reader
 
+  // Nearly every action is a character in a plain display, so that has a short path.
+  if action is :print(glyph) and @display.is_plain() and @top().line.cells.size < max_line_size {
+    @display.print(Cell { glyph, style }, @clock(now))
+  } else {
+    @apply_any(action, style, now)
+  }
+}
+
+fn Stream.apply_any(edit self, action: Action, style: Style, now: Duration) {
   if action is :newline and @display.is_plain() {
     @end_line(0, @mark, now)
     @display.scroll()
