@@ -6,7 +6,9 @@ import unicode
 import ./lines { Cell }
 import ./rows { Label }
 
-const erase_below = "\r\u{1b}[J"
+// This erases downward from the second column. A tall footer begins at the window's top, and tmux
+// copies the whole screen to its history when that's erased from its very first cell.
+const erase_below = "\r\u{1b}[K \u{1b}[J\r"
 
 // If a terminal finds a row wider than we do, it mustn't take two rows.
 const wrap_off = "\u{1b}[?7l"

@@ -32,6 +32,12 @@ test "nothing is written when nothing has changed" {
   expect footer.frame("", []) == erase_below
 }
 
+test "the footer is never erased downward from its first cell" {
+  var footer = Footer.new()
+  _ = footer.frame("", ["half\n"])
+  expect footer.frame("done\n", []) == "\r\u{1b}[K \u{1b}[J\rdone\n"
+}
+
 // The rest plays commands on a terminal of its own, and checks all that it shows or has scrolled
 // off.
 
