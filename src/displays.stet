@@ -55,12 +55,12 @@ pub fn Display.is_plain(self) -> Bool { @drafts.size == 1 and @redraw is none }
 // The position in `drafts` of the cursor's line.
 pub fn Display.cursor(self) -> Size { @drafts.size - 1 - @height }
 
-// Returns how many of the top drafts are now due. Give them their rows, and then call `finish`.
-pub fn Display.apply(edit self, action: Action, style: Style, now: Duration) -> Size {
+// Returns the lines that the action has finished, from the top down.
+pub fn Display.apply(edit self, action: Action, style: Style, now: Duration) -> List<List<Cell>> {
   if @changed is none { @changed = now }
   var due = 0
   match action {
-    :newline => return @newline()
+    :newline => return @finish(@newline())
     :move_up(distance) | :previous_line(distance) => due = @move_up(distance, now)
     :move_down(distance) | :next_line(distance) => due = @move_down(distance)
     :save_cursor => @saved_height = @height
@@ -73,9 +73,10 @@ pub fn Display.apply(edit self, action: Action, style: Style, now: Duration) -> 
   edit draft = @drafts[@cursor()]
   draft.line.apply(action, style)
   if draft.changed is none { draft.changed = now }
-  due
+  if due == 0 { [] } else { @finish(due) }
 }
 
+// This and the moves return how many of the top drafts are now due to be finished.
 fn Display.newline(edit self) -> Size {
   var settled = 0
   if edit @redraw is some(redraw) and not redraw.had_newline {
@@ -151,10 +152,15 @@ fn Display.beyond_limits(self) -> Size {
   top
 }
 
-// Lets go of the top `count` drafts, which have their rows.
-pub fn Display.finish(edit self, count: Size) {
+// Lets go of the top `count` drafts, and returns the text of those that have no row yet.
+fn Display.finish(edit self, count: Size) -> List<List<Cell>> {
+  var finished = List<List<Cell>>()
+  for draft in @drafts[..count] {
+    if not draft.is_finished { finished.push(draft.line.cells) }
+  }
+
   // A `~` row no longer stands for its line once a finished row has come after it.
-  if @drafts[..count].any(draft => not draft.is_finished) { @forget_previews() }
+  if not finished.is_empty() { @forget_previews() }
 
   above = min(count, @cursor())
   for at in above..count {
@@ -166,6 +172,7 @@ pub fn Display.finish(edit self, count: Size) {
 
   @drafts.remove_range(0, above)
   if @is_plain() { @changed = @drafts[0].changed }
+  finished
 }
 
 // Their times are kept, so that no line is shown again any sooner.
@@ -175,14 +182,17 @@ fn Display.forget_previews(edit self) {
   }
 }
 
-// Empties the top line, whose text has its row.
-pub fn Display.restart_line(edit self) {
-  edit draft = @drafts[0]
-  draft.line.clear()
-  draft.changed = none
-  draft.preview = none
+pub fn Display.finish_above_cursor(edit self) -> List<List<Cell>> { @finish(@cursor()) }
+
+// Takes the top line's text away to be given its row, and leaves the cursor at its start.
+pub fn Display.take_line(edit self) -> Line {
+  @forget_previews()
   @saved_height = none
   if @is_plain() { @changed = none }
+  edit draft = @drafts[0]
+  draft.changed = none
+  draft.preview = none
+  replace(edit draft.line, Line.new())
 }
 
 // A character in a plain display, which `apply` would treat the same.
@@ -193,18 +203,18 @@ pub fn Display.print(edit self, cell: Cell, now: Duration) {
   draft.line.print(cell)
 }
 
-// A newline in a plain display. Unlike `apply` and `finish`, this reuses the line's memory.
-pub fn Display.scroll(edit self) {
-  @restart_line()
+// After `take_line`, this completes a newline in a plain display. It reuses the line's memory.
+pub fn Display.scroll(edit self, take spare: Line) {
+  spare.clear()
+  @drafts[0].line = spare
   @reach = min(@reach + 1, max_reach)
 }
 
 pub fn Display.redraw_due(self) -> Duration? { (try @redraw).at + redraw_timeout }
 
-// Returns how many drafts are due, as `apply` does.
-pub fn Display.end_redraw(edit self) -> Size {
+pub fn Display.end_redraw(edit self) -> List<List<Cell>> {
   @redraw = none
-  @cursor()
+  @finish_above_cursor()
 }
 
 pub fn Display.note_seen(edit self, at: Size) { @drafts[at].changed = none }

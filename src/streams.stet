@@ -187,7 +187,7 @@ pub fn Stream.close(edit self, now: Duration) {
 
   var reader = replace(edit @reader, Decoder.new())
   reader.finish((action, style) => @apply(action, style, now))
-  @finish_lines(@display.end_redraw(), now)
+  @end_lines(@display.end_redraw(), now)
   for at in 0..@display.drafts.size {
     if @display.drafts[at].has_unseen_text() { @release_unfinished(at, now) }
   }
@@ -220,35 +220,28 @@ inline fn Stream.apply(edit self, action: Action, style: Style, now: Duration) {
 
 fn Stream.apply_any(edit self, action: Action, style: Style, now: Duration) {
   if action is :newline and @display.is_plain() {
-    @end_line(0, @mark, now)
-    @display.scroll()
+    line = @display.take_line()
+    @end_line(@mark, line.cells, now)
+    @display.scroll(line)
     return
   }
 
-  cursor = @display.cursor()
-  if action is :print(_) | :tab and @display.drafts[cursor].line.cells.size >= max_line_size {
-    @finish_lines(cursor, now)
-    @end_line(0, :cut, now)
-    @display.restart_line()
-  }
-
-  due = @display.apply(action, style, @clock(now))
-  if due > 0 { @finish_lines(due, now) }
+  is_full = @display.drafts[@display.cursor()].line.cells.size >= max_line_size
+  if action is :print(_) | :tab and is_full { @cut_line(now) }
+  @end_lines(@display.apply(action, style, @clock(now)), now)
 }
 
-fn Stream.finish_lines(edit self, count: Size, now: Duration) {
-  for at in 0..count {
-    if not @display.drafts[at].is_finished { @end_line(at, @mark, now) }
-  }
-
-  @display.finish(count)
+fn Stream.cut_line(edit self, now: Duration) {
+  @end_lines(@display.finish_above_cursor(), now)
+  line = @display.take_line()
+  @end_line(:cut, line.cells, now)
 }
 
-fn Stream.end_line(edit self, at: Size, mark: Mark, now: Duration) {
-  claim @made_line_of(old self, mark) and @top().line == Line.new()
-  claim @held().size <= (old self).held().size + @label.max_bytes(old @top().line.cells.size)
+fn Stream.end_lines(edit self, finished: [List<Cell>], now: Duration) {
+  for cells in finished { @end_line(@mark, cells, now) }
+}
 
-  cells = @display.drafts[at].line.cells[..]
+fn Stream.end_line(edit self, mark: Mark, cells: [Cell], now: Duration) {
   row = @label.row(mark, cells)
   spec made = Made { mark, cells, row: row.bytes }
   row_bytes = row.size  // Reading this later would copy every row.
@@ -261,7 +254,7 @@ fn Stream.end_line(edit self, at: Size, mark: Mark, now: Duration) {
   is_steady = clock - run_began > min(max_report_time, @wait / 2)
   if edit @group is some(group)
       and group.block.text.size + row.size <= max_group_bytes
-      and group.trace.continued_by(@display.drafts[at].line.cells) is some(trace) {
+      and group.trace.continued_by(cells) is some(trace) {
     group.block.text.add(row)
     group.trace = trace
     group.grew = clock
@@ -270,7 +263,7 @@ fn Stream.end_line(edit self, at: Size, mark: Mark, now: Duration) {
     if @run_has_room() { @move_group_to_lead() } else { @release_group() }
     @group = Group {
       block: Block { text: row, began: now, due: now + @wait },
-      trace: traces.begun_by(@display.drafts[at].line.cells),
+      trace: traces.begun_by(cells),
       opened: clock,
       grew: clock,
       is_steady,
@@ -434,9 +427,7 @@ pub fn Stream.catch_up(edit self, now: Duration) {
 
   clock = @clock(now)
   if @run_due() is some(due) and due <= clock { @run = none }
-  if @display.redraw_due() is some(due) and due <= clock {
-    @finish_lines(@display.end_redraw(), now)
-  }
+  if @display.redraw_due() is some(due) and due <= clock { @end_lines(@display.end_redraw(), now) }
 
   is_plain = @display.is_plain()
   if is_plain and @preview_due() is some(due) and due <= clock { @show_preview(now) }
