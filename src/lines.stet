@@ -57,9 +57,12 @@ pub spec fn Line.after(self, action: Action, style: Style) -> Line {
   line
 }
 
+// Whether it's like a new line, apart from the memory that it holds.
+pub spec fn Line.is_new(self) -> Bool { @cells == [] and @cursor == 0 and @saved_cursor is none }
+
 // Unlike on a terminal, a redraw replaces all that was to its right, so "Done" over "Downloading"
 // doesn't leave "Doneloading". A gap becomes one space, so a short sequence can't make a huge line.
-pub fn Line.print(edit self, cell: Cell) {
+fn Line.print(edit self, cell: Cell) {
   @erase_rest()
   if @cursor > @width() { @push(Cell { glyph: ' ', style: styles.plain }) }
   @cursor += unicode.char_width(cell.glyph)

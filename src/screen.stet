@@ -39,10 +39,19 @@ pub type Screen {
   // The weight covers all that its stream holds. An ordinary flood stops far below this limit,
   // which allows for the longest lines with a different color for each character.
   claim every job, feed in @feeds {
-    limit = (33 << 20) + (17 << 10) * feed.label.name.size
-    @turns.waiting(job, :output) + feed.output.weight() <= limit
-      and @turns.waiting(job, :error) + feed.error.weight() <= limit
+    @turns.waiting(job, :output) + feed.output.weight() <= memory_limit(feed.output)
+      and @turns.waiting(job, :error) + feed.error.weight() <= memory_limit(feed.error)
   }
+
+// After a move up, this also allows for each byte of a read ending a hundred erased lines.
+spec fn memory_limit(stream: Stream) -> Int {
+  width = stream.label.name.size
+  if stream.has_moved_up() {
+    (150 << 20) + (1633 << 10) * width
+  } else {
+    (33 << 20) + (17 << 10) * width
+  }
+}
 
 // Whether these blocks are all that has been taken from each pipe, in order, with notes between.
 spec fn Feed.accounts_for(self, blocks: [Block]) -> Bool {

@@ -60,11 +60,14 @@ type Ready { blocks: Deque<Block> = Deque(), bytes: Int = 0 }
   claim every block in @blocks { ends_row(block.text) }
 
 // A row that was made from a line, with the line's mark and characters.
-pub spec data Made { mark: Mark, cells: List<Cell>, row: List<u8> }
+pub spec data Made { mark: Mark, cells: List<Cell>, row: List<u8>, may_pass: Bool = false }
 
-// `footer_lines` stay
-// until their finished line is released, so that it doesn't vanish in between. For proofs, `made`
-// has every row so far, and `given` has the text of every block that has been taken.
+// A block that was released. One that `may_pass` didn't wait for the rows that were held back.
+pub spec data Released { text: List<u8>, may_pass: Bool = false }
+
+// `footer_lines` stay until their finished lines are released, so that they don't vanish in
+// between. For proofs, `made` has every row so far, `released` every block, and `given` the text of
+// every block that has been taken.
 pub type Stream {
   pub readonly label: Label,
   pub readonly mark: Mark,
@@ -79,25 +82,35 @@ pub type Stream {
   group: Group? = none,
   ready: Ready = Ready {},
   pub readonly made: ProofOnly<List<Made>> = proof_only([]),
+  released: ProofOnly<List<Released>> = proof_only([]),
   pub readonly given: ProofOnly<List<u8>> = proof_only([]),
 }
   // No row is lost, repeated or reordered: they've been taken or are still held, in the order made.
-  claim @given + @held() == @made.flat_map(made => made.row)
+  // But a live line's `~` row may pass those that are held back.
+  claim @given + @ready.text() == @released.flat_map(block => block.text)
+  claim released_text(@released, false) + @held_back() == made_text(@made, false)
+  claim released_text(@released, true) == made_text(@made, true)
+  claim every made in @made {
+    if made.may_pass { made.mark == :unfinished and @has_moved_up() }
+  }
+  claim every method { @has_moved_up() or not (old self).has_moved_up() }
   claim every method { (old @made).is_prefix_of(@made) }
   claim every method except [next_block] { @given == old @given }
 
   // Each shows its line under this pipe's name, and a block never ends inside one.
   claim every made in @made { @label.is_row(made.row, made.mark, made.cells) }
+  claim @mark is :output | :error
   claim every method { @label == old @label and @mark == old @mark }
   claim if @lead is some(lead) { ends_row(lead.block.text) }
   claim if @group is some(group) { ends_row(group.block.text) }
 
-  // An unfinished line only counts as shown if it's the latest row.
-  claim if @top().preview is some(preview) { @last_made(:unfinished, preview.cells) }
+  // An unfinished line only counts as shown if only other lines' `~` rows have come since.
+  claim displays.are_shown_in(@display.drafts, latest_previews(@made))
+  claim @has_moved_up() or @top().shown() == [] or @last_made(:unfinished, @top().shown())
 
-  // However much the command writes, what's kept of a line and what's held back have limits.
-  claim @top().line.cells.size <= 65_544
-  claim if @top().preview is some(preview) { preview.cells.size <= 65_544 }
+  // However much the command writes, what's kept of its lines and what's held back have limits.
+  claim @display.fits()
+  claim fit_footer(@footer_lines, @has_moved_up())
   claim @held_back().size <= (256 << 10) + @max_row_bytes()
   claim if @group is some(group) {
     group.block.text.size <= @max_row_bytes() and (@lead?.block.text.size else 0) < 256 << 10
@@ -105,20 +118,110 @@ pub type Stream {
 
 pub spec fn Stream.max_row_bytes(self) -> Int { @label.max_bytes(65_544) }
 
+pub spec fn Stream.has_moved_up(self) -> Bool { @display.has_moved_up }
+
+spec fn fit_footer(shown: [List<Cell>], has_moved_up: Bool) -> Bool {
+  opaque
+  shown.size <= 101
+    and shown.sum(cells => cells.size) <= if has_moved_up { 131_088 } else { 65_544 }
+}
+
 // The most that one byte from the pipe can add to the rows: it may end one, and add a tab's spaces.
-pub spec fn Stream.byte_cost(self) -> Int { @label.max_bytes(9) }
+// In a display, it may end a whole display's worth of erased lines.
+pub spec fn Stream.byte_cost(self) -> Int {
+  @label.max_bytes(9) + if @has_moved_up() { 101 * @label.max_bytes(0) } else { 0 }
+}
 
-// The bytes of the rows that are held, counting the current line's characters at their most.
-spec fn Stream.load(self) -> Int { @held().size + rows.max_cell_bytes * @top().line.cells.size }
+// The most that the weight can be after one read, apart from the blocks that were ready before it.
+pub spec fn Stream.read_cost(self) -> Int {
+  if @has_moved_up() {
+    (142 << 20) + (1633 << 10) * @label.name.size
+  } else {
+    (25 << 20) + (17 << 10) * @label.name.size
+  }
+}
 
-// The most that can come to be held unless more is read. An unfinished line may yet get a row, and
-// another if the pipe closes in the middle of a character.
+// The bytes of the rows that are held, counting the unfinished lines' characters at their most.
+spec fn Stream.load(self) -> Int {
+  @held().size + rows.max_cell_bytes * displays.cell_count(@display.drafts)
+}
+
+// An empty lowest line will get no row.
+spec fn Stream.line_count(self) -> Int {
+  @display.drafts.size - if @display.lowest() == [] { 1 } else { 0 }
+}
+
+// The most that would be held if each unfinished line got its last row.
+spec fn Stream.final_load(self) -> Int { @load() + @line_count() * @label.max_bytes(0) }
+
+// The most that the lines which have changed can add by being shown.
+spec fn Stream.preview_cost(self) -> Int {
+  displays.changed_lines(@display.drafts) * @label.max_bytes(0)
+    + rows.max_cell_bytes * displays.changed_cells(@display.drafts)
+}
+
+// The most that can come to be held unless more is read. There may be another row if the pipe
+// closes in the middle of a character.
 pub spec fn Stream.weight(self) -> Int {
   claim result >= @held().size
 
-  @load()
-    + (if @top().has_unseen_text() { @max_row_bytes() } else { 0 })
+  @final_load()
+    + @preview_cost()
     + if @reader.partial_char.is_empty() { 0 } else { @byte_cost() + @max_row_bytes() }
+}
+
+spec fn Stream.max_line_bytes(self) -> Int {
+  rows.max_cell_bytes * if @has_moved_up() { 131_088 } else { 65_544 }
+}
+
+// The most that the load can be, apart from the blocks that are ready.
+spec fn Stream.max_carried(self) -> Int { (256 << 10) + @max_row_bytes() + @max_line_bytes() }
+
+// The most that the weight can exceed the load by.
+spec fn Stream.max_to_come(self) -> Int {
+  202 * @label.max_bytes(0) + @max_line_bytes() + @byte_cost() + @max_row_bytes()
+}
+
+proof fn weight_is_near_load(stream: Stream) {
+  claim stream.weight() <= stream.load() + stream.max_to_come()
+
+  overhead = stream.label.max_bytes(0)
+  prove stream.line_count() * overhead <= 101 * overhead
+  prove displays.changed_lines(stream.display.drafts) * overhead <= 101 * overhead
+}
+
+spec fn made_text(all: [Made], may_pass: Bool) -> [u8] {
+  all.flat_map(made => if made.may_pass == may_pass { made.row } else { [] })
+}
+
+spec fn released_text(blocks: [Released], may_pass: Bool) -> [u8] {
+  blocks.flat_map(block => if block.may_pass == may_pass { block.text } else { [] })
+}
+
+// The lines of the `~` rows that no other kind of row has followed.
+spec fn latest_previews(all: [Made]) -> [List<Cell>] {
+  made = all.last() else return []
+  if made.mark == :unfinished { latest_previews(all[..all.size - 1]) + [made.cells] } else { [] }
+}
+
+spec fn finished_texts(all: [Made]) -> [List<Cell>] {
+  all.flat_map(made => if made.mark == :unfinished {
+    []
+  } else {
+    displays.unless_empty(made.cells)
+  })
+}
+
+proof fn after_row(all: [Made], made: Made) {
+  claim every may_pass: Bool {
+    made_text(all + [made], may_pass)
+      == made_text(all, may_pass) + if made.may_pass == may_pass { made.row } else { [] }
+  }
+}
+
+// Every line so far that isn't empty: the finished ones, and then the others from the top down.
+spec fn Stream.texts(self) -> [List<Cell>] {
+  finished_texts(@made) + displays.texts(@display.drafts)
 }
 
 pub spec fn ends_row(text: [u8]) -> Bool { text.last() == '\n' }
@@ -160,9 +263,7 @@ fn Stream.top(self) -> read Draft { @display.drafts[0] }
 pub fn Stream.push(edit self, bytes: [u8], now: Duration) {
   claim Decoder.decode.calls.size == 1
   claim before Decoder.decode(decoder, chunk, _) { decoder == old @reader and chunk == bytes }
-  claim if bytes.size <= 16 << 10 {
-    @weight() <= (old self).ready_bytes() + (25 << 20) + (17 << 10) * @label.name.size
-  }
+  claim if bytes.size <= 16 << 10 { @weight() <= (old self).ready_bytes() + @read_cost() }
 
   var reader = replace(edit @reader, Decoder.new())
   spec var actions = 0
@@ -176,72 +277,192 @@ pub fn Stream.push(edit self, bytes: [u8], now: Duration) {
   prove actions <= bytes.size + 3
   prove if bytes.size <= 16 << 10 { @load() <= (old self).load() + 16_387 * @byte_cost() }
   @reader = reader
+  prove (old self).load() <= (old self).ready_bytes() + @max_carried()
+  prove @weight() <= @load() + @max_to_come() by { weight_is_near_load(self) }
+  prove @max_carried() + 16_387 * @byte_cost() + @max_to_come() <= @read_cost()
 }
 
 // The pipe has closed, so there's nothing left to wait for.
 pub fn Stream.close(edit self, now: Duration) {
-  // Nothing stays held back, and a last line with no end is shown and marked.
-  claim @held_back() == []
-  claim lines.is_blank(@top().line.cells) or @last_made(:unfinished, @top().line.cells)
+  // Nothing stays held back, and the last rows are those that the unfinished lines end in.
+  claim @held_back() == [] and Stream.end_display called
+  claim every Stream.end_display(ended, _) returned _ { @made == ended.made }
   claim @weight() <= (old self).weight()
 
   var reader = replace(edit @reader, Decoder.new())
   reader.finish((action, style) => @apply(action, style, now))
-  @end_lines(@display.end_redraw(), now)
-  for at in 0..@display.drafts.size {
-    if @display.drafts[at].has_unseen_text() { @release_unfinished(at, now) }
-  }
-
-  @display = Display.new()
-  @footer_lines.clear()
+  @end_redraw(now)
+  @end_display(now)
   @release_group()
 }
 
-inline fn Stream.apply(edit self, action: Action, style: Style, now: Duration) {
-  // A line gets one row, at its newline or when it's too long to take more, and the next begins.
-  spec is_cut = action is :print(_) | :tab and (old @top().line).cells.size >= 65_536
-  claim if action is :newline {
-    @made_line_of(old self, @mark) and @top().line == Line.new()
-  } else if is_cut {
-    @made_line_of(old self, :cut) and @top().line == Line.new().after(action, style)
-  } else {
-    @made == old @made and @top().line == (old @top().line).after(action, style)
+fn Stream.end_redraw(edit self, now: Duration) {
+  claim @texts() == (old self).texts() and @has_moved_up() == (old self).has_moved_up()
+  claim @final_load() <= (old self).final_load() and @preview_cost() <= (old self).preview_cost()
+
+  @end_lines(@display.end_redraw(), now)
+}
+
+fn Stream.end_display(edit self, now: Duration) {
+  // Each line with no end is shown and marked, after every finished one.
+  claim every draft in old @display.drafts {
+    lines.is_blank(draft.line.cells) or latest_previews(@made).has(draft.line.cells)
   }
 
+  spec last_line = (old self).top().line.cells
+  claim (old self).has_moved_up() or lines.is_blank(last_line) or @last_made(:unfinished, last_line)
+  claim @final_load() <= (old self).final_load() and @preview_cost() == 0
+
+  for at in 0..@display.drafts.size {
+    invariant @display.is_as(old @display) and @label == old @label
+    invariant every done in 0..at {
+      cells = (old @display.drafts)[done].line.cells
+      lines.is_blank(cells) or latest_previews(@made).has(cells)
+    }
+
+    invariant at == 0
+      or @has_moved_up()
+      or lines.is_blank(last_line)
+      or @last_made(:unfinished, last_line)
+    invariant @held().size
+      <= (old self).held().size
+        + min(at, (old self).line_count()) * @label.max_bytes(0)
+        + rows.max_cell_bytes * displays.cell_count((old @display.drafts)[..at])
+
+    if @display.drafts[at].has_unseen_text() { @release_unfinished(at, now) }
+  }
+
+  @display.clear()
+  @footer_lines.clear()
+}
+
+// No move or newline loses a line. Outside a display, a line gets one row, at its newline or when
+// it's too long to take more, and the next begins.
+spec fn Stream.follows(self, before: Stream, action: Action, style: Style) -> Bool {
+  is_cut = action is :print(_) | :tab and before.top().line.cells.size >= 65_536
+  (displays.is_writing(action) or @texts() == before.texts())
+    and if before.display.is_plain() and @display.is_plain() {
+      if action is :newline {
+        @made_line_of(before, @mark) and @top().line.is_new()
+      } else if is_cut {
+        @made_line_of(before, :cut) and @top().line == Line.new().after(action, style)
+      } else {
+        @made == before.made and @top().line == before.top().line.after(action, style)
+      }
+    }
+}
+
+inline fn Stream.apply(edit self, action: Action, style: Style, now: Duration) {
+  claim @follows(old self, action, style)
   claim @load() <= (old self).load() + @byte_cost() and @reader == old @reader
+  claim if action is :print(_) {
+    @display.drafts.size <= old @display.drafts.size
+      and @has_moved_up() == (old self).has_moved_up()
+  }
 
   // Nearly every action is a character in a plain display, so that has a short path.
   if action is :print(glyph) and @display.is_plain() and @top().line.cells.size < max_line_size {
-    @display.print(Cell { glyph, style }, @clock(now))
+    @display.print(glyph, style, @clock(now))
   } else {
     @apply_any(action, style, now)
   }
 }
 
 fn Stream.apply_any(edit self, action: Action, style: Style, now: Duration) {
-  if action is :newline and @display.is_plain() {
-    line = @display.take_line()
-    @end_line(@mark, line.cells, now)
-    @display.scroll(line)
-    return
+  claim @follows(old self, action, style)
+  claim @load() <= (old self).load() + @byte_cost() and @reader == old @reader
+  claim if action is :print(_) {
+    @display.drafts.size <= old @display.drafts.size
+      and @has_moved_up() == (old self).has_moved_up()
   }
 
+  if action is :newline and @display.is_plain() { return @end_plain_line(now) }
   is_full = @display.drafts[@display.cursor()].line.cells.size >= max_line_size
   if action is :print(_) | :tab and is_full { @cut_line(now) }
-  @end_lines(@display.apply(action, style, @clock(now)), now)
+  @draw(action, style, now)
+}
+
+fn Stream.end_plain_line(edit self, now: Duration) {
+  proved require @display.is_plain()
+  claim @made_line_of(old self, @mark) and @top().line.is_new()
+  claim @texts() == (old self).texts() and @load() <= (old self).load() + @label.max_bytes(0)
+
+  prove @display.drafts == [@top()]
+  line = @display.take_line()
+  @end_line(@mark, line.cells, now)
+  @display.scroll(line)
+  prove @display.drafts == [@top()]
+}
+
+fn Stream.draw(edit self, action: Action, style: Style, now: Duration) {
+  proved require if action is :print(_) | :tab {
+    @display.drafts[@display.cursor()].line.cells.size < 65_536
+  }
+
+  claim displays.is_writing(action) or @texts() == (old self).texts()
+  claim if (old @display).is_plain() and @display.is_plain() and action is not :newline {
+    @made == old @made and @top().line == (old self).top().line.after(action, style)
+  }
+
+  claim @load()
+    <= (old self).load()
+      + if displays.is_writing(action) { 9 * rows.max_cell_bytes } else { @byte_cost() }
+  claim if displays.is_writing(action) {
+    @display.drafts.size == old @display.drafts.size
+      and @has_moved_up() == (old self).has_moved_up()
+  }
+
+  clock = @clock(now)
+  spec shown = latest_previews(@made)
+  finished = @display.apply(action, style, clock)
+  prove displays.are_shown_in(@display.drafts, shown)
+  @end_lines(finished, now)
 }
 
 fn Stream.cut_line(edit self, now: Duration) {
+  claim @texts() == (old self).texts()
+  claim @display.cursor() == 0
+    and @top().line == Line.new()
+    and @has_moved_up() == (old self).has_moved_up()
+  claim @display.drafts.size <= old @display.drafts.size
+  claim @load() <= (old self).load() + old @display.drafts.size * @label.max_bytes(0)
+  claim if (old @display).is_plain() { @display.is_plain() and @made_line_of(old self, :cut) }
+
   @end_lines(@display.finish_above_cursor(), now)
   line = @display.take_line()
   @end_line(:cut, line.cells, now)
 }
 
 fn Stream.end_lines(edit self, finished: [List<Cell>], now: Duration) {
+  proved require finished == [] or displays.are_shown_in(@display.drafts, [])
+  proved require every cells in finished { cells.size <= 65_544 }
+
+  // Each gets one row, with this pipe's mark.
+  claim @made.size == old @made.size + finished.size and every at, cells in finished {
+    made = @made[old @made.size + at]
+    made.mark == @mark and made.cells == cells
+  }
+
+  claim finished_texts(@made)
+    == finished_texts(old @made) + finished.flat_map(cells => displays.unless_empty(cells))
+  claim @held().size
+    <= (old self).held().size
+      + finished.size * @label.max_bytes(0)
+      + rows.max_cell_bytes * finished.sum(cells => cells.size)
+  claim if finished == [] { identical(self, old self) }
+  claim @display.is_as(old @display)
+
   for cells in finished { @end_line(@mark, cells, now) }
 }
 
 fn Stream.end_line(edit self, mark: Mark, cells: [Cell], now: Duration) {
+  proved require displays.are_shown_in(@display.drafts, []) and cells.size <= 65_544
+  claim @last_made(mark, cells) and @made[..@made.size - 1] == old @made
+  claim mark is :unfinished
+    or finished_texts(@made) == finished_texts(old @made) + displays.unless_empty(cells)
+  claim @held().size <= (old self).held().size + @label.max_bytes(cells.size)
+  claim @display.is_as(old @display) and displays.are_shown_in(@display.drafts, [])
+
   row = @label.row(mark, cells)
   spec made = Made { mark, cells, row: row.bytes }
   row_bytes = row.size  // Reading this later would copy every row.
@@ -270,6 +491,8 @@ fn Stream.end_line(edit self, mark: Mark, cells: [Cell], now: Duration) {
     }
   }
 
+  prove released_text(@released, false) + @held_back() == made_text(@made, false) + made.row
+  proof after_row(@made, made)
   @made = proof_only(@made + [made])
   @run = Run { began: run_began, grew: clock, bytes: (@run?.bytes else 0) + row_bytes }
 }
@@ -293,12 +516,21 @@ fn Stream.move_group_to_lead(edit self) {
 
 // Releases the lead too, in the same block.
 fn Stream.release_group(edit self) {
+  claim @lead is none and @group is none
+  claim @display.is_as(old @display) and @held() == (old self).held()
+  claim every at, draft in @display.drafts { draft.preview == old @display.drafts[at].preview }
+
   @move_group_to_lead()
   @release_lead()
 }
 
 fn Stream.release_lead(edit self) {
+  claim @lead is none
+  claim @display.is_as(old @display) and @held() == (old self).held()
+  claim every at, draft in @display.drafts { draft.preview == old @display.drafts[at].preview }
+
   lead = @lead.take() else return
+  @released = proof_only(@released + [Released { text: lead.block.text.bytes }])
   @ready.push(lead.block)
   if edit @run is some(run) { run.bytes = 0 }
   if @footer_lines.is_empty() { return }
@@ -313,15 +545,19 @@ fn Stream.release_lead(edit self) {
 }
 
 fn Stream.fill_footer(edit self) {
-  @footer_lines.clear()
-  for draft in @display.drafts {
-    if not lines.is_blank(draft.line.cells) { @footer_lines.push(draft.line.cells) }
-  }
+  claim @display.is_as(old @display)
+  claim every at, draft in @display.drafts { draft.preview == old @display.drafts[at].preview }
 
+  @footer_lines = displays.visible_lines(@display.drafts)
   @display.note_all_seen()
 }
 
 fn Stream.show_preview(edit self, now: Duration) {
+  proved require if @previews is :in_blocks and @display.is_plain() { @top().changed is not none }
+  claim @display.is_as(old @display) and finished_texts(@made) == finished_texts(old @made)
+  claim @held().size + @preview_cost() <= (old self).held().size + (old self).preview_cost()
+  claim if @display.is_plain() { @made == old @made or @made_line_of(old self, :unfinished) }
+
   is_plain = @display.is_plain()
   if @previews is :in_footer {
     @fill_footer()
@@ -337,36 +573,72 @@ fn Stream.show_preview(edit self, now: Duration) {
 
 // These go ahead of what's held back, or a display would cut each trace that's written above it.
 fn Stream.release_live_lines(edit self, now: Duration) {
+  proved require @has_moved_up()
+  claim @display.is_as(old @display) and finished_texts(@made) == finished_texts(old @made)
+  claim @held().size + @preview_cost() <= (old self).held().size + (old self).preview_cost()
+
+  clock = @clock(now)
   var text = ""
+  spec overhead = @label.max_bytes(0)
   for at in 0..@display.drafts.size {
+    invariant @label == old @label
+      and @ready == old @ready
+      and @lead == old @lead
+      and @group == old @group
+    invariant text.size
+        + displays.changed_lines(@display.drafts) * overhead
+        + rows.max_cell_bytes * displays.changed_cells(@display.drafts)
+      <= (old self).preview_cost()
+
     draft = @display.drafts[at]
-    if not (@draft_due(draft) is some(due) and due <= @clock(now)) { continue }
+    if not (draft_due(draft, @wait) is some(due) and due <= clock) { continue }
     if draft.has_unseen_text() {
-      text.add(@label.row(:unfinished, draft.line.cells))
-      @display.note_preview(at, @clock(now))
+      row = @label.row(:unfinished, draft.line.cells)
+      spec made = Made {
+        mark: :unfinished,
+        cells: draft.line.cells,
+        row: row.bytes,
+        may_pass: true,
+      }
+
+      @made = proof_only(@made + [made])
+      text.add(row)
+      @display.note_preview(at, clock)
     }
 
     @display.note_seen(at)
   }
 
+  @released = proof_only(@released + [Released { text: text.bytes, may_pass: true }])
   if not text.is_empty() { @ready.push(Block { text, began: now, due: now }) }
 }
 
 // The row may join the group, so release that next.
 fn Stream.release_unfinished(edit self, at: Size, now: Duration) {
+  proved require at < @display.drafts.size
+  claim @display.is_as(old @display) and finished_texts(@made) == finished_texts(old @made)
+  spec cells = old @display.drafts[at].line.cells
+  claim @last_made(:unfinished, cells) and @made[..@made.size - 1] == old @made
+  claim latest_previews(@made) == latest_previews(old @made) + [cells]
+  claim @held().size <= (old self).held().size + @label.max_bytes(cells.size)
+
   row = @label.row(:unfinished, @display.drafts[at].line.cells)
   spec made = Made { mark: :unfinished, cells: @display.drafts[at].line.cells, row: row.bytes }
+  clock = @clock(now)
   if @tail_began(at) is not none
       and edit @group is some(group)
       and group.block.text.size + row.size <= max_group_bytes {
     group.block.text.add(row)
   } else {
     @release_group()
+    @released = proof_only(@released + [Released { text: row.bytes }])
     @ready.push(Block { text: row, began: now, due: now })
   }
 
+  prove released_text(@released, false) + @held_back() == made_text(@made, false) + made.row
+  proof after_row(@made, made)
   @made = proof_only(@made + [made])
-  @display.note_preview(at, @clock(now))
+  @display.note_preview(at, clock)
 }
 
 // When an unfinished line began, if it belongs with the group by its timing or by its text so far.
@@ -393,8 +665,8 @@ fn Stream.lead_due(self) -> Duration? {
 // which also counts the time that the runner was busy.
 fn Stream.run_due(self) -> Duration? { (try @run).grew + max_run_gap }
 
-fn Stream.draft_due(self, draft: Draft) -> Duration? {
-  due = (try draft.changed) + @wait
+fn draft_due(draft: Draft, wait: Duration) -> Duration? {
+  due = (try draft.changed) + wait
   if draft.preview is some(preview) { max(due, preview.at + preview_interval) } else { due }
 }
 
@@ -402,7 +674,7 @@ fn Stream.draft_due(self, draft: Draft) -> Duration? {
 fn Stream.preview_due(self) -> Duration? {
   due = match @previews {
     :in_footer => (try @display.changed) + @wait
-    :in_blocks => try @display.drafts.filter_map(draft => @draft_due(draft)).min()
+    :in_blocks => try @display.drafts.filter_map(draft => draft_due(draft, @wait)).min()
   }
 
   if @display.is_plain() or @group is none { due } else { due + @wait }
@@ -420,15 +692,22 @@ pub fn earlier(a: Duration?, b: Duration?) -> Duration? {
 
 // Releases whatever has waited long enough.
 pub fn Stream.catch_up(edit self, now: Duration) {
-  // Time never ends a line or changes it. It can only show it, marked as unfinished.
-  claim @top().line == old @top().line
-  claim @made == old @made or @made_line_of(old self, :unfinished)
+  // Time never loses a line or changes it. Outside a display it can only show it, marked as
+  // unfinished.
+  claim @texts() == (old self).texts()
+  claim if (old @display).is_plain() {
+    @top().line == (old self).top().line
+      and (@made == old @made or @made_line_of(old self, :unfinished))
+  }
+
   claim @weight() <= (old self).weight()
 
   clock = @clock(now)
   if @run_due() is some(due) and due <= clock { @run = none }
-  if @display.redraw_due() is some(due) and due <= clock { @end_lines(@display.end_redraw(), now) }
+  if @display.redraw_due() is some(due) and due <= clock { @end_redraw(now) }
 
+  // An unfinished line takes the group with it. Live lines come last, so as not to pass one that's
+  // due.
   is_plain = @display.is_plain()
   if is_plain and @preview_due() is some(due) and due <= clock { @show_preview(now) }
   if @group_due() is some(due) and due <= clock { @release_group() }
