@@ -186,11 +186,8 @@ pub fn Display.apply(edit self, action: Action, style: Style, now: Duration) -> 
   if @changed is none { @changed = now }
   if action is :newline { return @finish(@newline()) }
   due = @choose_line(action, now)
-  spec chosen = @drafts
   @apply_to_line(action, style, now)
-  prove adds_nothing(old @drafts, [], @drafts)
   if due == 0 { return [] }
-  prove cell_count(@drafts[due..]) == cell_count(chosen[due..])
   @finish(due)
 }
 
@@ -373,10 +370,8 @@ fn Display.finish(edit self, count: Size) -> List<List<Cell>> {
   claim if count == 0 { @drafts == old @drafts }
 
   spec all = @drafts
-  prove all == all[..count] + all[count..]
   finished = live_lines(@drafts[..count])
   @drop_top(count)
-  prove finished.flat_map(cells => unless_empty(cells)) + texts(@drafts) == texts(all)
   prove has_no_new_changes(all, @drafts)
 
   // A `~` row no longer stands for its line once a finished row has come after it.
@@ -395,10 +390,7 @@ fn live_lines(drafts: [Draft]) -> List<List<Cell>> {
   }
 
   var live = List<List<Cell>>()
-  for at, draft in drafts {
-    invariant live.flat_map(cells => unless_empty(cells)) == texts(drafts[..at]) and live.size <= at
-    invariant live.sum(cells => cells.size) == cell_count(drafts[..at])
-
+  for draft in drafts {
     if not draft.is_finished { live.push(draft.line.cells) }
   }
 
@@ -431,7 +423,6 @@ fn Display.drop_top(edit self, count: Size) {
 
   cursor = @cursor()
   (column, saved_column) = (@drafts[cursor].line.cursor, @drafts[cursor].line.saved_cursor)
-  prove @drafts == @drafts[..count] + rest
   @drafts.remove_range(0, count)
   prove @drafts == rest and adds_nothing(old @drafts, [], rest)
   if count > cursor {

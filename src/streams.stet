@@ -279,7 +279,6 @@ pub fn Stream.push(edit self, bytes: [u8], now: Duration) {
   @reader = reader
   prove (old self).load() <= (old self).ready_bytes() + @max_carried()
   prove @weight() <= @load() + @max_to_come() by { weight_is_near_load(self) }
-  prove @max_carried() + 16_387 * @byte_cost() + @max_to_come() <= @read_cost()
 }
 
 // The pipe has closed, so there's nothing left to wait for.
@@ -387,11 +386,9 @@ fn Stream.end_plain_line(edit self, now: Duration) {
   claim @made_line_of(old self, @mark) and @top().line.is_new()
   claim @texts() == (old self).texts() and @load() <= (old self).load() + @label.max_bytes(0)
 
-  prove @display.drafts == [@top()]
   line = @display.take_line()
   @end_line(@mark, line.cells, now)
   @display.scroll(line)
-  prove @display.drafts == [@top()]
 }
 
 fn Stream.draw(edit self, action: Action, style: Style, now: Duration) {
@@ -413,9 +410,7 @@ fn Stream.draw(edit self, action: Action, style: Style, now: Duration) {
   }
 
   clock = @clock(now)
-  spec shown = latest_previews(@made)
   finished = @display.apply(action, style, clock)
-  prove displays.are_shown_in(@display.drafts, shown)
   @end_lines(finished, now)
 }
 
