@@ -75,6 +75,17 @@ test "an unfinished line appears while its command is still running" {
   })
 }
 
+test "a live line is shown, and then finished, while its command is silent" {
+  with_tool(() => {
+    redraw = "\u{1b}[2A\u{1b}[2KTWO\r\u{1b}[2B"
+    script("a", [:stdout("one\ntwo\nthree\n"), :sleep(700ms), :stdout(redraw), :sleep(4.3s)])
+    script("b", [:sleep(1.6s), :stdout("early\n"), :sleep(2.4s), :stdout("late\n")])
+    expect run_command("a b").stdout
+      == "a | one\na | two\na | three\na ~ TWO\nb | early\na | TWO\nb | late\n"
+        + "b * exited with 0\na * exited with 0\n"
+  })
+}
+
 const crash_reports: [Str] = [
   """
     thread 'main' panicked at app.src:1:83:

@@ -17,6 +17,16 @@ def check_memory(name, runner):
         runner.communicate()
 
 
+def test_only_the_first_and_last_versions_are_shown():
+    Path("bars.sh").write_text(r"""
+        printf 'x 0\ny 0\n'
+        for i in $(seq 100); do printf '\033[2A\033[Kx %s\n\033[Ky %s\n' $i $i; done
+        echo done
+    """)
+    shown = start("--tty", "--wait=5s", "a: sh bars.sh").communicate(timeout=20)[0]
+    assert shown == b"a | x 0\na | y 0\na | x 100\na | y 100\na | done\na * exited with 0\n"
+
+
 def test_endless_displays_fit_in_memory():
     """The screen is stuck."""
     frames = {
