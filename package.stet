@@ -6,3 +6,4 @@ limits src/main.stet
   may edit $--logs, braid-logs
   may run /bin/sh -c -- *
   only src/processes may use exec.any_program
+  only src/processes may use exec.any_input
