@@ -47,6 +47,7 @@
 - When a newline or a move up or down finds over 65,536 characters in a stream's live lines, the top ones are finished until the rest fit. A live line that gets a `+` row finishes those above it first.
 - A live line counts as unfinished for stack traces too, so a trace is cut above a line that stays live for longer than `--wait`.
 - Showing live lines never cuts a trace or a report. They wait up to one more `--wait` for finished lines that are being held back, and then go ahead of them.
+- At a terminal's bottom, a stream's live lines are redrawn together. They may fill all of the window that other streams' unfinished lines don't need.
 - Off a terminal, each live line has its own wait, and its own row each second. Its `~` row is repeated with the same text only if a finished row has come since, or the display's `~` rows were too large to remember.
 - Each pipe has its own color, so one that's set on standard output doesn't reach the errors.
 - The terminal wraps long finished lines, so their later rows have no name.

@@ -42,13 +42,46 @@ changing gets a new row each second.
 | `--wait TIME` | `200ms` | how long to wait for the rest of a line or a stack trace |
 | `--grace TIME` | `5s` | how long the commands get to stop before they're killed |
 | `--color auto\|always\|off` | `auto` | `auto` shows colors on a terminal, unless NO_COLOR is set |
+| `--tty` | | gives the commands terminals instead of pipes |
+| `--pipes NAME` | | keeps that command on pipes under `--tty`, and may be repeated |
 
 It runs until every command has ended. Ctrl-C stops them all, a second Ctrl-C kills them, and Ctrl-Z
 pauses them. It exits with 0 if they all succeeded, 1 if one didn't, 2 if it couldn't begin, 3 if a log
 or the screen is incomplete, and 141 if its reader went away. After a signal, it ends by that signal.
 
-The commands write to pipes, so many will drop their colors or buffer their output unless you ask, as
-with `FORCE_COLOR=1` or `PYTHONUNBUFFERED=1`. NOTES.md has the finer rules.
+NOTES.md has the finer rules.
+
+## Terminals
+On pipes, many commands drop their colors and progress bars, or buffer their output. With `--tty`, each
+command's output and errors go to two terminals of its own, and all that this page says of a pipe goes for
+those. Its input is still empty, and it has no controlling terminal.
+- Each is as high as your window, and as wide as what's left beside the name and the mark, but at least 20
+  columns. Without a window, braid assumes one of 24 by 80. When your window changes they do too, and then
+  the command's processes get SIGWINCH.
+- These commands get `PAGER=cat` and `GIT_PAGER=cat`, since a pager would wait forever.
+- The terminals change no byte, so the logs are exact.
+
+There are some limits:
+- Programs that draw the whole screen are better on `--pipes`. So is one that reads an answer from its
+  output's terminal, since none comes.
+- A command that changes its terminal's modes, as by `stty sane`, may add carriage returns to its own log.
+- If a command's first process opens one of its terminals again to read, as in `exec 3<> /dev/stderr`, Linux
+  makes that its controlling terminal. It's never yours.
+
+## Displays of several lines
+braid follows each stream's moves up and down (`ESC[nA`, `B`, `E` and `F`) and its erasing downward (`ESC[J`),
+on pipes too. A move stops at the stream's first line, at its lowest so far, and at 100 lines above that.
+
+After a move up, each line that the stream writes is *live*. It's shown as an unfinished line, with its latest
+text, even after its newline. Lines that were finished before keep their rows, so you're left with a display's
+first version and its last. Live lines are finished from the top down:
+- at the first newline after a move up, those above the line that it ends
+- after 2 seconds without a move up, those above the cursor, and then newlines finish lines again
+- when the stream closes, those above the cursor, while the rest end as `~` rows unless they're blank
+- any that no move can reach, and the oldest of those that have over 65,536 characters between them.
+
+A line counts as one however wide it is. So a tool that lets a line wrap, and then moves up by its rows, goes
+too far, and may write over its own live lines.
 
 ## Stopping
 Each command runs in a session of its own, and its processes are all those in that session, whatever
@@ -80,10 +113,14 @@ redraws, is only tested.
 **From a pipe to the screen.**
 - Each piece that's read goes once to its own pipe's decoder, except for what's still in a pipe when
   a stop gives up on it, which is only logged.
-- A line gets one row at its newline, with its pipe's mark, or a `+` row when it's too long to take
-  more. Waiting never ends a line or changes it, and can only add a `~` row.
-- While rows are held in groups and runs, none is lost, repeated or reordered. When a pipe closes, none
-  stays held back, and a last line with no end is marked `~`, unless it's blank.
+- Outside a display, a line gets one row at its newline, with its pipe's mark, or a `+` row when it's too
+  long to take more. Waiting never ends it or changes it, and can only add a `~` row.
+- In a display, no move, newline or wait loses, repeats, changes or reorders a line that has any text: it's
+  still live, or has its finished row. Writing or erasing changes only the cursor's line, and erasing
+  downward those below it too. Where the cursor goes, and when a live line is finished, are only tested.
+- While rows are held in groups and runs, none is lost or repeated, and only a live line's `~` row can pass
+  them. When a pipe closes, none stays held back, and each line that's left unfinished has a `~` row after
+  the last finished one, unless it's blank.
 - A command's turns hold its own two pipes' rows, each pipe's in order, and braid's notes about it,
   and nothing else. They never end inside a row, and a turn that's taken is in the next frame, whole.
 - Every command with text in line for the screen has one place there. Each turn goes to the first in
@@ -101,7 +138,8 @@ things happen: that a pipe does get read, and that held rows are let go after th
   marks the run as incomplete for good. Its exit code is then 3, unless it ends by a signal.
 
 The proofs end at the calls to the system. That a log starts empty, that a pipe is read to its end, that
-the file then has those bytes, and that its removal is noticed, are only tested.
+the file then has those bytes, and that its removal is noticed, are only tested. So is that a command's two
+terminals aren't swapped, and change no byte.
 
 **Stopping.**
 - Of the processes in /proc, only one that was read as being in a covered session is signaled, alone or
@@ -118,12 +156,14 @@ orphans are killed, and leaving a Ctrl-Z pause out of `--grace`, are only tested
 - A pipe with 64 KiB of its own rows in line for the screen isn't read until `--grace` is over, and one
   with 8 MiB is read only for its log.
 - Whatever a pipe is flooded with, and however slow the screen is, its rows that are held or in line
-  come to at most 33 MiB, plus 17 KiB for each character of the padded name. What's kept of an
-  unfinished line or an unfinished escape sequence has a limit too.
+  come to at most 33 MiB, plus 17 KiB for each character of the padded name. Once it has moved up,
+  that's 150 MiB, plus 1.6 MiB for each. What's kept of its unfinished and live lines, or of an unfinished
+  escape sequence, has a limit too.
 
-That limit is loose, to allow for the longest lines with a new color for each character. It counts bytes
-of text, and leaves out the lists' spare room, braid's notes, the rows at a terminal's bottom and the
-frame that's being written. What the process really takes is only measured.
+Those limits are loose. The first allows for the longest lines with a new color for each character, and the
+second also for each byte ending 100 erased lines, so it says little more than that there is a limit. They
+count bytes of text, and leave out the lists' spare room, braid's notes, the rows at a terminal's bottom and
+the frame that's being written. What the process really takes is only measured.
 
 ## What's only tested
 - Decoding, tabs and redraws, whose words are compared with a simulated terminal's, and that each
@@ -131,7 +171,11 @@ frame that's being written. What the process really takes is only measured.
 - That the log files have the exact bytes, and that a quiet command's pipe is read during a flood. The
   built program is tested with random bytes, floods and a stuck screen, and the simulated one with three
   commands writing at once and with a failing disk.
-- That the built program stays under 32 MiB in each of five costly floods, with a stuck screen.
+- That the built program stays under 32 MiB in each of five costly floods and five costly displays, with a
+  stuck screen.
+- All of `--tty`, with real commands: sizes, resizes, variables, exact logs, stopping and running out of terminals.
+- That a display's lines end as in a plain model, for generated moves and timing, and that displays of any
+  height leave another command's unfinished line its rows at a terminal's bottom.
 - That while one of a command's pipes floods, the other is in line for the screen after its usual wait,
   on a fast, slow or stuck screen.
 - That finished lines are the same whatever the timing, which is compared with a plain model.
