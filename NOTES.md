@@ -1,9 +1,7 @@
 # Notes
 
 ## Open questions
-- **Should restoring a saved cursor undo a move up or down?** The ticket leaves `ESC 7` and `ESC 8` as they were,
-  and text after a restore has always gone to the line where the cursor was saved. So it still does, if no newline
-  came between. Otherwise "save, move up, write, restore" would have the next text replace a line that it never touched.
+None.
 
 ## Rules that must always hold
 1. No line on my screen holds text from two commands, and each line says whose it is.
@@ -19,6 +17,8 @@
 11. A stop never touches a process that none of my commands started, apart from an inherited child's orphan (below).
 12. A redraw keeps a line off my screen only if that line's own stream wrote over it or erased it.
 13. A display, however tall or fast, never crowds out another command's unfinished line.
+14. A recap holds only its own command's lines, each as it was shown.
+15. `--recap` changes no log, no exit code and no row before the recaps.
 
 ## Other rules
 - A name has only ASCII letters, digits, `_`, `-` and `.`. A command with none is named after its program, with `-2` and so on if that's taken.
@@ -39,7 +39,8 @@
 - A command's lines are shown in the order they were read, except that its other pipe's lines come after a group or a run and not inside it, and a flood on one pipe may pass a group on the other.
 - A line that has had its usual wait passes a group on the other pipe if that pipe is flooding: it has 64 KiB waiting for the screen, or its group has reached 8 KiB or comes from a steady talker. It's then behind only what's already waiting for the screen, and the other commands' turns.
 - A flood is slowed, and none of its lines is dropped until a stop's `--grace` is over. A pipe with 64 KiB waiting for the screen isn't read, or logged, until some of that is shown or `--grace` is over. Its waits don't run meanwhile, but the command's other pipe goes on as usual.
-- Text that's written after a carriage return, a backspace or a move left replaces the rest of the line. Moves count a terminal's columns, but a move past the end shows as one space. A saved cursor position lasts until the next newline.
+- Text that's written after a carriage return, a backspace or a move left replaces the rest of the line. Moves count a terminal's columns, but a move past the end shows as one space.
+- Restoring a saved cursor goes back to the line and the column where it was saved, if no newline or `+` row came between. Otherwise it does nothing.
 - Colors, attributes, moves and erasures within the line, moves up and down, and erasing downward are understood. Other escape sequences and control characters are dropped.
 - A move up that's stopped where it began still counts as one. `ESC[nA` and `B` keep the column.
 - An erased line that's then finished gets a blank row.
@@ -70,3 +71,8 @@
 - A screen that's still behind 3 s after `--grace` is given up on, silently.
 - A pause by Ctrl-Z doesn't count toward `--grace`. After `--grace`, neither does time in which braid is held up count toward giving up.
 - If braid itself gets SIGKILL, only each command's shell is killed with it.
+- A command that couldn't start has failed, and gets a recap. One that a stop covers gets none, even if its shell had exited before the stop.
+- In a recap, the lines that never ended count toward its N. They include a display's live lines that end as `~` rows, from the top down. A blank finished line counts too.
+- During a stop, the recaps come once every command has its note, and are given up on with the rest of a screen that's behind.
+- If the screen is lost during the recaps, the exit code stays as it was. Unless the reader just went away, standard error says that they're incomplete.
+- A signal that comes while the recaps are being written still ends braid by that signal.
