@@ -6,6 +6,7 @@ import system
 import terminal
 import ./commands
 import ./logs
+import ./recaps
 import ./runner { Outcome }
 import ./screen { Screen }
 import ./writer
@@ -26,6 +27,7 @@ data Options {
   color: ColorChoice = :auto,  // whether to show colors
   tty: Bool,                   // give the commands terminals instead of pipes
   pipes: List<Text>,           // keep this command on pipes under --tty
+  recap: recaps.Count?,        // at the end, show each failed command's last N lines again
 }
 
 type ShellLines = List<Text> where it.size > 0
@@ -34,7 +36,11 @@ type Grace = Duration where it >= 0s, "can't be negative"
 type ColorChoice = auto | always | off
 
 Options is cli.Cli {
-  commands as "COMMAND", logs as "--logs FOLDER", color as "--color", pipes as "--pipes NAME"
+  commands as "COMMAND",
+  logs as "--logs FOLDER",
+  color as "--color",
+  pipes as "--pipes NAME",
+  recap as "--recap N"
 }
 
 fn has_colors(choice: ColorChoice) -> Bool {
@@ -85,6 +91,7 @@ fn main() -> u8 {
     wait: options.wait,
     has_colors: has_colors(options.color),
     window: writer.window_for_footer(),
+    recap_lines: options.recap,
   }
 
   outcome = runner.run(jobs, log_files, Screen.new(names, display), options.grace)

@@ -477,3 +477,74 @@ test "--color overrides what the screen is" {
     expect not run_command("--color off a", has_terminal: true).stdout.contains("\u{1b}")
   })
 }
+
+test "a recap has the last lines of both pipes, after everything else" {
+  with_tool(() => {
+    script(
+      "db",
+      [
+        :stdout("starting\n"),
+        :sleep(500ms),
+        :stdout("connecting\n"),
+        :sleep(500ms),
+        :stderr("refused\n"),
+      ],
+      code: 4,
+    )
+    script("web", [:sleep(2s), :stdout("up\n")])
+    expect run_command("--recap 2 db web") == CommandResult {
+      exit_code: 1,
+      stdout: "db  | starting\ndb  | connecting\ndb  ! refused\ndb  * exited with 4\n"
+        + "web | up\nweb * exited with 0\n"
+        + "db  * recap: exited with 4\ndb  | connecting\ndb  ! refused\n",
+    }
+  })
+}
+
+test "recaps come in the commands' order, and only for those that failed or couldn't start" {
+  with_tool(() => {
+    script("a", [:sleep(2s), :stdout("late\n")], code: 2)
+    script("b", [:sleep(1s), :stderr("a warning\n")])
+    Exec.open_terminal.answer_next(:failed(:denied))
+    expect run_command("--recap 100 --tty --pipes a --pipes b a b c") == CommandResult {
+      exit_code: 1,
+      stdout: "c * couldn't start: access is denied\nb ! a warning\nb * exited with 0\n"
+        + "a | late\na * exited with 2\n"
+        + "a * recap: exited with 2\na | late\nc * recap: couldn't start: access is denied\n",
+    }
+  })
+}
+
+test "a recap's line has the color that an earlier line set" {
+  with_tool(() => {
+    script("a", [:stdout("\u{1b}[31mred\n"), :sleep(500ms), :stdout("still\n")], code: 1)
+    (line, note) = ("^0;36ma |^0m ^0;31m", "^0;36ma *^0m")
+    expect run_command("--color always --recap 1 a").stdout.replace("\u{1b}[", "^")
+      == "{line}red^0m\n{line}still^0m\n{note} exited with 1\n"
+        + "{note} recap: exited with 1\n{line}still^0m\n"
+  })
+}
+
+test "after a stop, only a command that had failed before it has a recap" {
+  with_tool(() => {
+    script("a", [:stderr("broke\n")], code: 3)
+    script("b", [:sleep(1s), :stdout("up\n"), :sleep(5s)])
+    process = start_command("--recap 5 a b")
+    wait(1.5s)
+    process.signal(:term)
+    expect process.wait_for_exit(1s) == 143
+    expect process.stdout()
+      == "a ! broke\na * exited with 3\nb | up\nb * ended by SIGTERM\n"
+        + "a * recap: exited with 3\na ! broke\n"
+  })
+}
+
+test "a recap that isn't of 1 to 100 lines is refused before any log is touched" {
+  with_tool(() => {
+    script("a", [:stdout("hello\n")])
+    expect run_command("a").exit_code == 0
+    result = run_command("--recap {each("0", "101", "-1", "1.5", "1e1", "all", "''")} a")
+    expect result.exit_code == 2 and result.stdout == "" and result.stderr.contains("recap")
+    expect read_file("braid-logs/a.out.log") == "hello\n"
+  })
+}

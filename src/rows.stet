@@ -21,6 +21,8 @@ pub table Mark | symbol: Str {
   notice       | "*"
 }
 
+const symbols = ascii_set("|!~+*")
+
 // `style` is none on a screen without colors.
 pub type Label { pub readonly name: Text, style: Style? }
   claim viewer.is_text(@name)
@@ -148,3 +150,6 @@ pub fn Label.notice(self, message: Str) -> Text {
   glyphs = message.char_list().filter_map(char => decoder.Glyph.of(char))
   @row(:notice, glyphs.map(glyph => Cell { glyph, style: styles.plain }))
 }
+
+// The first symbol in a row is its mark, since names and color sequences have none.
+pub fn is_unfinished(row: [u8]) -> Bool { row.find_in(symbols) is some(at) and row[at] == '~' }

@@ -48,3 +48,10 @@ test "each character looks as it would if its command had the terminal to itself
   expect styles_on_terminal(labels(["db"], true)[0].row(:output, line.cells))
     == styles_on_terminal(written)
 }
+
+test "a row's text can't pass for its mark" {
+  label = labels(["db", "worker"], each(false, true))[0]
+  mark = each(Mark.all)
+  text = [Cell { glyph: each('~', '|'), style: red }]
+  expect is_unfinished(label.row(mark, text)) == (mark is :unfinished)
+}

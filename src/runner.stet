@@ -170,13 +170,15 @@ fn Runner.run_rounds(edit self, signals: SignalQueue, pauses: SignalQueue) -> Br
 
 fn Runner.is_over(edit self, phase: Phase?) -> Bool {
   if phase is some(:leaving) { return true }
-  if @running.any(process => process is not none) or writer.state() is :writing { return false }
+  if not @have_all_ended() or writer.state() is :writing { return false }
   if phase is not some(:asking | :killing) { return true }
 
   // The orphans come last, since a process that ends in a session may leave one.
   if edit @sessions is some(covered) and covered.may_be_running() { return false }
   not (@orphans is some(orphans) and orphans.are_running())
 }
+
+fn Runner.have_all_ended(self) -> Bool { @running.all(process => process is none) }
 
 fn Runner.handle(edit self, signal: unix.SignalKind) {
   // A resize only has to end the wait, since each round looks at the window's size.
@@ -309,8 +311,10 @@ fn Runner.end(edit self, job: Size, ending: Ending) {
     @logs[job].of(source).check() catch e { @report_incomplete_log(job, "{e}") }
   }
 
-  if ending is not :exited(0) { @outcome.has_failed_command = true }
   @screen.notice(job, ending.message())
+  if ending is :exited(0) { return }
+  @outcome.has_failed_command = true
+  if @stop is none { @screen.note_failure(job, ending.message()) }
 }
 
 fn Runner.resize_terminals(edit self) {
@@ -328,7 +332,7 @@ fn Runner.resize_terminals(edit self) {
 fn Runner.show(edit self) {
   if @screen.is_terminal() and writer.window() is some(window) { @screen.resize(window) }
   match writer.state() {
-    :idle => if @screen.next_frame() is some(frame) { writer.send(frame) }
+    :idle => if (@screen.next_frame() else @next_recap()) is some(frame) { writer.send(frame) }
     :writing => {}
     :failed(failure) => {
       @outcome.screen_failure = failure
@@ -338,6 +342,10 @@ fn Runner.show(edit self) {
       while @screen.next_frame() is not none {}
     }
   }
+}
+
+fn Runner.next_recap(edit self) -> Text? {
+  if @have_all_ended() { @screen.next_recap() } else { none }
 }
 
 // Returns the signal that ended the wait, if one did, and whether Ctrl-Z came.

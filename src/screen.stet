@@ -2,6 +2,7 @@
 // It does no input or output. Jobs are numbered in the order of their names.
 import ./commands { Name }
 import ./footer { Footer, Unfinished, Window }
+import ./recaps { Recap }
 import ./rows { Label }
 import ./streams { Source, Stream }
 import ./turns { Block, Turns }
@@ -14,9 +15,15 @@ const max_waiting_bytes = 64 << 10
 const full_bytes = 8 << 20
 
 // `window` is none unless the screen is a terminal that can redraw.
-pub data Options { wait: Duration, has_colors: Bool = false, window: Window? = none }
+pub data Options {
+  wait: Duration,
+  has_colors: Bool = false,
+  window: Window? = none,
+  recap_lines: recaps.Count? = none,
+}
 
-type Feed { label: Label, output: Stream, error: Stream }
+// `recap` is none without --recap, and once it has been shown.
+type Feed { label: Label, output: Stream, error: Stream, recap: Recap? }
   claim @output.label == @label and @output.mark == :output
   claim @error.label == @label and @error.mark == :error
 
@@ -97,6 +104,7 @@ pub fn Screen.new(names: [Name], options: Options) -> Screen {
     label,
     output: Stream.new(label, :output, options.wait, previews),
     error: Stream.new(label, :error, options.wait, previews),
+    recap: options.recap_lines.map(count => Recap.new(label, count)),
   })
 
   Screen { feeds, turns: Turns.new(names.size), window: options.window }
@@ -169,6 +177,11 @@ pub fn Screen.notice(edit self, job: Size, message: Str) {
   @turns.add(job, none, @feeds[job].label.notice(message))
 }
 
+// Gives the job a recap, if there are any. `ending` has the words of its last note.
+pub fn Screen.note_failure(edit self, job: Size, ending: Str) {
+  if edit @feeds[job].recap is some(recap) { recap.note_failure(ending) }
+}
+
 // Puts all that's due in line for the screen. Read the pipes first, in case a line's end has come.
 pub fn Screen.catch_up(edit self) {
   claim every feed in @feeds { feed.is_caught_up() }
@@ -210,6 +223,12 @@ pub fn Screen.next_frame(edit self) -> Text? {
   if frame.is_empty() { none } else { frame }
 }
 
+// Returns the next failed job's recap. Ask only when every job has ended, and no frame is left.
+pub fn Screen.next_recap(edit self) -> Text? {
+  job = try @feeds.find_where(feed => feed.recap is some(recap) and recap.has_failed())
+  (try @feeds[job].recap.take()).into_text()
+}
+
 // Returns the text that erases the footer, if there is one. The next frame draws it again.
 pub fn Screen.frame_without_footer(edit self) -> Text? {
   frame = @footer.frame("", [])
@@ -239,6 +258,7 @@ fn Screen.queue_ready_blocks(edit self, job: Size) {
 
   while Source.all.first_where(source => @goes_first(job, source)) is some(source) {
     block = @feeds[job].stream(source).next_block() else panic("only a ready block goes first")
+    if edit @feeds[job].recap is some(recap) { recap.add_block(block.text) }
     @turns.add(job, source, block.text)
   }
 }

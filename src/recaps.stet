@@ -1,0 +1,32 @@
+// Keeps a command's last lines as they were shown, to show them again at the end if it fails.
+import ./rows { Label }
+
+pub type Count = Int where 1 <= it <= 100
+
+// `lines` are rows without their newlines, oldest first. `ending` has the words that said how the
+// command failed, if it has.
+pub type Recap { label: Label, count: Count, lines: List<Text> = [], ending: Text? = none }
+
+pub fn Recap.new(label: Label, count: Count) -> Recap { Recap { label, count } }
+
+// Takes a block of the command's rows, as it joins the line for the screen.
+pub fn Recap.add_block(edit self, text: Str) {
+  finished = text.lines().filter(row => not rows.is_unfinished(row))
+  for row in finished.last_items(@count) { @lines.push(row) }
+  @lines.remove_range(0, max(@lines.size - @count, 0))
+}
+
+pub fn Recap.note_failure(edit self, ending: Str) { @ending = ending }
+
+pub fn Recap.has_failed(self) -> Bool { @ending is not none }
+
+pub fn Recap.into_text(take self) -> Text {
+  ending = @ending else panic("only a command that failed has a recap")
+  var text = @label.notice("recap: {ending}")
+  for line in take @lines {
+    text.add(line)
+    text.push('\n')
+  }
+
+  text
+}
