@@ -548,3 +548,20 @@ test "a recap that isn't of 1 to 100 lines is refused before any log is touched"
     expect read_file("braid-logs/a.out.log") == "hello\n"
   })
 }
+
+test "a recap leaves out a ~ row whose line went on, and ends with the line that didn't" {
+  with_tool(() => {
+    steps: List<ScriptStep> = [
+      :stdout("one\ntwo\nStarting"),
+      :sleep(1s),
+      :stdout(" done\n"),
+      :sleep(500ms),
+      :stderr("no space"),
+      :sleep(1s),
+    ]
+    script("a", steps, code: 1)
+    expect run_command("--recap 3 a").stdout
+      == "a | one\na | two\na ~ Starting\na | Starting done\na ~ no space\na * exited with 1\n"
+        + "a * recap: exited with 1\na | two\na | Starting done\na ~ no space\n"
+  })
+}

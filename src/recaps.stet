@@ -1,4 +1,5 @@
 // Keeps a command's last lines as they were shown, to show them again at the end if it fails.
+import ./lines { Cell }
 import ./rows { Label }
 
 pub type Count = Int where 1 <= it <= 100
@@ -9,7 +10,8 @@ pub type Recap { label: Label, count: Count, lines: List<Text> = [], ending: Tex
 
 pub fn Recap.new(label: Label, count: Count) -> Recap { Recap { label, count } }
 
-// Takes a block of the command's rows, as it joins the line for the screen.
+// Takes a block of the command's rows, as it joins the line for the screen. A `~` row's line will
+// get another row, or be erased, or be one of those that never end.
 pub fn Recap.add_block(edit self, text: Str) {
   finished = text.lines().filter(row => not rows.is_unfinished(row))
   for row in finished.last_items(@count) { @lines.push(row) }
@@ -20,13 +22,12 @@ pub fn Recap.note_failure(edit self, ending: Str) { @ending = ending }
 
 pub fn Recap.has_failed(self) -> Bool { @ending is not none }
 
-pub fn Recap.into_text(take self) -> Text {
+// `unended` has the lines that never ended, which come last.
+pub fn Recap.into_text(take self, unended: [List<Cell>]) -> Text {
   ending = @ending else panic("only a command that failed has a recap")
   var text = @label.notice("recap: {ending}")
-  for line in take @lines {
-    text.add(line)
-    text.push('\n')
-  }
-
+  last = unended.last_items(@count)
+  for line in @lines.last_items(@count - last.size) { text.add("{line}\n") }
+  for cells in last { text.add(@label.row(:unfinished, cells)) }
   text
 }

@@ -226,7 +226,8 @@ pub fn Screen.next_frame(edit self) -> Text? {
 // Returns the next failed job's recap. Ask only when every job has ended, and no frame is left.
 pub fn Screen.next_recap(edit self) -> Text? {
   job = try @feeds.find_where(feed => feed.recap is some(recap) and recap.has_failed())
-  (try @feeds[job].recap.take()).into_text()
+  edit feed = @feeds[job]
+  (try feed.recap.take()).into_text(feed.output.unended + feed.error.unended)
 }
 
 // Returns the text that erases the footer, if there is one. The next frame draws it again.

@@ -153,20 +153,25 @@ fn Piece.text(self, job: Job) -> Text {
   }
 }
 
+// Returns what's shown in that step.
+fn Screen.play(edit self, step: Step) -> Text {
+  var shown = ""
+  match step {
+    :write(job, source, pieces) => for piece in pieces { @push(job, source, piece.text(job)) }
+    :wait(ticks) => @pass_time(10ms * Int(ticks))
+    :show => shown = @next_frame() else ""
+  }
+
+  @catch_up()
+  shown
+}
+
 test "whatever the timing, each line is shown once, in order, under its own name" (
   steps: List<Step>,
 ) {
   var screen = new_screen(), shown = ""
   for step in steps {
-    match step {
-      :write(job, source, pieces) => for piece in pieces {
-        screen.push(job, source, piece.text(job))
-      }
-      :wait(ticks) => screen.pass_time(10ms * Int(ticks))
-      :show => shown.add(screen.next_frame() else "")
-    }
-
-    screen.catch_up()
+    shown.add(screen.play(step))
     if screen.time_until_due() is some(left) { expect 0s < left <= 1s }
   }
 
@@ -286,4 +291,49 @@ test "whatever floods one pipe, the other is in line for the screen after its us
       expect frame.count("Oops") == frame.count("at last")
     }
   }
+}
+
+// The plain model: the text of one pipe's last line, which has no newline.
+fn unended_text(job: Job, source: Source, steps: [Step]) -> Text {
+  last_row = finished_rows(job, source, steps + [:write(job, source, [:newline])]).last()
+  (last_row else panic("a newline ends a row"))[3..]
+}
+
+test "whatever the timing, a recap has its job's last lines as shown, and changes nothing else" (
+  steps: List<Step>,
+  failures: [Bool; 3],
+) {
+  count = each(1, 3, 100)
+  var screen = Screen.new(names, Options { wait: 200ms, recap_lines: count })
+  var without = new_screen()
+  shown = screen.play_to_the_end(steps, failures)
+  expect without.play_to_the_end(steps, failures) == shown and without.next_recap() is none
+
+  for job in 0..3 {
+    if not failures[job] { continue }
+    var lines = shown.lines()
+      .filter(row => Source.all.any(source => row.starts_with(prefix(job, source))))
+      .map(row => "{row}\n")
+    for source in [Source.output, Source.error] {
+      text = unended_text(job, source, steps)
+      if not text.is_blank() { lines.push("{names[job]} ~{text}\n") }
+    }
+
+    expect screen.next_recap() == "{names[job]} * recap: ended\n{lines.last_items(count).join("")}"
+  }
+
+  expect screen.next_recap() is none
+}
+
+// The last job ends first.
+fn Screen.play_to_the_end(edit self, steps: [Step], failures: [Bool]) -> Text {
+  var shown = ""
+  for step in steps { shown.add(@play(step)) }
+  for job in reverse 0..3 {
+    for source in Source.all { @close(job, source) }
+    @notice(job, "ended")
+    if failures[job] { @note_failure(job, "ended") }
+  }
+
+  shown + @after(0s)
 }

@@ -66,8 +66,8 @@ pub spec data Made { mark: Mark, cells: List<Cell>, row: List<u8>, may_pass: Boo
 pub spec data Released { text: List<u8>, may_pass: Bool = false }
 
 // `footer_lines` stay until their finished lines are released, so that they don't vanish in
-// between. For proofs, `made` has every row so far, `released` every block, and `given` the text of
-// every block that has been taken.
+// between. `unended` has the lines that its close left as `~` rows. For proofs, `made` has every
+// row so far, `released` every block, and `given` the text of every block that has been taken.
 pub type Stream {
   pub readonly label: Label,
   pub readonly mark: Mark,
@@ -77,6 +77,7 @@ pub type Stream {
   reader: Decoder = Decoder.new(),
   display: Display = Display.new(),
   pub readonly footer_lines: List<List<Cell>> = [],
+  pub readonly unended: List<List<Cell>> = [],
   run: Run? = none,
   lead: Lead? = none,
   group: Group? = none,
@@ -331,6 +332,7 @@ fn Stream.end_display(edit self, now: Duration) {
     if @display.drafts[at].has_unseen_text() { @release_unfinished(at, now) }
   }
 
+  @unended = displays.visible_lines(@display.drafts)
   @display.clear()
   @footer_lines.clear()
 }

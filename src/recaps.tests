@@ -1,0 +1,63 @@
+import ./footer { Window }
+import ./screen { Screen }
+import ./streams { Source }
+
+fn new_screen(count: Count, has_colors: Bool = false, window: Window? = none) -> Screen {
+  Screen.new(["a", "b"], screen.Options { wait: 200ms, has_colors, window, recap_lines: count })
+}
+
+// Returns all that's shown after this much time.
+fn show(edit screen: Screen, elapsed: Duration) -> Text {
+  screen.pass_time(elapsed)
+  screen.catch_up()
+  var shown = ""
+  while screen.next_frame() is some(frame) { shown.add(frame) }
+  shown
+}
+
+fn fail_job(edit screen: Screen, job: Size) {
+  for source in Source.all.reversed() { screen.close(job, source) }
+  screen.notice(job, "failed")
+  screen.note_failure(job, "failed")
+}
+
+// The errors are written first. In the texts, ^ stands for ESC[, and a comma for a pause of 1.5 s.
+// The rows come without the note and the name.
+fn recap_of(count: Count, output: Str, errors: Str, window: Window? = none) -> Text {
+  var screen = new_screen(count, window: window)
+  for (source, text) in [(Source.error, errors), (Source.output, output)] {
+    for piece in text.split(',') {
+      screen.push(0, source, piece.replace("^", "\u{1b}["))
+      _ = show(edit screen, 1.5s)
+    }
+  }
+
+  fail_job(edit screen, 0)
+  _ = show(edit screen, 0s)
+  text = screen.next_recap() else panic("it failed")
+  expect text.starts_with("a * recap: failed\n") and screen.next_recap() is none
+  text.lines()[1..].map(row => "{row[2..]}").join(" ")
+}
+
+test "which lines count, on a terminal or off one" {
+  window: Window? = each(none, Window { columns: 10, rows: 5 })
+  for (count, output, errors, expected) in [
+    (3, "", "", ""),
+    (3, "one\ntwo\n\n~\n", "", "| two | | ~"),
+    (3, "Starting, done\n", "no\n", "! no | Starting done"),
+    (3, "one\n10%,\r50%,\r90% of it all", "", "| one ~ 90% of it all"),
+    (3, "one\nworking,\r^K", "  ", "| one"),
+    (3, "one\ntwo\nout", "err", "| two ~ out ~ err"),
+    (1, "one\nout", "err", "~ err"),
+    (5, "x0\ny0\n,^2Fx1\ny1\n,^2Fx2\ny2\n", "", "| x0 | y0 | x2 | y2"),
+    (5, "^Ax\ny\n\nz^2F", "err", "| x ~ y ~ z ~ err"),
+    (2, "^Ax\ny\nz^2F", "", "~ y ~ z"),
+  ] {
+    expect recap_of(count, output, errors, window) == expected
+  }
+}
+
+test "a + row counts as a line" {
+  full = "x".repeat(65_536)
+  expect recap_of(2, "one\n{full}y", "") == "+ {full} ~ y"
+}
