@@ -98,5 +98,11 @@ fn main() -> u8 {
 
   // Shells expect a program to end by the signal that stopped it.
   if outcome.signal is some(signal) { Signals.exit_with_signal(signal) }
+
+  // Without --recap, this run would have lost nothing, so it keeps its exit code.
+  if outcome.recap_failure is some(failure) and failure.reason is not :closed {
+    io.print_error("braid: the recap is incomplete: {failure}")
+  }
+
   exit_code(outcome)
 }

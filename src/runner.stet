@@ -29,6 +29,7 @@ pub data Outcome {
   has_failed_command: Bool = false,
   has_incomplete_log: Bool = false,
   screen_failure: io.Error? = none,
+  recap_failure: io.Error? = none,
   signal: unix.SignalKind? = none,
 }
 
@@ -46,6 +47,7 @@ type Runner {
   sessions: Sessions? = none,
   stopped: List<Running> = [],
   orphans: Orphans? = none,
+  is_recapping: Bool = false,
   outcome: Outcome = Outcome {},
 }
   // A job's process, its logs and its rows on the screen all have the job's own position.
@@ -334,6 +336,7 @@ fn Runner.show(edit self) {
   match writer.state() {
     :idle => if (@screen.next_frame() else @next_recap()) is some(frame) { writer.send(frame) }
     :writing => {}
+    :failed(failure) if @is_recapping => @outcome.recap_failure = failure
     :failed(failure) => {
       @outcome.screen_failure = failure
       if @stop is none { @begin_stop(:term) }
@@ -345,7 +348,10 @@ fn Runner.show(edit self) {
 }
 
 fn Runner.next_recap(edit self) -> Text? {
-  if @have_all_ended() { @screen.next_recap() } else { none }
+  if not @have_all_ended() { return none }
+  recap = try @screen.next_recap()
+  @is_recapping = true
+  recap
 }
 
 // Returns the signal that ended the wait, if one did, and whether Ctrl-Z came.
