@@ -15,7 +15,7 @@ pub fn Recap.new(label: Label, count: Count) -> Recap { Recap { label, count } }
 pub fn Recap.add_block(edit self, text: Str) {
   finished = text.lines().filter(row => not rows.is_unfinished(row))
   for row in finished.last_items(@count) { @lines.push(row) }
-  @lines.remove_range(0, max(@lines.size - @count, 0))
+  keep_last(edit @lines, @count)
 }
 
 pub fn Recap.note_failure(edit self, ending: Str) { @ending = ending }
@@ -27,7 +27,15 @@ pub fn Recap.into_text(take self, unended: [List<Cell>]) -> Text {
   ending = @ending else panic("only a command that failed has a recap")
   var text = @label.notice("recap: {ending}")
   last = unended.last_items(@count)
-  for line in @lines.last_items(@count - last.size) { text.add("{line}\n") }
+  var finished = take @lines
+  keep_last(edit finished, @count - last.size)
+
+  // Each line is freed as it's added, since a hundred of the longest can be large.
+  for line in take finished { text.add("{line}\n") }
   for cells in last { text.add(@label.row(:unfinished, cells)) }
   text
+}
+
+fn keep_last(edit lines: List<Text>, count: Size) {
+  lines.remove_range(0, max(lines.size - count, 0))
 }
