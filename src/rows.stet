@@ -152,4 +152,17 @@ pub fn Label.notice(self, message: Str) -> Text {
 }
 
 // The first symbol in a row is its mark, since names and color sequences have none.
-pub fn is_unfinished(row: [u8]) -> Bool { row.find_in(symbols) is some(at) and row[at] == '~' }
+pub spec fn has_unfinished_mark(row: [u8]) -> Bool {
+  opaque
+  any at in 0..row.size { row[at] == '~' and has_no_symbol(row[..at]) }
+}
+
+spec fn has_no_symbol(bytes: [u8]) -> Bool {
+  every byte in bytes { byte is not '|' | '!' | '~' | '+' | '*' }
+}
+
+pub fn is_unfinished(row: [u8]) -> Bool {
+  claim result == has_unfinished_mark(row)
+
+  row.find_in(symbols) is some(at) and row[at] == '~'
+}

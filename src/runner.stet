@@ -308,6 +308,10 @@ fn Runner.report_incomplete_log(edit self, job: Size, reason: Str) {
 fn Runner.end(edit self, job: Size, ending: Ending) {
   claim if LogFile.check failed { @outcome.has_incomplete_log }
 
+  // Just a command that fails before any stop is owed a recap.
+  claim Screen.note_failure called == (ending is not :exited(0) and old @stop is none)
+  claim before Screen.note_failure(_, failed_job, _) { failed_job == job }
+
   if @running[job].take() is some(process) and @stop is not none { @stopped.push(process) }
   for source in Source.all {
     @logs[job].of(source).check() catch e { @report_incomplete_log(job, "{e}") }
@@ -332,6 +336,16 @@ fn Runner.resize_terminals(edit self) {
 }
 
 fn Runner.show(edit self) {
+  // A recap waits until every command has ended and the screen has nothing else to show.
+  claim before Screen.next_recap(_) {
+    (every entry in old @running { entry is none }) and last Screen.next_frame(_) returned none
+  }
+
+  // Losing the screen during the recaps neither counts as a lost screen nor begins a stop.
+  claim if old @is_recapping {
+    @outcome.screen_failure == old @outcome.screen_failure and Runner.begin_stop never called
+  }
+
   if @screen.is_terminal() and writer.window() is some(window) { @screen.resize(window) }
   match writer.state() {
     :idle => if (@screen.next_frame() else @next_recap()) is some(frame) { writer.send(frame) }

@@ -26,6 +26,7 @@ pub data Options {
 type Feed { label: Label, output: Stream, error: Stream, recap: Recap? }
   claim @output.label == @label and @output.mark == :output
   claim @error.label == @label and @error.mark == :error
+  claim if @recap is some(recap) { recap.label == @label }
 
 pub type Screen {
   feeds: List<Feed>,
@@ -37,6 +38,12 @@ pub type Screen {
   // A job's turns hold its own two pipes' rows and its own notes, and nothing else.
   claim @turns.job_count() == @feeds.size
   claim every job, feed in @feeds { feed.accounts_for(@turns.history(job)) }
+
+  // Its recap is made from just the lines in its own turns, in their order.
+  claim every job, feed in @feeds {
+    if feed.recap is some(recap) { recap.all == finished_lines(@turns.history(job)) }
+  }
+
   claim every method {
     @feeds.size == old @feeds.size
       and every job, feed in @feeds { feed.label == (old @feeds)[job].label }
@@ -79,6 +86,12 @@ spec fn Feed.is_caught_up(self) -> Bool {
 
 spec fn text_from(source: Source, blocks: [Block]) -> [u8] {
   blocks.flat_map(block => if block.source == source { block.text.bytes } else { [] })
+}
+
+spec fn finished_lines(blocks: [Block]) -> [List<u8>] {
+  last = blocks.last() else return []
+  earlier = finished_lines(blocks[..blocks.size - 1])
+  if last.source is none { earlier } else { earlier + recaps.finished_lines(last.text) }
 }
 
 // The bytes of a pipe's rows that are no longer held back, and haven't had their turn.
@@ -225,7 +238,21 @@ pub fn Screen.next_frame(edit self) -> Text? {
 
 // Returns the next failed job's recap. Ask only when every job has ended, and no frame is left.
 pub fn Screen.next_recap(edit self) -> Text? {
-  job = try @feeds.find_where(feed => feed.recap is some(recap) and recap.has_failed())
+  // The first job that's owed a recap gets its own, once.
+  claim (result is none) == (old @feeds).all(feed => not feed.is_owed_recap())
+  claim every job, feed in old @feeds {
+    if feed.is_owed_recap()
+        and every earlier in 0..job { not (old @feeds)[earlier].is_owed_recap() } {
+      result is some(text)
+        and feed.recap is some(recap)
+        and recap.is_shown_by(text, feed.output.unended + feed.error.unended)
+        and @feeds[job].recap is none
+    } else {
+      @feeds[job] == feed
+    }
+  }
+
+  job = try @feeds.find_where(feed => feed.is_owed_recap())
   edit feed = @feeds[job]
   (try feed.recap.take()).into_text(feed.output.unended + feed.error.unended)
 }
@@ -258,11 +285,16 @@ fn Screen.queue_ready_blocks(edit self, job: Size) {
   claim every other in 0..@feeds.size { other == job or @feeds[other] == (old @feeds)[other] }
 
   while Source.all.first_where(source => @goes_first(job, source)) is some(source) {
+    invariant @released_bytes(job, :output) == (old self).released_bytes(job, :output)
+    invariant @released_bytes(job, :error) == (old self).released_bytes(job, :error)
+
     block = @feeds[job].stream(source).next_block() else panic("only a ready block goes first")
     if edit @feeds[job].recap is some(recap) { recap.add_block(block.text) }
     @turns.add(job, source, block.text)
   }
 }
+
+fn Feed.is_owed_recap(self) -> Bool { @recap is some(recap) and recap.has_failed() }
 
 fn Feed.stream(self, source: Source) -> edit Stream {
   if source is :output { @output } else { @error }

@@ -111,7 +111,7 @@ pub type Stream {
 
   // However much the command writes, what's kept of its lines and what's held back have limits.
   claim @display.fits()
-  claim fit_footer(@footer_lines, @has_moved_up())
+  claim fit_footer(@footer_lines, @has_moved_up()) and fit_footer(@unended, @has_moved_up())
   claim @held_back().size <= (256 << 10) + @max_row_bytes()
   claim if @group is some(group) {
     group.block.text.size <= @max_row_bytes() and (@lead?.block.text.size else 0) < 256 << 10
@@ -308,6 +308,8 @@ fn Stream.end_display(edit self, now: Duration) {
   claim every draft in old @display.drafts {
     lines.is_blank(draft.line.cells) or latest_previews(@made).has(draft.line.cells)
   }
+
+  claim every cells in @unended { latest_previews(@made).has(cells) }
 
   spec last_line = (old self).top().line.cells
   claim (old self).has_moved_up() or lines.is_blank(last_line) or @last_made(:unfinished, last_line)
