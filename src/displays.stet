@@ -369,10 +369,8 @@ fn Display.finish(edit self, count: Size) -> List<List<Cell>> {
   claim @lowest() == (old self).lowest()
   claim if count == 0 { @drafts == old @drafts }
 
-  spec all = @drafts
   finished = live_lines(@drafts[..count])
   @drop_top(count)
-  prove has_no_new_changes(all, @drafts)
 
   // A `~` row no longer stands for its line once a finished row has come after it.
   if not finished.is_empty() { @forget_previews() }

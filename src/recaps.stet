@@ -79,9 +79,7 @@ pub fn Recap.into_text(take self, unended: [List<Cell>]) -> Text {
 fn add_lines(edit text: List<u8>, take lines: List<List<u8>>) {
   claim text == old text + with_newlines(old lines)
 
-  for at, line in take lines {
-    invariant text == old text + with_newlines((old lines)[..at])
-
+  for line in take lines {
     text.append(line)
     text.push('\n')
   }

@@ -200,8 +200,6 @@ pub fn Screen.catch_up(edit self) {
   claim every feed in @feeds { feed.is_caught_up() }
 
   for job in 0..@feeds.size {
-    invariant every done in 0..job { @feeds[done].is_caught_up() }
-
     for source in Source.all { @feeds[job].stream(source).catch_up(@now) }
     @queue_ready_blocks(job)
   }
