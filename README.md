@@ -44,12 +44,31 @@ changing gets a new row each second.
 | `--color auto\|always\|off` | `auto` | `auto` shows colors on a terminal, unless NO_COLOR is set |
 | `--tty` | | gives the commands terminals instead of pipes |
 | `--pipes NAME` | | keeps that command on pipes under `--tty`, and may be repeated |
+| `--recap N` | | at the end, shows each failed command's last N lines again, for N from 1 to 100 |
 
 It runs until every command has ended. Ctrl-C stops them all, a second Ctrl-C kills them, and Ctrl-Z
 pauses them. It exits with 0 if they all succeeded, 1 if one didn't, 2 if it couldn't begin, 3 if a log
 or the screen is incomplete, and 141 if its reader went away. After a signal, it ends by that signal.
 
 NOTES.md has the finer rules.
+
+## Recaps
+With `--recap N`, once everything else has been shown, each command that ended in any way but exiting with 0
+gets a recap, in the order that you gave the commands. With `--recap 2`, a run might end:
+
+    db  * recap: exited with 4
+    db  | connecting
+    db  ! refused
+
+- The lines are its last N from output and errors together, in the order they were shown, with the same marks
+  and colors. A `+` row counts as a line. Notes don't, and nor do the `~` rows of a line that went on to change or end.
+- A line that never ended counts once, unless it's blank, with its last text and the `~` mark. Such lines come
+  last, the output's before the errors'.
+- After a stop, only the commands that had failed before it began get one.
+- It changes no log, no exit code and no earlier row, even if the screen is lost during the recaps.
+
+braid keeps N rows of each command for this. A hundred of the longest take about 7 MiB. If each of their
+characters also changes its colors and attributes, it's far more: the costliest that was tried took 470 MiB.
 
 ## Terminals
 On pipes, many commands drop their colors and progress bars, or buffer their output. With `--tty`, each
@@ -131,6 +150,18 @@ redraws, is only tested.
 The proofs end at the frame, which is the text to write next. Writing it is only tested. So is when
 things happen: that a pipe does get read, and that held rows are let go after their wait.
 
+**Recaps.**
+- A recap is its command's note, and then the last of the rows from its own pipes that were put in line for the
+  screen, unchanged and in that order, leaving out those with the `~` mark. Its pipes' unended lines come last,
+  the output's first, and count toward its size. No more finished lines are kept than a recap can show.
+- Each line that a closing pipe keeps as unended has a `~` row after its last finished one.
+- A command is marked for a recap exactly if it fails when no stop has begun. Each recap that's taken is that of
+  the first marked command that hasn't had one.
+- None is taken until every command has ended and the screen has no other frame.
+
+That a row's mark is read rightly, that every unended line is kept, that the size is your N, the note's words and
+writing the recap are only tested. So is that `--recap` changes no log, exit code or earlier row.
+
 **Logs.**
 - All that's read from a pipe is given to that pipe's own NAME.out.log or NAME.err.log, once and in
   order, and nothing else is. Each piece is passed to the file unchanged.
@@ -162,8 +193,8 @@ orphans are killed, and leaving a Ctrl-Z pause out of `--grace`, are only tested
 
 Those limits are loose. The first allows for the longest lines with a new color for each character, and the
 second also for each byte ending 100 erased lines, so it says little more than that there is a limit. They
-count bytes of text, and leave out the lists' spare room, braid's notes, the rows at a terminal's bottom and
-the frame that's being written. What the process really takes is only measured.
+count bytes of text, and leave out the lists' spare room, braid's notes, the rows at a terminal's bottom, the
+lines kept for a recap and the frame that's being written. What the process really takes is only measured.
 
 ## What's only tested
 - Decoding, tabs and redraws, whose words are compared with a simulated terminal's, and that each
@@ -173,6 +204,8 @@ the frame that's being written. What the process really takes is only measured.
   commands writing at once and with a failing disk.
 - That the built program stays under 32 MiB in each of five costly floods and five costly displays, with a
   stuck screen.
+- That a recap matches a plain model, and that the rows before it are the same as without `--recap`, for generated
+  text and timing. The built program's recaps are tested after floods, and on stuck, closed and full screens.
 - All of `--tty`, with real commands: sizes, resizes, variables, exact logs, stopping and running out of terminals.
 - That a display's lines end as in a plain model, for generated moves and timing, and that displays of any
   height leave another command's unfinished line its rows at a terminal's bottom.
