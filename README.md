@@ -67,8 +67,8 @@ gets a recap, in the order that you gave the commands. With `--recap 2`, a run m
 - After a stop, only the commands that had failed before it began get one.
 - It changes no log, no exit code and no earlier row, even if the screen is lost during the recaps.
 
-braid keeps N rows of each command for this. A hundred of the longest take about 7 MiB. If each of their
-characters also changes its colors and attributes, it's far more: the costliest that was tried took 470 MiB.
+braid keeps N rows of each command for this. A hundred of the longest take about 7 MiB in plain ASCII. If
+each character changes its colors and attributes, it's far more: the costliest that was tried took 470 MiB.
 
 ## Terminals
 On pipes, many commands drop their colors and progress bars, or buffer their output. With `--tty`, each
