@@ -1,0 +1,76 @@
+# Reviews
+
+## 2027-01-07, at "Say that a recap's usual memory is for plain ASCII"
+I ran the built program on pipes, on a pty and in tmux: real crashes of Go, Python and Node, the progress of cargo,
+git, curl and rich under `--tty`, braid inside braid, odd escape sequences, the edges of `--recap`, `--wait` and
+`--grace`, 400 commands, too few descriptors, a limit on file size, a closed screen, `nohup`, an ignored SIGCHLD,
+stops behind a slow screen, and 2,000 short runs with recaps. I saw no panic or hang, and no fault in `--recap`
+against its ticket.
+
+### Bugs, worst first
+**1. A real stack trace of over 8 KiB is cut, and another command's lines land inside it.** Both inputs failed in
+10 runs of 10, beside `'b: for i in $(seq 40); do echo tick; sleep .02; done'`.
+- Go's trace of over 100 frames. Build this with `go build -trimpath -o crash`, in a module named
+  `github.com/example/shop/internal/services/billing`, and run `'x: sleep .2; ./crash; sleep 1'`. It writes 9 KB
+  with no pause.
+
+      package main
+      func walk(n int, name string) int { if n == 0 { panic("bad node") }; return walk(n-1, name) + 1 }
+      func main() { walk(500, "x") }
+
+  Several `b | tick` rows came between two frames of goroutine 1. The same text without Go's line
+  `...N frames elided...` stayed whole.
+- A chained Python trace whose first message has two lines, as database errors often do. Run
+  `'x: sleep .2; python3 chain.py; sleep 1'`, which writes 11 KB.
+
+      def f(n):
+          if n == 0: raise ValueError("query failed\nSELECT 1")
+          g(n - 1)
+      def g(n): f(n)
+      try: f(80)
+      except ValueError as e: raise RuntimeError("request failed") from e
+
+  Several `b | tick` rows came between `ValueError: query failed` and `SELECT 1`, so the final error was parted
+  from its cause. With a message of one line it stayed whole.
+
+Each should be in one piece, by SPEC.md and rule 5. README.md says that a stack trace isn't cut at a run's 8 KiB,
+and NOTES.md names a goroutine's frames, and the end and the chain of a Python trace.
+
+**2. Ctrl-C during a flood can put two commands' text on one line.** On a terminal, run
+`braid 'a: yes AAAAAAAAAAAAAAAAAAAA' 'b: yes BBBBBBBBBBBBBBBBBBBB'`, and press Ctrl-C. No line should hold text from
+two commands, by SPEC.md and rule 1. On a pty, 10 runs of 50 had a line like the first below, and 34 of 50 had a
+mixed line when lines had 3,000 characters and the reader was slow. In tmux, with loops of `echo` for `yes`, 2 runs
+of 40 did. The second line is one of those, with a's text under b's name alone.
+
+    b | BBBBBBBBBBBB^Ca | AAAAAAAAAAAAAAAAAAAA
+    b | BBBBBBBBBB^CAAAAAAAAAAAA
+
+It never happened with `kill -INT` in place of the key, or with the terminal's `noflsh` set, in 50 runs of each.
+
+**3. A color outlasts a restored cursor (minor).**
+`braid --color always 'a: printf "\0337\033[31mred\0338plain\nnext\n"'` shows `plain` and `next` in red. They should
+have no color, as in tmux: README.md says that each character has the color that it would have on its own terminal.
+
+**4. Erasing to a line's start erases its rest too (minor).** `braid 'a: printf "hello world\033[6D\033[1K\n"'`
+shows a blank row. It should keep `world`, as tmux does, since the stream neither erased it nor wrote over it (rule 12).
+
+### For the owner to decide
+Each of these follows README.md or NOTES.md, or they don't mention it. I tried each, and it could hurt a user.
+- **A failure can get no recap after Ctrl-C.** With `'a: sleep 30 & echo boom; exit 4'`, the shape of
+  `db & npm start`, nothing says that a failed until the stop, and then it has no recap. Nor has a command that
+  exited with 4 well before the stop, if the screen was too far behind for its pipe to be read to its end.
+- **A display can push the error out of a recap.** Its live lines are finished when the command ends, so they come
+  after an error that was written later. With `--recap 3`,
+  `'a: printf "p\nq\nr\n\033[3Ap1\nq1\nr1\n"; echo fatal >&2; sleep .05; exit 1'` recaps p1, q1 and r1, without
+  `fatal`. rich's three progress bars also came after a Python trace that was written later.
+- **A status that's written at a line's start takes the line's text away.**
+  `printf "[    ] Starting postgres\r[FAIL]\n"` shows only `[FAIL]`, on the screen and in the recap.
+- **A display with a wrapped line can erase a message above it.** Under `--tty` at 80 columns,
+  `printf "s\n\033[AERROR disk full\n%0100d\n\033[2A\033[Jdone\n" 0` never shows the error. A terminal would keep it.
+- **A move down from the lowest line writes over that line.** `printf "one\033[Etwo\033[Ethree\n"` shows only `three`.
+- **A full reset (`ESC c`) is dropped,** so a color that was set before it stays on.
+- **Commands don't get all that a shell would pass them.** Variables named `STET_…` are removed, and so are
+  descriptors above 2, so `braid "a: cat "<(echo hi)` fails. Neither is written down.
+- **Sending the screen to one of the run's own logs spoils that log silently.**
+  `braid 'a: echo hi' > braid-logs/a.out.log` leaves rows in it, and exits with 0.
+- **SIGKILL to braid leaves the commands' children running,** as the `sleep` in `'a: sleep 60; true'`.
