@@ -127,9 +127,10 @@ give it its own session, no parent and none of braid's pipes:
 - No two commands share a name, and each command's process, logs and rows go by the same one.
 
 The proofs start from a line's characters. Decoding the bytes into those, with their colors and
-redraws, is only tested.
+redraws, is only tested. So is cutting an unfinished line to fit at a terminal's bottom.
 
-**From a pipe to the screen.**
+**From a pipe to the screen.** Rows that belong together are held back, and then wait in line as one *block*.
+The commands take *turns* to show their blocks.
 - Each piece that's read goes once to its own pipe's decoder, except for what's still in a pipe when
   a stop gives up on it, which is only logged.
 - Outside a display, a line gets one row at its newline, with its pipe's mark, or a `+` row when it's too
@@ -137,30 +138,33 @@ redraws, is only tested.
 - In a display, no move, newline or wait loses, repeats, changes or reorders a line that has any text: it's
   still live, or has its finished row. Writing or erasing changes only the cursor's line, and erasing
   downward those below it too. Where the cursor goes, and when a live line is finished, are only tested.
-- While rows are held in groups and runs, none is lost or repeated, and only a live line's `~` row can pass
+- While rows are held back, none is lost or repeated, and only a live line's `~` row can pass
   them. When a pipe closes, none stays held back, and each line that's left unfinished has a `~` row after
   the last finished one, unless it's blank.
 - A command's turns hold its own two pipes' rows, each pipe's in order, and braid's notes about it,
-  and nothing else. They never end inside a row, and a turn that's taken is in the next frame, whole.
+  and nothing else. They never end inside a row, and each is whole in the text that's written next.
 - Every command with text in line for the screen has one place there. Each turn goes to the first in
   line and moves everyone else up, and nobody loses their place however much another command adds.
 - A turn holds one command's oldest blocks of rows, whole and in order, and is at most 8 KiB unless
   it's a single block.
 
-The proofs end at the frame, which is the text to write next. Writing it is only tested. So is when
-things happen: that a pipe does get read, and that held rows are let go after their wait.
+Which rows belong together is only tested, so it isn't proved that a stack trace stays in one piece. Writing
+the text is only tested too, and so is when things happen: that a pipe does get read, and that held rows are
+let go after their wait. Nothing here covers text that the terminal throws away, as it may at Ctrl-C, which can
+join parts of two commands' rows.
 
 **Recaps.**
-- A recap is its command's note, and then the last of the rows from its own pipes that were put in line for the
-  screen, unchanged and in that order, leaving out those with the `~` mark. Its pipes' unended lines come last,
-  the output's first, and count toward its size. No more finished lines are kept than a recap can show.
-- Each line that a closing pipe keeps as unended has a `~` row after its last finished one.
-- A command is marked for a recap exactly if it fails when no stop has begun. Each recap that's taken is that of
-  the first marked command that hasn't had one.
-- None is taken until every command has ended and the screen has no other frame.
+- After its note, a recap has its own command's last finished rows, unchanged and in the order that they were
+  sent to the screen. No more of those are kept than it can show.
+- Lines that never ended come last, the output's first, and count toward its size. Each has had a `~` row already.
+- Recaps come in the order that you gave the commands, and only once every command has ended and nothing else is
+  left to show.
+- A command should get a recap exactly if it ends in failure before a stop. That decision is proved, but it's only
+  tested that the recap then appears, for that command and no other. A command hasn't ended until braid has read
+  both its pipes to their end, even if its shell has exited.
 
-That a row's mark is read rightly, that every unended line is kept, that the size is your N, the note's words and
-writing the recap are only tested. So is that `--recap` changes no log, exit code or earlier row.
+These are only tested too: that a row's mark is read rightly, that no unended line is missed, that the size is
+your N, the note's words, and that `--recap` changes no log, exit code or earlier row.
 
 **Logs.**
 - All that's read from a pipe is given to that pipe's own NAME.out.log or NAME.err.log, once and in
@@ -173,15 +177,16 @@ the file then has those bytes, and that its removal is noticed, are only tested.
 terminals aren't swapped, and change no byte.
 
 **Stopping.**
-- Of the processes in /proc, only one that was read as being in a covered session is signaled, alone or
-  with its group.
-- The step that kills the sessions does so exactly when the timetable says that the grace period is over.
-  No repeated signal but Ctrl-C shortens that period.
-- However long braid is held up, the timetable allows at least nine rounds of killing before it gives up
-  on a command.
+- When braid looks through /proc for the commands' processes, it signals only those that it found in a session
+  that the stop covers, alone or with their groups. This leaves out the processes that lose their parent during a
+  stop, which braid kills whatever their session. That it picks those rightly is only tested.
+- The sessions are killed when the stop's timer says that the grace period is over, and not before. No repeated
+  signal but Ctrl-C shortens that period.
+- However long braid is held up, the timer allows at least nine rounds of killing before braid gives up on a
+  command.
 
-Which sessions are covered, reading /proc, that every process is asked and has gone in the end, which
-orphans are killed, and leaving a Ctrl-Z pause out of `--grace`, are only tested.
+These are only tested too: which sessions a stop covers, reading /proc, that every process is asked and has gone in
+the end, and that the timer is set to your `--grace`, is obeyed, and leaves out a Ctrl-Z pause.
 
 **Memory.**
 - A pipe with 64 KiB of its own rows in line for the screen isn't read until `--grace` is over, and one
