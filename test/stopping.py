@@ -46,6 +46,32 @@ def test_second_interrupt_kills():
     assert runner.communicate(timeout=20)[0] == b"a * ended by SIGKILL\n"
 
 
+def test_first_interrupt_lets_a_service_save():
+    """Something else has begun the stop. The service saves when it's told to."""
+    save = "echo $$ > pid; until [ -e may_save ]; do sleep 0.02; done; echo saved; exit 0"
+    service = f"db: trap '{save}' TERM HUP; echo $$ > pid; while :; do echo up; sleep 0.1; done"
+    for cause in "lost screen", signal.SIGTERM, signal.SIGHUP:
+        for presses in 1, 2:
+            Path("may_save").unlink(missing_ok=True)
+            runner = start("--grace=20s", service)
+            take_number("pid")
+            if cause == "lost screen":
+                runner.stdout.close()
+            else:
+                runner.send_signal(cause)
+            pid = take_number("pid")
+            for _ in range(presses):
+                time.sleep(0.5)
+                runner.send_signal(signal.SIGINT)
+            if presses == 2:
+                wait_until(lambda: is_gone(pid))
+            time.sleep(0.2)
+            Path("may_save").touch()
+            runner.wait(timeout=20)
+            is_saved = Path("braid-logs/db.out.log").read_text().endswith("saved\n")
+            assert is_saved == (presses == 1), (cause, presses)
+
+
 def test_unreachable_process_is_reported():
     runner = start("--grace=0s", "a: (setsid sleep 60 & echo $! > daemon); mv daemon pid")
     pid = take_number("pid")
