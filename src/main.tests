@@ -297,6 +297,51 @@ test "however a stop is held up, it still kills the command, and shows and logs 
 type Few = Size where it <= 3
 type StopCause = int | term | hup | quit | lost_screen
 
+fn StopCause.happen_to(self, process: scenarios.HostProcess) {
+  match self {
+    :int => process.signal(:int)
+    :term => process.signal(:term)
+    :hup => process.signal(:hup)
+    :quit => process.signal(:quit)
+    :lost_screen => process.close_output()
+  }
+}
+
+// It's a Ctrl-C unless it has a cause. `is_brief` is about the pause after it.
+data LaterCause { cause: StopCause?, is_brief: Bool }
+
+test "whatever comes during a stop, a command is asked once, and only two Ctrl-Cs kill it early" (
+  later: [LaterCause; 6],
+) {
+  first = each(StopCause.all)
+  sim.set_max_delay(0ms)  // The presses are timed to within 20 ms.
+  with_tool(() => {
+    steps: List<ScriptStep> = [:sleep(900ms), :stdout("hi\n"), :sleep(1h)]
+    Exec.register("/bin/sh", Script { steps, ignores_signals: true })
+    process = start_command("--grace 4s a")
+    wait(1s)
+    first.happen_to(process)
+    wait(120ms)
+
+    var now = 120ms, presses: List<Duration> = if first is :int { [0s] } else { [] }
+    for next in later {
+      cause = next.cause else :int
+      cause.happen_to(process)
+      if cause is :int { presses.push(now) }
+      pause = if next.is_brief { 60ms } else { 500ms }
+      wait(pause)
+      now += pause
+
+      is_pressed_twice = presses.any(press => press - presses[0] >= 200ms)
+      expect Exec.signal.calls.any(call => call.args.kind is :kill) == is_pressed_twice
+      if is_pressed_twice { break }
+    }
+
+    expect process.wait_for_exit(5s) is not none
+    expect Exec.signal.calls.count(call => call.args.kind is not :cont | :kill) == 1
+  })
+}
+
 // An inherited child is one from before `exec braid`. A stray is one that a dying command leaves.
 test "a stop kills all that the commands leave, and neither signals nor waits for anything else" (
   cause: StopCause,
@@ -312,14 +357,7 @@ test "a stop kills all that the commands leave, and neither signals nor waits fo
     Exec.register("/bin/sh", Script { steps, ignores_signals: true })
     process = start_command("--grace 10s a")
     wait(1s)
-    match cause {
-      :int => process.signal(:int)
-      :term => process.signal(:term)
-      :hup => process.signal(:hup)
-      :quit => process.signal(:quit)
-      :lost_screen => process.close_output()
-    }
-
+    cause.happen_to(process)
     wait(1s)
     stray_pids = List.filled_by(strays, at => 9100 + at)
     for pid in stray_pids { Exec.orphans.push(exec.Orphan { pid, is_running: true }) }
