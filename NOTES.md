@@ -13,7 +13,7 @@ None.
 7. When I stop the runner, my commands stop too, and their last words are kept.
 8. A flood can't fill my memory, and nor can a display, however tall or fast.
 9. When braid has ended after a stop, nothing that it's allowed to kill still runs in the session of a command that the stop covered.
-10. braid kills no process that was there when the stop began until it has been asked and `--grace` is over, unless I press Ctrl-C again. The exception is a process with its own session that loses its parent during the stop, which may be killed unasked.
+10. braid kills no process that was there when the stop began until it has been asked and `--grace` is over, unless I've pressed Ctrl-C twice. The exception is a process with its own session that loses its parent during the stop, which may be killed unasked.
 11. A stop never touches a process that none of my commands started, apart from an inherited child's orphan (below).
 12. A redraw keeps a line off my screen only if that line's own stream wrote over it or erased it.
 13. A display, however tall or fast, never crowds out another command's unfinished line.
@@ -60,6 +60,7 @@ None.
 - A log that can't be written ends there. The screen says so at once, and the commands go on. Logs aren't synced, so a power cut can lose their ends.
 - A log also counts as incomplete if, when its command ends, another program has removed it or changed its size. Renaming it is fine, and bytes that are overwritten in place aren't noticed.
 - SIGINT, SIGTERM, SIGHUP and SIGQUIT each begin a stop, and are the signal that it sends. If the screen is lost, it sends SIGTERM. A paused process is continued, so that it can act on that.
+- A signal that comes during a stop isn't passed on. Two Ctrl-Cs within 200 ms count as one, and any SIGINT counts as a Ctrl-C.
 - A stop covers each command that hadn't ended when it began, including one whose pipes braid hadn't yet read to their end.
 - braid sends a process the stop's signal once, but a parent such as `timeout` may pass on its own copy too. A process that starts during a stop isn't asked, but is waited for and killed like the rest.
 - The SIGTERM at half of `--grace` goes by what a process ignored when the stop began, even if that was SIGTERM. It's left out if the killing has begun.

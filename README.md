@@ -109,6 +109,7 @@ their group, parent or output. A stop covers each command that hadn't ended when
 2. At half of `--grace`, any that was set to ignore the signal when the stop began gets SIGTERM. A shell's
    background jobs ignore Ctrl-C, so that's when db hears of it in `db & npm start`.
 3. braid ends as soon as they've all gone. When `--grace` is over, or at a second Ctrl-C, it kills the rest.
+   If something else began the stop, such as `| head` or a SIGTERM, it still takes two.
 
 Ctrl-Z pauses the same processes, and they go on when braid does.
 
@@ -180,8 +181,8 @@ terminals aren't swapped, and change no byte.
 - When braid looks through /proc for the commands' processes, it signals only those that it found in a session
   that the stop covers, alone or with their groups. This leaves out the processes that lose their parent during a
   stop, which braid kills whatever their session. That it picks those rightly is only tested.
-- The sessions are killed when the stop's timer says that the grace period is over, and not before. No repeated
-  signal but Ctrl-C shortens that period.
+- The sessions are killed when the stop's timer says that the grace period is over, and not before. Whatever
+  signal the timer began with, no later one shortens that period but a Ctrl-C that's 200 ms or more after the first.
 - However long braid is held up, the timer allows at least nine rounds of killing before braid gives up on a
   command.
 

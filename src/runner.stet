@@ -202,7 +202,7 @@ fn Runner.begin_stop(edit self, signal: unix.SignalKind) {
   var covered = @running_sessions()
   covered.ask(signal)
   @sessions = covered
-  @stop = Stop.new(Clock.monotonic(), @grace)
+  @stop = Stop.new(signal, Clock.monotonic(), @grace)
 }
 
 fn Runner.running_sessions(self) -> Sessions {

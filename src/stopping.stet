@@ -16,9 +16,10 @@ const max_round_time = 100ms
 // - `leaving`: the screen is stuck.
 pub type Phase = asking | killing | abandoning | leaving
 
-// `overtime` is the time that has counted since the grace period ended.
+// `first_ctrl_c` may have begun the stop, or come during it. `overtime` is the time that has
+// counted since the grace period ended.
 pub type Stop {
-  began: MonotonicTime,
+  first_ctrl_c: MonotonicTime?,
   last_round: MonotonicTime,
   grace: Duration,
   grace_left: Duration,
@@ -30,18 +31,28 @@ pub type Stop {
   claim every method except [begin_round] { @overtime == old @overtime }
   claim every method { @overtime <= old @overtime + 100ms }
 
-pub fn Stop.new(now: MonotonicTime, grace: Duration) -> Stop {
-  claim result.grace_left == grace and result.overtime == 0s
+  // Nothing but a signal counts as a Ctrl-C.
+  claim every method except [repeat] { @first_ctrl_c == old @first_ctrl_c }
 
-  Stop { began: now, last_round: now, grace, grace_left: grace }
+pub fn Stop.new(signal: unix.SignalKind, now: MonotonicTime, grace: Duration) -> Stop {
+  claim result.grace_left == grace and result.overtime == 0s
+  claim result.first_ctrl_c == if signal is :int { now } else { none }
+
+  first_ctrl_c = if signal is :int { now } else { none }
+  Stop { first_ctrl_c, last_round: now, grace, grace_left: grace }
 }
 
 // A second Ctrl-C ends the grace period. Supervisors and terminals repeat other signals by
 // themselves.
 pub fn Stop.repeat(edit self, signal: unix.SignalKind, now: MonotonicTime) {
-  claim signal is :int or @grace_left == old @grace_left
+  spec is_second = signal is :int and old @first_ctrl_c is some(first) and now - first >= 200ms
+  claim @grace_left == if is_second { 0s } else { old @grace_left }
+  claim @first_ctrl_c == (old @first_ctrl_c else if signal is :int { now } else { none })
 
-  if signal is :int and now - @began >= echo_time { @grace_left = 0s }
+  if signal is not :int { return }
+  pressed = @first_ctrl_c else now
+  @first_ctrl_c = pressed
+  if now - pressed >= echo_time { @grace_left = 0s }
 }
 
 // Leaves out the time since the last round, in which the commands were paused and couldn't clean
@@ -65,7 +76,7 @@ pub fn Stop.is_half_over(self) -> Bool { @grace_left <= @grace / 2 }
 
 test "only a second Ctrl-C cuts the grace period short" {
   start = Clock.monotonic()
-  var stop = Stop.new(start, 5s)
+  var stop = Stop.new(:int, start, 5s)
   stop.repeat(:int, start + 50ms)
   stop.repeat(:term, start + 1s)
 
@@ -79,7 +90,7 @@ test "only a second Ctrl-C cuts the grace period short" {
 
 test "a pause doesn't count toward half of the grace period" {
   start = Clock.monotonic()
-  var stop = Stop.new(start, 4s)
+  var stop = Stop.new(:int, start, 4s)
   stop.resume(start + 1h)
   expect stop.begin_round(start + 1h + 1999ms) == :asking and not stop.is_half_over()
   expect stop.begin_round(start + 1h + 2s) == :asking and stop.is_half_over()
