@@ -123,6 +123,36 @@ test "a crash report has no other command's line inside it" {
   })
 }
 
+fn long_traces() -> List<Text> {
+  go_frames = (
+    "main.walk(0x0?, \{0x48fa90?, 0x0?})\n"
+      + "\texample/shop/internal/services/billing/invoices/main:2 +0x45\n"
+  ).repeat(50)
+  python_frame = "  File \"example/shop/billing/invoices\", line 5, in walk\n    walk(n - 1)\n"
+  [
+    "panic: bad node\n\ngoroutine 1 [running]:\n{go_frames}...402 frames elided...\n{go_frames}",
+    "\rloading 40%Traceback (most recent call last):\n{python_frame.repeat(160)}ValueError: bad row\n",
+  ]
+}
+
+fn error_rows(name: Str, text: Str) -> Text {
+  lines = text.replace("\r", "").replace("\t", " ".repeat(8))
+  lines.lines().map(line => "{"{name} ! {line}".trim_end()}\n").join("")
+}
+
+test "a trace of over 8 KiB has no other command's line inside it" {
+  trace = long_traces()[each(0, 1)]
+  with_tool(() => {
+    script("x", [:sleep(300ms), :stderr(trace), :sleep(1s)], code: 1)
+    script(
+      "b",
+      List.filled(50, [ScriptStep.stdout("tick\n"), :sleep(20ms)]).flat_map(steps => steps),
+    )
+    is_whole = run_command("x b").stdout.contains(error_rows("x", trace))
+    expect is_whole
+  })
+}
+
 test "a line is shown as soon as a later one turns out not to belong with it" {
   with_tool(() => {
     script("a", [:stdout("one\n"), :sleep(500ms), :stdout("two\n"), :sleep(2s)])
