@@ -29,7 +29,7 @@ None.
 - A command has ended when its shell has exited and both its pipes have closed. A process that it leaves with its output redirected runs on.
 - A command that fails doesn't stop the others.
 - Everything that's shown goes to standard output, including the commands' errors.
-- Indented and blank lines stay with the line above, and so do `Caused by:`, `stack backtrace:`, the end and the chain of a Python trace, and a Go goroutine's frames.
+- Indented and blank lines stay with the line above, and so do `Caused by:`, `stack backtrace:`, the end and the chain of a Python trace, and a Go goroutine's frames, with the line that says how many were elided. A Python trace or a goroutine may begin after other text on its line, such as a progress bar.
 - Such a group is cut after a silence of `--wait`, when one of its lines has been unfinished for that long, after ten times `--wait` in all, or at 256 KiB of rows.
 - When such a line joins one run of lines to the next, they're held together. The earlier lines go once they've waited `--wait` and the pipe speaks again after a pause, or at 256 KiB of rows.
 - An unfinished line that begins within 10 ms of the line before it stays with that line too, except at a terminal's bottom.

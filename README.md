@@ -30,6 +30,9 @@ once their run has 8 KiB of rows, or once its first line has waited `--wait`, so
 held back for longer than that. A stack trace in such a run isn't cut there, and a report that's over
 within 100 ms waits with its last line.
 
+Some of a trace's lines can't be told by their text, such as the unindented second line of an error's message,
+or a note after a Python error. Only their timing joins them, so a trace of over 8 KiB can be parted there.
+
 A pipe that floods is slowed to the screen's pace. The same command's other pipe isn't, so its lines are
 behind only what's already waiting for the screen, and the other commands' turns.
 

@@ -128,3 +128,16 @@ pub fn starts_with(cells: [Cell], prefix: Str) -> Bool {
 
   true
 }
+
+// `suffix` has to be ASCII.
+pub fn ends_with(cells: [Cell], suffix: Str) -> Bool {
+  starts_with(cells.last_items(suffix.size), suffix)
+}
+
+pub fn contains(cells: [Cell], text: Str) -> Bool {
+  for at in 0..cells.size {
+    if starts_with(cells[at..], text) { return true }
+  }
+
+  false
+}

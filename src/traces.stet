@@ -2,8 +2,11 @@
 import ./lines { Cell }
 
 // The kind of group that the lines so far make. Python ends a trace with a line that isn't
-// indented, and Go doesn't indent the names of functions.
-pub type Trace = other | python | python_chain | go
+// indented, and Go doesn't indent the names of functions. `maybe_python` has had Python's header in
+// the middle of a line, where it may follow a progress bar or be part of something else.
+pub type Trace = other | maybe_python | python | python_chain | go
+
+const python_header = "Traceback (most recent call last):"
 
 // Unindented lines that only ever come in the middle of a trace, and what each says about it.
 const joiners: [(Str, Trace)] = [
@@ -15,10 +18,7 @@ const joiners: [(Str, Trace)] = [
 ]
 
 // The kind of group that this line would begin.
-pub fn begun_by(line: [Cell]) -> Trace {
-  if lines.starts_with(line, "Traceback (most recent call last):") { return :python }
-  joined_as(line) else :other
-}
+pub fn begun_by(line: [Cell]) -> Trace { announced_by(line) else joined_as(line) else :other }
 
 // Returns what the group becomes with this line, or none if the line isn't part of it.
 pub fn Trace.continued_by(self, line: [Cell]) -> Trace? {
@@ -26,14 +26,24 @@ pub fn Trace.continued_by(self, line: [Cell]) -> Trace? {
     return if self is :go { :other } else { self }
   }
 
-  if line[0].glyph == ' ' { return self }
+  if line[0].glyph == ' ' {
+    if self is :python or (self is :maybe_python and is_python_frame(line)) { return :python }
+    return announced_by(line) else if self is :maybe_python { :other } else { self }
+  }
+
   if joined_as(line) is some(trace) { return trace }
   match self {
-    :python => :other
-    :python_chain => begun_by(line)
+    :python | :python_chain => begun_by(line)
     :go if is_go_frame(line) => :go
-    :go | :other => none
+    :go | :maybe_python | :other => none
   }
+}
+
+// The kind of trace whose header is in this line. A progress bar's text may come before it.
+fn announced_by(line: [Cell]) -> Trace? {
+  if lines.starts_with(line, python_header) { return :python }
+  if lines.ends_with(line, python_header) { return :maybe_python }
+  if lines.ends_with(line, "]:") and lines.contains(line, "goroutine ") { :go } else { none }
 }
 
 fn joined_as(line: [Cell]) -> Trace? {
@@ -41,6 +51,14 @@ fn joined_as(line: [Cell]) -> Trace? {
   trace
 }
 
+// A trace that's quoted, or is in an exception group, is indented further or has a margin of bars.
+// So has its last line.
+fn is_python_frame(line: [Cell]) -> Bool {
+  lines.starts_with(line, "  ") and line.get(2)?.glyph is not some(' ' | '|')
+}
+
 fn is_go_frame(line: [Cell]) -> Bool {
-  line.last()?.glyph == ')' or lines.starts_with(line, "created by ")
+  lines.ends_with(line, ")")
+    or lines.starts_with(line, "created by ")
+    or lines.ends_with(line, " frames elided...")
 }
