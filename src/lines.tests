@@ -55,6 +55,21 @@ test "tabs line up from the start of the command's text" {
   expect seen("\ta\tbc\td") == "        a       bc      d"
 }
 
+test "a tab keeps the text that it passes over" {
+  expect seen("Starting postgres\r\t\t\t[ OK ]") == "Starting postgres       [ OK ]"
+  expect seen("ERROR disk full\r\t") == "ERROR disk full"
+  expect seen("abcdefghijkl\r\tX") == "abcdefghX"
+  expect seen("ab\r\tc") == "ab      c"
+}
+
+test "erasing to a line's start keeps the text that's right of the cursor, if there is any" {
+  expect seen("hello world\u{1b}[6D\u{1b}[1K") == "      world"
+  expect seen("abcdef\u{1b}[4D\u{1b}[1KX") == "  X"
+  expect seen("old\u{1b}[1Knew") == "new"
+  expect seen("old\u{8}\u{1b}[1Knew") == "new"
+  expect seen("old   \u{1b}[3D\u{1b}[1Knew") == "new"
+}
+
 test "sequences that would reach beyond the line are dropped" {
   expect seen("a\u{1b}[2J\u{1b}[H\u{1b}[3A\u{1b}[?25l\u{1b}[?1049h\u{1b}c\u{1b}(0b") == "ab"
   expect seen("a\u{1b}]0;title\u{7}b\u{1b}]8;;file:x\u{1b}\\c\u{1b}Pq#0\u{1b}\\d") == "abcd"
