@@ -29,6 +29,10 @@ pub fn Line.apply(edit self, action: Action, style: Style) {
     @cells == old @cells + [Cell { glyph, style }] and @cursor == @width()
   }
 
+  // Only writing and erasing take anything away.
+  claim action is :print(_) | :erase_rest | :erase_all | :erase_below | :newline
+    or (old @cells).is_prefix_of(@cells)
+
   // A tab after a gap adds the most.
   claim @cells.size <= old @cells.size + if action is :print(_) | :tab { 9 } else { 0 }
 

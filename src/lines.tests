@@ -104,18 +104,19 @@ table Piece | text: Str {
   word      | "abc"
   wide      | "日"
   accented  | "e\u{301}"
-  tab       | "\t"
 }
 
 table Move    | sequence: Str {
   start       | "\r"
   backspace   | "\u{8}"
+  tab         | "\t"
   left        | "\u{1b}[3D"
   right       | "\u{1b}[5C"
   column_2    | "\u{1b}[2G"
   column_5    | "\u{1b}[5G"
   column_12   | "\u{1b}[12G"
   erase_rest  | "\u{1b}[K"
+  erase_start | "\u{1b}[1K"
   save        | "\u{1b}7"
   restore     | "\u{1b}8"
   save_csi    | "\u{1b}[s"
@@ -125,8 +126,11 @@ table Move    | sequence: Str {
 type Stroke = write(Piece) | move(Move)
 type Strokes = List<Stroke> where it.size <= 24
 
-// The terminal is told to erase the rest before each write, since a redraw replaces it. Only the
-// words are compared, since a gap is shown as one space.
+fn first_row(pane: tui.Pane) -> Text { pane.row(0).map(run => run.text).join("") }
+
+// The terminal is told to erase the rest before each write, since a redraw replaces it, and to
+// start again when ESC[1K leaves nothing. Only the words are compared, since a gap is shown as one
+// space.
 test "a line has the words that a terminal would show, however it's redrawn" (strokes: Strokes) {
   var written = "\u{1b}7", pane = tui.Pane.new(250, 2, 0)
   for stroke in strokes {
@@ -137,9 +141,10 @@ test "a line has the words that a terminal would show, however it's redrawn" (st
 
     written.add(bytes)
     _ = pane.push(if stroke is :write(_) { "\u{1b}[K{bytes}" } else { bytes })
+    if stroke is :move(:erase_start) and first_row(pane).is_blank() { _ = pane.push("\r") }
   }
 
-  on_terminal = pane.row(0).map(run => run.text).join("")
+  on_terminal = first_row(pane)
   shown = seen(written)
   expect shown.words().list() == on_terminal.words().list()
 }
