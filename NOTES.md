@@ -40,6 +40,8 @@ None.
 - A line that has had its usual wait passes a group on the other pipe if that pipe is flooding: it has 64 KiB waiting for the screen, or its group has reached 8 KiB or comes from a steady talker. It's then behind only what's already waiting for the screen, and the other commands' turns.
 - A flood is slowed, and none of its lines is dropped until a stop's `--grace` is over. A pipe with 64 KiB waiting for the screen isn't read, or logged, until some of that is shown or `--grace` is over. Its waits don't run meanwhile, but the command's other pipe goes on as usual.
 - Text that's written after a carriage return, a backspace or a move left replaces the rest of the line. Moves count a terminal's columns, but a move past the end shows as one space.
+- A tab keeps the text that it passes over, and adds spaces only past the line's end.
+- If there's text right of the cursor's column, `ESC[1K` keeps it, turns each other column into a space, and leaves the cursor there. Otherwise it empties the line and goes to its start, as `ESC[2K` does. A space counts as text only if it has a color or an attribute.
 - Restoring a saved cursor goes back to the line and the column where it was saved, if no newline or `+` row came between. Otherwise it does nothing.
 - Colors, attributes, moves and erasures within the line, moves up and down, and erasing downward are understood. Other escape sequences and control characters are dropped.
 - A move up that's stopped where it began still counts as one. `ESC[nA` and `B` keep the column.

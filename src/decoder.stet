@@ -25,6 +25,7 @@ pub type Action =
   | next_line(u16)
   | save_cursor
   | restore_cursor
+  | erase_start
   | erase_rest
   | erase_all
   | erase_below
@@ -131,6 +132,7 @@ fn Decoder.control_action(edit self, last: Char) -> Action? {
     'u' if @parameters.is_empty() => :restore_cursor
     'J' if number == 0 => :erase_below
     'K' if number == 0 => :erase_rest
+    'K' if number == 1 => :erase_start
     'K' => :erase_all
     else => none
   }

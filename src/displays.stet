@@ -142,7 +142,7 @@ pub spec fn Display.is_as(self, before: Display) -> Bool {
 }
 
 pub spec fn is_writing(action: Action) -> Bool {
-  action is :print(_) | :tab | :erase_rest | :erase_all | :erase_below
+  action is :print(_) | :tab | :erase_start | :erase_rest | :erase_all | :erase_below
 }
 
 pub fn Display.new() -> Display { Display {} }
@@ -224,7 +224,8 @@ fn Display.choose_line(edit self, action: Action, now: Duration) -> Size {
     :restore_cursor => return @restore_height(now)
     :save_cursor => @saved_height = @height
     :erase_below => @erase_below(now)
-    :print(_) | :tab | :erase_rest | :erase_all => @drafts[@cursor()].is_finished = false
+    :print(_) | :tab | :erase_start | :erase_rest | :erase_all =>
+      @drafts[@cursor()].is_finished = false
     :move_to(_) | :move_left(_) | :move_right(_) | :newline => {}
   }
 

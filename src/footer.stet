@@ -2,7 +2,6 @@
 //
 // The cursor rests at the footer's first row. So erasing it takes no count of its rows, which a
 // resized terminal may have wrapped differently, and can never erase a finished line.
-import unicode
 import ./lines { Cell }
 import ./rows { Label }
 
@@ -103,7 +102,7 @@ fn wrap(label: Label, cells: [Cell], columns: Int, max_rows: Int) -> List<Text> 
 fn cells_that_fit(cells: [Cell], columns: Int) -> Size {
   var used = 0
   for at, cell in cells {
-    used += unicode.char_width(cell.glyph)
+    used += cell.columns()
     if used > columns and at > 0 { return at }
   }
 

@@ -5,15 +5,24 @@ import ./styles { Style }
 
 const tab_width = 8
 
-pub data Cell { glyph: Glyph, style: Style }
+// An erased character becomes a space, which is shown once for each of the columns that it took.
+pub data Cell { glyph: Glyph, style: Style, erased_columns: Columns? = none }
+
+pub type Columns = u8 where it <= 2
+
+const blank = Cell { glyph: ' ', style: styles.plain }
+
+pub fn Cell.columns(self) -> Columns { @erased_columns else u8(unicode.char_width(@glyph)) }
 
 // Commands move by a terminal's columns, of which a cell may stand for none, two or a whole gap.
 // So `ends` has the column after each cell, and `cursor` and `saved_cursor` are columns too.
 // `longest` is the most cells that it has been cut back from, and still has the memory for.
+// `erased` counts the first cells that are known to be blank, so that none is erased twice.
 pub type Line {
   pub readonly cells: List<Cell> = [],
   ends: List<Int> = [],
   longest: Size = 0,
+  erased: Size = 0,
   pub readonly cursor: Int = 0,
   pub readonly saved_cursor: Int? = none,
 }
@@ -30,7 +39,7 @@ pub fn Line.apply(edit self, action: Action, style: Style) {
   }
 
   // Only writing and erasing take anything away.
-  claim action is :print(_) | :erase_rest | :erase_all | :erase_below | :newline
+  claim action is :print(_) | :erase_start | :erase_rest | :erase_all | :erase_below | :newline
     or (old @cells).is_prefix_of(@cells)
 
   // A tab after a gap adds the most.
@@ -38,7 +47,7 @@ pub fn Line.apply(edit self, action: Action, style: Style) {
 
   match action {
     :print(glyph) => @print(Cell { glyph, style })
-    :tab => for _ in @cursor % tab_width..tab_width { @print(Cell { glyph: ' ', style }) }
+    :tab => @tab(style)
     :move_to(column) => @cursor = column
     :move_left(distance) => @cursor = max(@cursor - distance, 0)
     :move_right(distance) => @cursor += distance
@@ -46,11 +55,9 @@ pub fn Line.apply(edit self, action: Action, style: Style) {
     :previous_line(_) | :next_line(_) => @cursor = 0
     :save_cursor => @saved_cursor = @cursor
     :restore_cursor => @cursor = @saved_cursor else @cursor
+    :erase_start => @erase_start()
     :erase_rest | :erase_below => @erase_rest()
-    :erase_all => {
-      @cursor = 0
-      @keep(0)
-    }
+    :erase_all => @erase_all()
     :newline => @clear()
   }
 }
@@ -68,9 +75,16 @@ pub spec fn Line.is_new(self) -> Bool { @cells == [] and @cursor == 0 and @saved
 // doesn't leave "Doneloading". A gap becomes one space, so a short sequence can't make a huge line.
 fn Line.print(edit self, cell: Cell) {
   @erase_rest()
-  if @cursor > @width() { @push(Cell { glyph: ' ', style: styles.plain }) }
+  if @cursor > @width() { @push(blank) }
   @cursor += unicode.char_width(cell.glyph)
   @push(cell)
+}
+
+// It passes over the text that's there, and adds spaces from the line's end on.
+fn Line.tab(edit self, style: Style) {
+  stop = @cursor - @cursor % tab_width + tab_width
+  @cursor = min(max(@cursor, @width()), stop)
+  for _ in @cursor..stop { @print(Cell { glyph: ' ', style }) }
 }
 
 fn Line.width(self) -> Int { @ends.last() else 0 }
@@ -79,6 +93,23 @@ fn Line.width(self) -> Int { @ends.last() else 0 }
 fn Line.push(edit self, cell: Cell) {
   @cells.push(cell)
   @ends.push(@cursor)
+}
+
+// The character at the cursor goes too, with its accents. If no text is left, the line starts
+// again.
+fn Line.erase_start(edit self) {
+  edge = @ends.get(@ends.partition_point(end => end <= @cursor)) else @cursor
+  while @erased < @cells.size and (@ends[@erased] <= edge or @cells[@erased] == blank) {
+    @cells[@erased] = Cell { ..blank, erased_columns: @cells[@erased].columns() }
+    @erased += 1
+  }
+
+  if @erased == @cells.size { @erase_all() }
+}
+
+fn Line.erase_all(edit self) {
+  @cursor = 0
+  @keep(0)
 }
 
 // A wide character or a gap that the cursor is inside goes too.
@@ -93,6 +124,7 @@ fn Line.keep(edit self, count: Size) {
   @longest = max(@longest, @cells.size)
   @cells.truncate(count)
   @ends.truncate(count)
+  @erased = min(@erased, count)
 }
 
 // Gives back the memory of a line that used to be much longer.

@@ -1,5 +1,6 @@
 import extra/tui
 import ./decoder { Decoder }
+import ./rows
 
 // Returns the line that the chunks leave unfinished.
 fn drawn(chunks: [List<u8>]) -> List<Cell> {
@@ -13,9 +14,8 @@ fn drawn(chunks: [List<u8>]) -> List<Cell> {
 }
 
 fn seen(bytes: [u8]) -> Text {
-  var text = ""
-  for cell in drawn([copy bytes]) { text.push_char(cell.glyph) }
-  text
+  row = rows.labels(["a"], false)[0].row(:output, drawn([copy bytes]))
+  row.trim_prefix("a |").trim_prefix(" ").trim_suffix("\n")
 }
 
 test "a redrawn line collapses to its last state" {
@@ -68,6 +68,15 @@ test "erasing to a line's start keeps the text that's right of the cursor, if th
   expect seen("old\u{1b}[1Knew") == "new"
   expect seen("old\u{8}\u{1b}[1Knew") == "new"
   expect seen("old   \u{1b}[3D\u{1b}[1Knew") == "new"
+}
+
+test "each column that's erased becomes one space, with no color" {
+  expect seen("日本語\u{1b}[3G\u{1b}[1K") == "    語"
+  expect seen("日本語\u{1b}[4G\u{1b}[1Kx") == "   x"
+  expect seen("e\u{301}e\u{301}x\u{1b}[2G\u{1b}[1K") == "  x"
+  expect seen("abcd\u{1b}[2G\u{1b}[1Kxyz\u{1b}[2G\u{1b}[1K") == "  yz"
+  cells = drawn([copy "\u{1b}[41mab\r\u{1b}[1K".bytes])
+  expect cells.map(cell => cell.style) == [styles.plain, Style { background: :basic(1) }]
 }
 
 test "sequences that would reach beyond the line are dropped" {

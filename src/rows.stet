@@ -36,7 +36,11 @@ pub spec fn Label.says(self, name: [u8]) -> Bool {
   @name.bytes.starts_with(name) and every at in name.size..@name.size { @name[at] == ' ' }
 }
 
-spec fn glyphs_of(cells: [Cell]) -> [u8] { cells.flat_map(cell => "{cell.glyph}".bytes) }
+spec fn glyphs_of(cells: [Cell]) -> [u8] { cells.flat_map(cell => text_of(cell)) }
+
+spec fn text_of(cell: Cell) -> [u8] {
+  if cell.erased_columns is some(count) { "  ".bytes[..count] } else { "{cell.glyph}".bytes }
+}
 
 // Whether these bytes show this name, this mark and all of these characters, and nothing else.
 pub spec fn Label.is_row(self, row: [u8], mark: Mark, cells: [Cell]) -> Bool {
@@ -106,7 +110,11 @@ pub fn Label.row(self, mark: Mark, cells: [Cell]) -> Text {
       current = cell.style
     }
 
-    add_char(edit row, cell.glyph)
+    if cell.erased_columns is some(count) {
+      add_text(edit row, "  "[..count])
+    } else {
+      add_char(edit row, cell.glyph)
+    }
   }
 
   if current != styles.plain { add_sequence(edit row, styles.reset) }
