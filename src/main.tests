@@ -633,3 +633,46 @@ test "a recap leaves out a ~ row whose line went on, and ends with the line that
         + "a * recap: exited with 1\na | two\na | Starting done\na ~ no space\n"
   })
 }
+
+// The rows of the only command's recap, without its note.
+fn recap_after(steps: List<ScriptStep>, count: Int) -> Text {
+  script("a", steps, code: 1)
+  (_, recap) = run_command("--recap {count} a").stdout.cut_text("a * recap: exited with 1\n")
+  recap else panic("it failed")
+}
+
+test "a recap that would begin inside a trace begins at its first line" {
+  java = """
+    Exception in thread "main" IllegalStateException: no config
+        at Boom.load(Boom:9)
+        at Boom.main(Boom:3)
+    Caused by: IOException: no such file
+        at Boom.read(Boom:14)
+        at Boom.load(Boom:7)
+        ... 1 more
+
+    """
+  node =
+    "Error: port 3000 is taken\n    at listen (app:8:9)\n    at main (app:2:1)\n\nRuntime v22\n"
+  python = """
+    Traceback (most recent call last):
+      File "app", line 4, in <module>
+        load()
+      File "app", line 2, in load
+    ValueError: bad row
+
+    """
+  (count, trace) =
+    each((2, java), (3, node), (3, python), (1, long_traces()[0]), (1, long_traces()[1]))
+
+  with_tool(() => {
+    expect recap_after([:stderr("starting\n{trace}")], count) == error_rows("a", trace)
+  })
+}
+
+test "a recap doesn't reach back for lines that only their timing joins" {
+  with_tool(() => {
+    written = "Error: retrying\n    at fetch (app:5:1)\none\ntwo\nthree\nfour\n"
+    expect recap_after([:stdout(written)], 3) == "a | two\na | three\na | four\n"
+  })
+}
