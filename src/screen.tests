@@ -299,7 +299,36 @@ fn unended_text(job: Job, source: Source, steps: [Step]) -> Text {
   (last_row else panic("a newline ends a row"))[3..]
 }
 
-test "whatever the timing, a recap has its job's last lines as shown, and changes nothing else" (
+// `above` has the earlier rows of its trace.
+data TracedRow { text: Text, above: Text }
+
+// One pipe's rows. A blank or indented one is in a trace if it was kept with the row above it.
+fn traced_rows(job: Job, source: Source, steps: [Step]) -> List<TracedRow> {
+  var stream = copy new_screen().feeds[job].stream(source), now = 0s
+  for step in steps {
+    if step is :write(writer, pipe, pieces) and writer == job and pipe == source {
+      for piece in pieces { stream.push(piece.text(job), now) }
+    }
+
+    if step is :wait(ticks) { now += 10ms * Int(ticks) }
+    stream.catch_up(now)
+  }
+
+  stream.close(now)
+  var traced = List<TracedRow>()
+  while stream.next_block() is some(block) {
+    var above = ""
+    for row in block.text.lines() {
+      if row.size > 4 and row[4] != ' ' { above = "" }
+      traced.push(TracedRow { text: "{row}\n", above })
+      above.add("{row}\n")
+    }
+  }
+
+  traced
+}
+
+test "whatever the timing, a recap has its last lines from their trace's start, and changes nothing else" (
   steps: List<Step>,
   failures: [Bool; 3],
 ) {
@@ -311,15 +340,26 @@ test "whatever the timing, a recap has its job's last lines as shown, and change
 
   for job in 0..3 {
     if not failures[job] { continue }
-    var lines = shown.lines()
-      .filter(row => Source.all.any(source => row.starts_with(prefix(job, source))))
-      .map(row => "{row}\n")
-    for source in [Source.output, Source.error] {
-      text = unended_text(job, source, steps)
-      if not text.is_blank() { lines.push("{names[job]} ~{text}\n") }
+    traced = Source.all.map(source => traced_rows(job, source, steps))
+    var finished = traced.map(own => own.filter(row => row.text[2] != '~'))
+    var lines = List<TracedRow>()
+    for row in shown.lines() {
+      pipe = Source.all.find_where(source => row.starts_with(prefix(job, source))) else continue
+      lines.push(TracedRow { text: "{row}\n", above: finished[pipe].remove(0).above })
     }
 
-    expect screen.next_recap() == "{names[job]} * recap: ended\n{lines.last_items(count).join("")}"
+    for pipe, source in [Source.output, Source.error] {
+      text = unended_text(job, source, steps)
+      if text.is_blank() { continue }
+      lines.push(TracedRow {
+        text: "{names[job]} ~{text}\n",
+        above: traced[pipe].last()?.above else "",
+      })
+    }
+
+    last = lines.last_items(count)
+    rows = (last.first()?.above else "") + last.map(row => row.text).join("")
+    expect screen.next_recap() == "{names[job]} * recap: ended\n{rows}"
   }
 
   expect screen.next_recap() is none
