@@ -73,7 +73,8 @@ pub spec fn Line.is_new(self) -> Bool { @cells == [] and @cursor == 0 and @saved
 
 // Unlike on a terminal, a redraw replaces all that was to its right, so "Done" over "Downloading"
 // doesn't leave "Doneloading". A gap becomes one space, so a short sequence can't make a huge line.
-fn Line.print(edit self, cell: Cell) {
+// It's inline because a call for each character slows a flood by a sixth.
+inline fn Line.print(edit self, cell: Cell) {
   @erase_rest()
   if @cursor > @width() { @push(blank) }
   @cursor += unicode.char_width(cell.glyph)
