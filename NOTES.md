@@ -8,10 +8,10 @@ None.
 2. Each command's log holds exactly the bytes that it wrote, on pipes or on terminals, even if it exits at once or is stopped. If it can't, I'm told.
 3. An unfinished line is marked as unfinished. A line whose rest has been written isn't, however far behind the screen is, unless it's live.
 4. An unfinished line or a lone error is shown after a short wait, whoever is flooding, even its own command.
-5. A stack trace stays in one piece. A short report that a command writes in one go, after a pause, has no other command's line inside it.
+5. A stack trace stays in one piece, in a recap too. A short report that a command writes in one go, after a pause, has no other command's line inside it.
 6. One command's colors and progress bars never touch another's lines.
 7. When I stop the runner, my commands stop too, and their last words are kept.
-8. A flood can't fill my memory, and nor can a display, however tall or fast.
+8. A flood can't fill my memory, and nor can a recap, or a display, however tall or fast.
 9. When braid has ended after a stop, nothing that it's allowed to kill still runs in the session of a command that the stop covered.
 10. braid kills no process that was there when the stop began until it has been asked and `--grace` is over, unless I've pressed Ctrl-C twice. The exception is a process with its own session that loses its parent during the stop, which may be killed unasked.
 11. A stop never touches a process that none of my commands started, apart from an inherited child's orphan (below).
@@ -30,7 +30,7 @@ None.
 - A command that fails doesn't stop the others.
 - Everything that's shown goes to standard output, including the commands' errors.
 - Indented and blank lines stay with the line above, and so do `Caused by:`, `stack backtrace:`, the end and the chain of a Python trace, and a Go goroutine's frames, with the line that says how many were elided. A Python trace or a goroutine may begin after other text on its line, such as a progress bar.
-- Such a group is cut after a silence of `--wait`, when one of its lines has been unfinished for that long, after ten times `--wait` in all, or at 256 KiB of rows.
+- Such a group is cut after a silence of `--wait`, when one of its lines has been unfinished for that long, after ten times `--wait` in all, or at 256 KiB of rows. The rest of it is a group of the same kind.
 - When such a line joins one run of lines to the next, they're held together. The earlier lines go once they've waited `--wait` and the pipe speaks again after a pause, or at 256 KiB of rows.
 - An unfinished line that begins within 10 ms of the line before it stays with that line too, except at a terminal's bottom.
 - Lines that are more than 10 ms apart count as one run if braid was too busy to look at their pipe in between.
@@ -76,6 +76,8 @@ None.
 - If braid itself gets SIGKILL, only each command's shell is killed with it.
 - A command that couldn't start has failed, and gets a recap. One that a stop covers gets none, even if its shell had exited before the stop.
 - In a recap, the lines that never ended count toward its N. They include a display's live lines that end as `~` rows, from the top down. A blank finished line counts too.
+- A line that never ended is in the trace above it only if its last `~` row was shown with that trace. At a terminal's bottom it isn't, once it has had its wait.
+- If such a line is the first of a recap's N, its trace comes straight before it, without the other pipe's lines that came since. Otherwise it still comes last, so those lines can part it from its trace.
 - During a stop, the recaps come once every command has its note, and are given up on with the rest of a screen that's behind.
 - If the screen is lost during the recaps, the exit code stays as it was. Unless the reader just went away, standard error says that they're incomplete.
 - A signal that comes while the recaps are being written still ends braid by that signal.

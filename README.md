@@ -67,11 +67,15 @@ gets a recap, in the order that you gave the commands. With `--recap 2`, a run m
   and colors. A `+` row counts as a line. Notes don't, and nor do the `~` rows of a line that went on to change or end.
 - A line that never ended counts once, unless it's blank, with its last text and the `~` mark. Such lines come
   last, the output's before the errors'.
+- If the first of the N is inside a stack trace, the recap begins at that trace's first line, and so has more
+  than N. A trace here is one pipe's lines that are kept together for their text, such as indented and blank ones,
+  and not for their timing alone. One that was cut, by a wait or at 256 KiB of rows, counts from the cut.
 - After a stop, only the commands that had failed before it began get one.
 - It changes no log, no exit code and no earlier row, even if the screen is lost during the recaps.
 
 braid keeps N rows of each command for this. A hundred of the longest take about 7 MiB in plain ASCII. If
-each character changes its colors and attributes, it's far more: the costliest that was tried took 470 MiB.
+each character changes its colors and attributes, it's far more: the costliest that was tried took 470 MiB. Beside
+those it keeps at most three traces, of up to 256 KiB of rows or one line each.
 
 ## Terminals
 On pipes, many commands drop their colors and progress bars, or buffer their output. With `--tty`, each

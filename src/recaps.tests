@@ -22,7 +22,7 @@ fn fail_job(edit screen: Screen, job: Size) {
 }
 
 // The errors are written first. In the texts, ^ stands for ESC[, and a comma for a pause of 1.5 s.
-// The rows come without the note and the name.
+// There's one after each text too. The rows come without the note and the name.
 fn recap_of(count: Count, output: Str, errors: Str, window: Window? = none) -> Text {
   var screen = new_screen(count, window: window)
   for (source, text) in [(Source.error, errors), (Source.output, output)] {
@@ -32,6 +32,10 @@ fn recap_of(count: Count, output: Str, errors: Str, window: Window? = none) -> T
     }
   }
 
+  last_words(edit screen)
+}
+
+fn last_words(edit screen: Screen) -> Text {
   fail_job(edit screen, 0)
   _ = show(edit screen, 0s)
   text = screen.next_recap() else panic("it failed")
@@ -60,4 +64,38 @@ test "which lines count, on a terminal or off one" {
 test "a + row counts as a line" {
   full = "x".repeat(65_536)
   expect recap_of(2, "one\n{full}y", "") == "+ {full} ~ y"
+}
+
+test "how far a recap reaches back, on a terminal or off one" {
+  window: Window? = each(none, Window { columns: 10, rows: 5 })
+  traceback = "Traceback (most recent call last):"
+  for (count, output, errors, expected) in [
+    (2, "out\n", "one\nError\n f\n g\n", "! Error !  f !  g | out"),
+    (1, " out\n", "Error\n f\n", "|  out"),
+    (1, "Error\n f\n, g\n\n", "", "|  g |"),
+    (3, "Error\n f\n, g\n\n", "", "| Error |  f |  g |"),
+    (1, "{traceback}\n f\n, g\nKeyError\n", "", "|  g | KeyError"),
+    (1, "{traceback}\n f\n,{traceback}\n g\nKeyError\n", "", "| {traceback} |  g | KeyError"),
+    (1, "goroutine 1\nf()\n f\n,g()\n g\nh()\n h\n", "", "| g() |  g | h() |  h"),
+    (1, "Error\n f\n, g", "", "~  g"),
+    (1, "Error\n f\n g,h", "", "~  gh"),
+    (1, "^Aone\nError\n f\n g^3F", "", "~ Error ~  f ~  g"),
+  ] {
+    expect recap_of(count, output, errors, window) == expected
+  }
+}
+
+test "a trace's last line that never ended brings the trace, whatever the other pipe writes" {
+  window: Window? = each(none, Window { columns: 10, rows: 5 })
+  var screen = new_screen(1, window: window)
+  screen.push(0, :error, "one\nError\n f\n g")
+  _ = show(edit screen, 20ms)
+  screen.push(0, :output, each("", "half", "out\n".repeat(1000)))
+  expect last_words(edit screen) == "! Error !  f ~  g"
+}
+
+test "a trace that's cut by its size counts from the cut" {
+  frames = " {"x".repeat(94)}\n".repeat(3000)
+  recap = recap_of(1, "Traceback (most recent call last):\n{frames}KeyError\n", "")
+  expect recap.count("|  x") == 3000 - 2621 and recap.ends_with("x | KeyError")
 }

@@ -41,7 +41,7 @@ pub type Screen {
 
   // Its recap is made from just the lines in its own turns, in their order.
   claim every job, feed in @feeds {
-    if feed.recap is some(recap) { recap.all == finished_lines(@turns.history(job)) }
+    if feed.recap is some(recap) { recap.texts() == finished_lines(@turns.history(job)) }
   }
 
   claim every method {
@@ -243,7 +243,11 @@ pub fn Screen.next_recap(edit self) -> Text? {
         and every earlier in 0..job { not (old @feeds)[earlier].is_owed_recap() } {
       result is some(text)
         and feed.recap is some(recap)
-        and recap.is_shown_by(text, feed.output.unended + feed.error.unended)
+        and recap.is_shown_by(
+          text,
+          recaps.unended_rows(feed.output),
+          recaps.unended_rows(feed.error),
+        )
         and @feeds[job].recap is none
     } else {
       @feeds[job] == feed
@@ -252,7 +256,10 @@ pub fn Screen.next_recap(edit self) -> Text? {
 
   job = try @feeds.find_where(feed => feed.is_owed_recap())
   edit feed = @feeds[job]
-  (try feed.recap.take()).into_text(feed.output.unended + feed.error.unended)
+  (try feed.recap.take()).into_text(
+    recaps.unended_rows(feed.output),
+    recaps.unended_rows(feed.error),
+  )
 }
 
 // Returns the text that erases the footer, if there is one. The next frame draws it again.
@@ -287,7 +294,7 @@ fn Screen.queue_ready_blocks(edit self, job: Size) {
     invariant @released_bytes(job, :error) == (old self).released_bytes(job, :error)
 
     block = @feeds[job].stream(source).next_block() else panic("only a ready block goes first")
-    if edit @feeds[job].recap is some(recap) { recap.add_block(block.text) }
+    if edit @feeds[job].recap is some(recap) { recap.add_block(source, block) }
     @turns.add(job, source, block.text)
   }
 }

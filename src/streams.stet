@@ -42,11 +42,18 @@ pub fn Source.other(self) -> Source {
 // Where an unfinished line is shown: in a block like any other line, or in a terminal's footer.
 pub type Previews = in_blocks | in_footer
 
-// `due` is when its first row has had its usual wait.
-pub data Block { text: Text, began: Duration, due: Duration }
+// `due` is when its first row has had its usual wait. Once it's released, `continuations` says for
+// each finished row whether it's in the same group as the row above.
+pub data Block { text: Text, began: Duration, due: Duration, continuations: List<Bool> = [] }
 
 // `is_steady` says that one of its lines came from a steady talker.
-type Group { block: Block, trace: Trace, opened: Duration, grew: Duration, is_steady: Bool }
+type Group {
+  block: Block,
+  continuation_count: Size = 0,
+  opened: Duration,
+  grew: Duration,
+  is_steady: Bool,
+}
 
 // `bytes` counts the rows since it was last parted.
 type Run { began: Duration, grew: Duration, bytes: Int = 0 }
@@ -66,8 +73,10 @@ pub spec data Made { mark: Mark, cells: List<Cell>, row: List<u8>, may_pass: Boo
 pub spec data Released { text: List<u8>, may_pass: Bool = false }
 
 // `footer_lines` stay until their finished lines are released, so that they don't vanish in
-// between. `unended` has the lines that its close left as `~` rows. For proofs, `made` has every
-// row so far, `released` every block, and `given` the text of every block that has been taken.
+// between. `unended` has the lines that its close left as `~` rows. `trace` is the kind that the
+// last finished line is in, and outlasts a cut, so that the rest of a trace is still one group. For
+// proofs, `made` has every row so far, `released` every block, and `given` the text of every block
+// that has been taken.
 pub type Stream {
   pub readonly label: Label,
   pub readonly mark: Mark,
@@ -78,6 +87,7 @@ pub type Stream {
   display: Display = Display.new(),
   pub readonly footer_lines: List<List<Cell>> = [],
   pub readonly unended: List<List<Cell>> = [],
+  pub readonly trace: Trace = :other,
   run: Run? = none,
   lead: Lead? = none,
   group: Group? = none,
@@ -472,18 +482,19 @@ fn Stream.end_line(edit self, mark: Mark, cells: [Cell], now: Duration) {
 
   run_began = @run?.began else clock
   is_steady = clock - run_began > min(max_report_time, @wait / 2)
-  if edit @group is some(group)
-      and group.block.text.size + row.size <= max_group_bytes
-      and group.trace.continued_by(cells) is some(trace) {
+  continued = @trace.continued_by(cells)
+  @trace = continued else traces.begun_by(cells)
+  if continued is not none
+      and edit @group is some(group)
+      and group.block.text.size + row.size <= max_group_bytes {
     group.block.text.add(row)
-    group.trace = trace
+    group.continuation_count += 1
     group.grew = clock
     group.is_steady = group.is_steady or is_steady
   } else {
     if @run_has_room() { @move_group_to_lead() } else { @release_group() }
     @group = Group {
       block: Block { text: row, began: now, due: now + @wait },
-      trace: traces.begun_by(cells),
       opened: clock,
       grew: clock,
       is_steady,
@@ -503,14 +514,21 @@ fn Stream.run_has_room(self) -> Bool {
 }
 
 fn Stream.move_group_to_lead(edit self) {
-  group = @group.take() else return
+  var group = @group.take() else return
   if edit @lead is some(lead) {
     lead.block.text.add(group.block.text)
+    lead.block.note_group(group.continuation_count)
   } else {
     // Only the group's lines in this run count, so a report that follows an old line isn't overdue.
     since = max(group.opened, @run?.began else group.opened)
+    group.block.note_group(group.continuation_count)
     @lead = Lead { block: group.block, due: since + @wait }
   }
+}
+
+fn Block.note_group(edit self, continuation_count: Size) {
+  @continuations.push(false)
+  @continuations.grow_by(continuation_count, true)
 }
 
 // Releases the lead too, in the same block.
@@ -646,7 +664,7 @@ fn Stream.tail_began(self, at: Size) -> Duration? {
   group = try @group
   began = max(try @display.drafts[at].changed, group.grew)
   cells = @display.drafts[at].line.cells
-  is_continuation = not cells.is_empty() and group.trace.continued_by(cells) is not none
+  is_continuation = not cells.is_empty() and @trace.continued_by(cells) is not none
   if is_continuation or began - group.grew <= max_run_gap { began } else { none }
 }
 

@@ -52,6 +52,17 @@ def test_floods_leave_only_their_last_lines():
     assert subprocess.run(f"seq {count} | cmp - braid-logs/a.out.log", shell=True).returncode == 0
 
 
+def test_endless_traces_leave_only_their_last_pieces():
+    """Blank lines make the most rows of a piece. The other pipe floods after a trace has no end."""
+    blank = "a: yes '' | head -n 3000000; exit 1"
+    other = "b: printf 'Error\\n at f' >&2; seq 2000000; exit 1"
+    assert run_to_file("--recap=1", "--wait=1m", blank, other) < 32 << 10
+    last_piece = b"a |\n" * (3_000_000 % 65_536)
+    recaps = last_piece + b"b * recap: exited with 1\nb ! Error\nb ~  at f\n"
+    is_as_expected = Path("screen").read_bytes().endswith(b"a * recap: exited with 1\n" + recaps)
+    assert is_as_expected
+
+
 def test_costliest_lines_take_memory_only_for_the_recap():
     """Each row is about 3.5 MiB, and there are five times as many as are kept."""
     colors = b"\x1b[1;2;3;4;5;6;7;8;9;38;2;255;255;255;48;2;255;255;255m"
