@@ -4,7 +4,7 @@
 None.
 
 ## Rules that must always hold
-1. No line on my screen holds text from two commands, and each line says whose it is.
+1. No line on my screen holds text from two commands, even as I stop them, and each line says whose it is.
 2. Each command's log holds exactly the bytes that it wrote, on pipes or on terminals, even if it exits at once or is stopped. If it can't, I'm told.
 3. An unfinished line is marked as unfinished. A line whose rest has been written isn't, however far behind the screen is, unless it's live.
 4. An unfinished line or a lone error is shown after a short wait, whoever is flooding, even its own command.
@@ -19,6 +19,7 @@ None.
 13. A display, however tall or fast, never crowds out another command's unfinished line.
 14. A recap holds only its own command's lines, each as it was shown.
 15. `--recap` changes no log, no exit code and no row before the recaps.
+16. When braid ends or is paused, it leaves my terminal as it found it.
 
 ## Other rules
 - A name has only ASCII letters, digits, `_`, `-` and `.`. A command with none is named after its program, with `-2` and so on if that's taken.
@@ -72,6 +73,7 @@ None.
 - A child that braid inherited, such as the reader in `braid … > >(tee file)`, is neither signaled nor waited for. A process that such a child orphans during a stop is taken for a command's.
 - For a second after `--grace`, pipes are read until 8 MiB of their rows are waiting. What's left in one then, up to Linux's usual limit of 1 MiB, goes only to its log, and a note says so.
 - A screen that's still behind 3 s after `--grace` is given up on, silently.
+- braid sets `noflsh` on any terminal that's its standard output, even if TERM is `dumb` or it isn't braid's controlling terminal. After `fg`, it does so before its next write, or within 10 ms if one is under way.
 - A pause by Ctrl-Z doesn't count toward `--grace`. After `--grace`, neither does time in which braid is held up count toward giving up.
 - If braid itself gets SIGKILL, only each command's shell is killed with it.
 - A command that couldn't start has failed, and gets a recap. One that a stop covers gets none, even if its shell had exited before the stop.

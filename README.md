@@ -120,6 +120,13 @@ their group, parent or output. A stop covers each command that hadn't ended when
 
 Ctrl-Z pauses the same processes, and they go on when braid does.
 
+At Ctrl-C, Ctrl-\ and Ctrl-Z, a terminal usually throws away the output that it hasn't shown yet, which would
+join parts of two rows. So braid turns on its `noflsh` mode, and turns it off again when it ends or is paused.
+The terminal's own `^C` may still land anywhere. There are some limits:
+- braid leaves the mode alone in the background, and when its output is a pipe, so a key can cut a row then.
+- It can't put the mode back if it's killed outright, or if your shell has taken the terminal back first.
+- These keys no longer throw away what you've typed ahead, so your shell gets that.
+
 **The session is the limit.** A process that has made its own, as by `setsid`, isn't asked or paused, and
 nor is whatever was left by a command that ended before the stop. These run on, unless they lose their
 parent during the stop, when they may be killed with the rest. So to start something that's meant to stay,
@@ -158,8 +165,7 @@ The commands take *turns* to show their blocks.
 
 Which rows belong together is only tested, so it isn't proved that a stack trace stays in one piece. Writing
 the text is only tested too, and so is when things happen: that a pipe does get read, and that held rows are
-let go after their wait. Nothing here covers text that the terminal throws away, as it may at Ctrl-C, which can
-join parts of two commands' rows.
+let go after their wait. That the terminal throws no text away at Ctrl-C is only tested as well.
 
 **Recaps.**
 - After its note, a recap has its own command's last finished rows, unchanged and in the order that they were
@@ -231,6 +237,8 @@ lines kept for a recap and the frame that's being written. What the process real
   text with wide characters, narrow windows and resizes. That's on one simulated terminal. It doesn't
   cover a resize between measuring the window and writing the frame, or how others rewrap their rows:
   tmux can leave a stale `~` row when its window shrinks.
+- That Ctrl-C, Ctrl-\ and Ctrl-Z join no rows on a real terminal that's behind, even after a pause or a spell in
+  the background, and that its modes are left as they were found.
 - Stopping and pausing real processes, including with full pipes of up to 1 MiB and a stuck screen, and with
   a process at each kind of place in a session. Who gets SIGTERM at half of `--grace` is also tested with
   generated processes in a simulated /proc.

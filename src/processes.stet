@@ -2,8 +2,8 @@
 // way.
 import exec
 import net
+import sockets
 import system
-import tasks
 import unix
 import ./commands { Job }
 import ./footer { Window }
@@ -214,6 +214,8 @@ pub fn Orphans.kill(self) {
 pub fn pause_self() {
   pid = Process.pid()
   if pid == 1 { return }  // The first process of a container can't be paused from inside it.
-  _ = ProcessControl.signal(pid, :tstp)
-  _ = tasks.sleep(50ms)  // The signal may reach another thread first.
+  sockets.receive_signals([:cont], continued => {
+    _ = ProcessControl.signal(pid, :tstp)
+    _ = continued.next(wait: 50ms)  // The signal may reach another thread first.
+  })
 }

@@ -6,6 +6,7 @@ import sockets { SignalQueue }
 import tasks
 import unix
 import ./commands { Job }
+import ./keys { KeyGuard }
 import ./logs { JobLogs, LogFile }
 import ./members { Member }
 import ./processes { Ending, Orphans, Read, Running }
@@ -37,14 +38,17 @@ type Break = over | paused
 
 // `running` has none for a job that has ended. `sessions` are those that the stop covers, and
 // `stopped` keeps the shells that have ended during it, whose numbers still name their sessions.
+// `paused` are those that Ctrl-Z has paused.
 type Runner {
   jobs: ProofOnly<List<Job>>,
   running: List<Running?> = [],
   logs: List<JobLogs>,
   screen: Screen,
+  key_guard: KeyGuard,
   grace: Duration,
   stop: Stop? = none,
   sessions: Sessions? = none,
+  paused: Sessions? = none,
   stopped: List<Running> = [],
   orphans: Orphans? = none,
   is_recapping: Bool = false,
@@ -102,8 +106,8 @@ pub fn run(jobs: [Job], take logs: List<JobLogs>, take screen: Screen, grace: Du
   claim never uses ProcessControl except [Member.signal, Member.signal_group, processes.pause_self]
   claim never uses Sessions.kill except [Runner.tend_sessions]
 
-  var runner = Runner { jobs: proof_only(jobs), logs, screen, grace }
-  sockets.receive_signals([:int, :term, :hup, :quit, :winch], signals => {
+  var runner = Runner { jobs: proof_only(jobs), logs, screen, key_guard: KeyGuard.new(), grace }
+  sockets.receive_signals([:int, :term, :hup, :quit, :winch, :cont], signals => {
     for at, job in jobs {
       invariant runner.running.size == at and runner.jobs == jobs
 
@@ -129,16 +133,36 @@ fn Runner.start(edit self, job: Job) {
   }
 }
 
-// Ctrl-Z is only caught during the rounds, so that between them it can have its usual effect.
+// Ctrl-Z is caught while the terminal's mode is changed. In between, it has its usual effect.
 fn Runner.run_with_pauses(edit self, signals: SignalQueue) {
-  while sockets.receive_signals([:tstp], pauses => @run_rounds(signals, pauses)) is :paused {
-    covered = copy @sessions else @running_sessions()
-    covered.pause()
-    tasks.limit_waits(time_to_erase, () => @erase_footer())
+  while sockets.receive_signals([:tstp], pauses => @run_to_break(signals, pauses)) is :paused {
     processes.pause_self()
-    covered.resume()
-    if edit @stop is some(stop) { stop.resume(Clock.monotonic()) }
   }
+}
+
+fn Runner.run_to_break(edit self, signals: SignalQueue, pauses: SignalQueue) -> Break {
+  // However it ends, the terminal's mode is put back.
+  claim after KeyGuard.raise(_) returned _ { KeyGuard.lower called }
+
+  @key_guard.raise()
+  @resume()
+  reason = @run_rounds(signals, pauses)
+  if reason is :paused { @pause() }
+  @key_guard.lower()
+  reason
+}
+
+fn Runner.pause(edit self) {
+  covered = copy @sessions else @running_sessions()
+  covered.pause()
+  @paused = covered
+  tasks.limit_waits(time_to_erase, () => @erase_footer())
+}
+
+fn Runner.resume(edit self) {
+  covered = @paused.take() else return
+  covered.resume()
+  if edit @stop is some(stop) { stop.resume(Clock.monotonic()) }
 }
 
 fn Runner.erase_footer(edit self) {
@@ -162,6 +186,7 @@ fn Runner.run_rounds(edit self, signals: SignalQueue, pauses: SignalQueue) -> Br
     if phase is some(:killing) and @orphans is some(orphans) { orphans.kill() }
     @resize_terminals()
     @screen.catch_up()
+    @key_guard.raise()
     @show()
     if @is_over(phase) { return :over }
     (signal, is_paused) = @wait(signals, pauses)
@@ -183,8 +208,8 @@ fn Runner.is_over(edit self, phase: Phase?) -> Bool {
 fn Runner.have_all_ended(self) -> Bool { @running.all(process => process is none) }
 
 fn Runner.handle(edit self, signal: unix.SignalKind) {
-  // A resize only has to end the wait, since each round looks at the window's size.
-  if signal is :winch { return }
+  // These only have to end the wait, since each round looks at the terminal's size and mode.
+  if signal is :winch | :cont { return }
   if @outcome.signal is none { @outcome.signal = signal }
   if edit @stop is some(stop) {
     stop.repeat(signal, Clock.monotonic())
@@ -382,7 +407,8 @@ fn Runner.wait(self, signals: SignalQueue, pauses: SignalQueue) -> (unix.SignalK
   }
 
   is_writing = writer.state() is :writing
-  time_limit = if @stop is none { @screen.time_until_due() else forever } else { poll_interval }
+  must_poll = @stop is not none or (is_writing and @key_guard.is_in_background())
+  time_limit = if must_poll { poll_interval } else { @screen.time_until_due() else forever }
   (_, _, _, signal, pause) = tasks.race(
     () => tasks.limit_waits(time_limit, () => wait_for_pipes(pipes)),
     () => wait_for_exit(exits),
