@@ -169,16 +169,19 @@ let go after their wait. That the terminal throws no text away at Ctrl-C is only
 
 **Recaps.**
 - After its note, a recap has its own command's last finished rows, unchanged and in the order that they were
-  sent to the screen. No more of those are kept than it can show.
+  sent to the screen. If the first of them is marked as continuing a trace, it goes back to the nearest that isn't.
+  No more are kept than it can show, apart from one trace for each pipe's unfinished line.
 - Lines that never ended come last, the output's first, and count toward its size. Each has had a `~` row already.
+  If they fill the recap, any finished rows before them are still that command's own.
 - Recaps come in the order that you gave the commands, and only once every command has ended and nothing else is
   left to show.
 - A command should get a recap exactly if it ends in failure before a stop. That decision is proved, but it's only
   tested that the recap then appears, for that command and no other. A command hasn't ended until braid has read
   both its pipes to their end, even if its shell has exited.
 
-These are only tested too: that a row's mark is read rightly, that no unended line is missed, that the size is
-your N, the note's words, and that `--recap` changes no log, exit code or earlier row.
+These are only tested too: which rows are marked as continuing a trace, and so that a recap's trace is whole and
+has a limit; that a row's own mark is read rightly, that no unended line is missed, that the size is your N, the
+note's words, and that `--recap` changes no log, exit code or earlier row.
 
 **Logs.**
 - All that's read from a pipe is given to that pipe's own NAME.out.log or NAME.err.log, once and in
@@ -200,7 +203,7 @@ terminals aren't swapped, and change no byte.
   command.
 
 These are only tested too: which sessions a stop covers, reading /proc, that every process is asked and has gone in
-the end, and that the timer is set to your `--grace`, is obeyed, and leaves out a Ctrl-Z pause.
+the end, and that the timer is set to your `--grace`, is told of each signal, is obeyed, and leaves out a Ctrl-Z pause.
 
 **Memory.**
 - A pipe with 64 KiB of its own rows in line for the screen isn't read until `--grace` is over, and one

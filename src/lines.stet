@@ -83,9 +83,18 @@ inline fn Line.print(edit self, cell: Cell) {
 
 // It passes over the text that's there, and adds spaces from the line's end on.
 fn Line.tab(edit self, style: Style) {
+  claim (old @cells).is_prefix_of(@cells) and @cells.size <= old @cells.size + 9
+
   stop = @cursor - @cursor % tab_width + tab_width
   @cursor = min(max(@cursor, @width()), stop)
-  for _ in @cursor..stop { @print(Cell { glyph: ' ', style }) }
+  start = @cursor
+  for column in start..stop {
+    invariant (start == stop or @cursor >= @width()) and (old @cells).is_prefix_of(@cells)
+    invariant @cells.size + (if @cursor > @width() { 1 } else { 0 })
+      <= old @cells.size + 1 + column - start
+
+    @print(Cell { glyph: ' ', style })
+  }
 }
 
 fn Line.width(self) -> Int { @ends.last() else 0 }

@@ -33,10 +33,30 @@ spec fn last_rows(all: [Row], count: Int) -> [Row] { all[trace_start(all, all.si
 
 spec fn trace_start(all: [Row], at: Int) -> Int {
   claim 0 <= result <= max(at, 0) and result <= all.size
+  claim result == 0 or result == all.size or not all[result].is_continuation
+  claim every between in result + 1..min(at + 1, all.size) { all[between].is_continuation }
 
   if at <= 0 { return 0 }
   if at >= all.size { return all.size }
   if all[at].is_continuation { trace_start(all, at - 1) } else { at }
+}
+
+// Rows that are above the last ones now will never be among them.
+proof fn dropped_rows_stay_dropped(all: [Row], added: [Row], count: Int) {
+  require count >= 1
+  claim last_rows(last_rows(all, count) + added, count) == last_rows(all + added, count)
+
+  from = trace_start(all, all.size - count)
+  prove (all + added)[from..] == last_rows(all, count) + added
+  trace_start_after(all + added, from, all.size + added.size - count)
+}
+
+proof fn trace_start_after(all: [Row], from: Int, at: Int) {
+  require 0 <= from <= all.size and at < all.size
+  require from == 0 or (from <= at and not all[from].is_continuation)
+  claim trace_start(all, at) == from + trace_start(all[from..], at - from)
+
+  if at > from { trace_start_after(all, from, at - 1) }
 }
 
 spec fn is_one_trace(trace: [Row]) -> Bool {
@@ -80,6 +100,7 @@ pub fn Recap.add_block(edit self, source: Source, block: Block) {
     is_continuation: block.continuations[at],
   })
 
+  proof dropped_rows_stay_dropped(@all, added, @count)
   @all = proof_only(@all + added)
 
   var above: List<Row> = if finished.size < lines.size { added } else { [] }
@@ -128,6 +149,7 @@ pub fn Recap.into_text(take self, output: [Row], error: [Row]) -> Text {
 
   if count > error.size { lines.extend(output) }
   lines.extend(error)
+  proof dropped_rows_stay_dropped(old @all, output + error, count)
   keep_last(edit lines, count)
 
   var text = label.notice("recap: {words}").into_bytes()
