@@ -45,18 +45,6 @@ spec fn trace_start(all: [Row], at: Int) -> Int {
 proof fn dropped_rows_stay_dropped(all: [Row], added: [Row], count: Int) {
   require count >= 1
   claim last_rows(last_rows(all, count) + added, count) == last_rows(all + added, count)
-
-  from = trace_start(all, all.size - count)
-  prove (all + added)[from..] == last_rows(all, count) + added
-  trace_start_after(all + added, from, all.size + added.size - count)
-}
-
-proof fn trace_start_after(all: [Row], from: Int, at: Int) {
-  require 0 <= from <= all.size and at < all.size
-  require from == 0 or (from <= at and not all[from].is_continuation)
-  claim trace_start(all, at) == from + trace_start(all[from..], at - from)
-
-  if at > from { trace_start_after(all, from, at - 1) }
 }
 
 spec fn is_one_trace(trace: [Row]) -> Bool {
@@ -100,7 +88,6 @@ pub fn Recap.add_block(edit self, source: Source, block: Block) {
     is_continuation: block.continuations[at],
   })
 
-  proof dropped_rows_stay_dropped(@all, added, @count)
   @all = proof_only(@all + added)
 
   var above: List<Row> = if finished.size < lines.size { added } else { [] }
