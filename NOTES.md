@@ -1,7 +1,7 @@
 # Notes
 
 ## Open questions
-None.
+- Should a trace's last line stay with it in a recap, if that line has no newline and the other pipe wrote after it? Rule 5 says so, but lines that never ended come last, and other recaps were to stay as they were. It still comes last.
 
 ## Rules that must always hold
 1. No line on my screen holds text from two commands, even as I stop them, and each line says whose it is.
