@@ -134,6 +134,9 @@ give it its own session, no parent and none of braid's pipes:
 
     $ braid 'web: setsid -f db > db.log 2>&1; npm start'
 
+## Limits
+- A line that never ended comes last in a recap, so the other pipe's later lines can part it from its trace.
+
 ## What's proved
 **Rows.** These go by a small model of a terminal, src/viewer.stet.
 - Whatever a command writes, a row that's made from it is one line. It shows the command's name, the
