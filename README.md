@@ -135,7 +135,25 @@ give it its own session, no parent and none of braid's pipes:
     $ braid 'web: setsid -f db > db.log 2>&1; npm start'
 
 ## Limits
-- A line that never ended comes last in a recap, so the other pipe's later lines can part it from its trace.
+- A recap can miss a command's last error, since a display's lines may be finished after it. A line that never
+  ended comes last in a recap, so the other pipe's later lines can part it from its trace.
+- `db & npm start` can get no recap after Ctrl-C, even if npm failed earlier, since db kept the command from
+  ending. The same goes for a failed command whose output was still waiting for a slow screen.
+- On a slow screen, an indented flood delays a quiet command about ten times as long as a plain one does. That
+  was 4.5 s at 100 KB/s.
+- A stuck screen, as under `| less`, can block a cleanup that prints until `--grace` is over and it's killed.
+- A trace that replaces a display comes in pieces, and at first out of order. One of over 8 KiB can also be parted
+  at a line that only its timing joins, such as a message's unindented second line or a note after a Python error.
+- Some escape sequences aren't followed, such as `38;05;N`, `ESC M`, `ESC[H` and `ESC c`, and restoring the cursor
+  doesn't restore its color. So a color can be lost or stay on, a display can show every version, and text can run
+  together.
+- A redraw can hide text that a terminal would keep. `\r[FAIL]` replaces its whole line, a move down from the lowest
+  line stays on that line, and a display whose lines wrap can move up too far. The log still has it all.
+- `'test:unit: cmd'` is named `test`, and runs `unit: cmd`. A command with no name can be named after a word in a
+  quoted variable, as `db` in `DEBUG="app db http" cmd`.
+- Commands get no descriptor above 2, so your shell's `<(…)` can't reach them, and no variable named `STET_…`.
+- Sending braid's output to one of that run's own logs spoils the log, with no warning.
+- If braid is killed outright, its commands' children run on.
 
 ## What's proved
 **Rows.** These go by a small model of a terminal, src/viewer.stet.
