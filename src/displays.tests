@@ -1,14 +1,5 @@
-import ./rows
+import ./helpers { escaped, new_stream }
 import ./streams { Stream }
-
-fn new_stream(wait: Duration) -> Stream {
-  Stream.new(rows.labels(["a"], false)[0], :output, wait, :in_blocks)
-}
-
-// In these tests, ^ stands for ESC[.
-fn write(edit stream: Stream, text: Str, now: Duration) {
-  stream.push(text.replace("^", "\u{1b}["), now)
-}
 
 // The rows that are released by then, each without its name.
 fn rows_at(edit stream: Stream, now: Duration) -> List<Text> {
@@ -20,7 +11,7 @@ fn rows_at(edit stream: Stream, now: Duration) -> List<Text> {
 
 fn shown(text: Str) -> Text {
   var stream = new_stream(1h)
-  write(edit stream, text, 0s)
+  stream.push(escaped(text), 0s)
   stream.close(0s)
   rows_at(edit stream, 0s).join(" ")
 }
@@ -54,21 +45,21 @@ test "the oldest live lines are finished when there's too much in them" {
 
 test "a live line is shown after the wait, and finished 2 seconds after the last move up" {
   var stream = new_stream(200ms)
-  write(edit stream, "one\ntwo\nthree\n", 0s)
+  stream.push(escaped("one\ntwo\nthree\n"), 0s)
   expect rows_at(edit stream, 1s) == ["| one", "| two", "| three"]
-  write(edit stream, "^2A^2KTWO\r^2B", 1s)
+  stream.push(escaped("^2A^2KTWO\r^2B"), 1s)
   expect rows_at(edit stream, 1199ms) == []
   expect rows_at(edit stream, 1200ms) == ["~ TWO"]
   expect rows_at(edit stream, 3199ms) == []
   expect rows_at(edit stream, 3200ms) == ["| TWO"]
-  write(edit stream, "four\n", 4s)
+  stream.push(escaped("four\n"), 4s)
   expect rows_at(edit stream, 4200ms) == ["| four"]
   expect stream.due() is none
 }
 
 test "the 2 seconds don't run while the pipe isn't read" {
   var stream = new_stream(200ms)
-  write(edit stream, "^Aone\n", 0s)
+  stream.push(escaped("^Aone\n"), 0s)
   stream.skip_time(1h)
   expect rows_at(edit stream, 1h + 2s) == ["~ one"]
 }
@@ -76,7 +67,7 @@ test "the 2 seconds don't run while the pipe isn't read" {
 test "a live line gets a row each second if it keeps changing, and a new one doesn't wait for that" {
   var stream = new_stream(200ms), seen = List<Text>()
   for tick in 0..=25 {
-    write(edit stream, "^9F^Jtitle\n{tick}\n{if tick >= 5 { "new\n" } else { "" }}", 100ms * tick)
+    stream.push(escaped("^9F^Jtitle\n{tick}\n{if tick >= 5 { "new\n" } else { "" }}"), 100ms * tick)
     seen.append(rows_at(edit stream, 100ms * tick))
   }
 
@@ -86,7 +77,7 @@ test "a live line gets a row each second if it keeps changing, and a new one doe
 test "a last line is shown again at the close only if a finished one has come after it" {
   (ending, rest) = each(("", "| x ~ y"), ("^A", ""))
   var stream = new_stream(200ms)
-  write(edit stream, "^Ax\ny{ending}", 0s)
+  stream.push(escaped("^Ax\ny{ending}"), 0s)
   expect rows_at(edit stream, 1s) == ["~ x", "~ y"]
   stream.close(1s)
   expect rows_at(edit stream, 1s).join(" ") == rest
@@ -96,7 +87,7 @@ test "a trace that's written slowly above a display stays whole, and the display
   var stream = new_stream(200ms), seen = List<Text>()
   trace = ["Error"] + List.filled(10, "  at f")
   for tick, line in trace + ["next", "last"] {
-    write(edit stream, "^9F^J{line}\n{"busy\n".repeat(9)}", 100ms * tick)
+    stream.push(escaped("^9F^J{line}\n{"busy\n".repeat(9)}"), 100ms * tick)
     seen.append(rows_at(edit stream, 100ms * tick))
     if tick == 4 { expect seen.has("~ busy") }
   }
@@ -180,7 +171,7 @@ test "however a stream moves, its lines end as in a plain model" (steps: List<St
   var stream = new_stream(1h), model = Model {}, now = 0s
   for at, step in steps {
     if step is :second { now += 1s }
-    write(edit stream, step.text("{at}"), now)
+    stream.push(escaped(step.text("{at}")), now)
     stream.catch_up(now)
     model.play(step, "{at}")
   }
@@ -196,7 +187,7 @@ test "whatever is shown meanwhile, the finished lines are the same, and no live 
 ) {
   var stream = new_stream(200ms), model = Model {}, now = 0s, seen = List<Text>()
   for at, step in steps {
-    write(edit stream, step.text("{at}"), now)
+    stream.push(escaped(step.text("{at}")), now)
     model.play(step, "{at}")
     if step is not :second { continue }
     now += 1s

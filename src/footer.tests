@@ -1,15 +1,13 @@
 import extra/tui
 import ./commands { Name }
-import ./decoder { Glyph }
+import ./helpers { cells_of, frames_after }
 import ./screen { Screen }
 import ./streams { Source }
-import ./styles
 
 // Lays out `count` copies of a line.
 fn laid_out(text: Str, count: Size, columns: Int, height: Int) -> Text {
   labels = rows.labels(["a"], false)
-  cells = text.char_list().map(char => Cell { glyph: Glyph(char), style: styles.plain })
-  lines: List<List<Cell>> = [cells]
+  lines: List<List<Cell>> = [cells_of(text)]
   var unfinished = List<Unfinished>()
   for _ in 0..count { unfinished.push(Unfinished { label: labels[0], lines }) }
   layout(unfinished, Window { columns, rows: height }).join("")
@@ -100,7 +98,7 @@ fn Session.play(edit self, step: Step) {
       @write(job, source, "\n", "")
     }
     :wait(ticks) => @screen.pass_time(10ms * Int(ticks))
-    :show => _ = @show()
+    :show => if @screen.next_frame() is some(frame) { @show(frame) }
     :resize(size) => {
       window = size.window()
       @pane.resize(window.columns, window.rows)
@@ -122,9 +120,8 @@ fn Session.lines(self) -> List<Text> {
   text.trim_end().lines().map(line => "{line.trim_end()}")
 }
 
-// Writes one frame, if there is one. No finished row may be erased, changed or moved by it.
-fn Session.show(edit self) -> Bool {
-  frame = @screen.next_frame() else return false
+// Writes one frame. No finished row may be erased, changed or moved by it.
+fn Session.show(edit self, frame: Str) {
   _ = @pane.push(frame.replace("\n", "\r\n"))
   lines = @lines()
   expect lines.first_items(@finished.size) == @finished
@@ -133,18 +130,21 @@ fn Session.show(edit self) -> Bool {
     _ = @pipes[at].unshown.pop_front()
     @finished.push(line)
   }
+}
 
-  true
+// What's on the terminal after this much time.
+fn Session.after(edit self, elapsed: Duration) -> List<Text> {
+  frames = frames_after(edit @screen, elapsed)
+  for frame in frames { @show(frame) }
+  @lines()
 }
 
 // After a quiet second, every finished row is there, with only the current unfinished lines below.
 fn Session.settle(edit self) {
-  @screen.pass_time(1s)
-  @screen.catch_up()
-  while @show() {}
+  lines = @after(1s)
   expect @pipes.all(pipe => pipe.unshown.is_empty())
 
-  bottom = @lines()[@finished.size..]
+  bottom = lines[@finished.size..]
   unfinished = @pipes.filter(pipe => not pipe.line.is_empty())
   height = max(@pane.rows - 1, 1)
   expect min(unfinished.size, height)
@@ -219,14 +219,6 @@ test "rows that a resize cut or dropped are drawn again" {
   ] {
     play(before, [:print(0, :output, :wide), :print(1, :error, :letter), :settle, :resize(after)])
   }
-}
-
-// What's on the terminal after this much time.
-fn Session.after(edit self, elapsed: Duration) -> List<Text> {
-  @screen.pass_time(elapsed)
-  @screen.catch_up()
-  while @show() {}
-  @lines()
 }
 
 test "live lines are redrawn in place, and stay until their finished rows are shown" {

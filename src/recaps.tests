@@ -1,18 +1,10 @@
 import ./footer { Window }
+import ./helpers { escaped, frames_after }
 import ./screen { Screen }
 import ./streams { Source }
 
 fn new_screen(count: Count, has_colors: Bool = false, window: Window? = none) -> Screen {
   Screen.new(["a", "b"], screen.Options { wait: 200ms, has_colors, window, recap_lines: count })
-}
-
-// Returns all that's shown after this much time.
-fn show(edit screen: Screen, elapsed: Duration) -> Text {
-  screen.pass_time(elapsed)
-  screen.catch_up()
-  var shown = ""
-  while screen.next_frame() is some(frame) { shown.add(frame) }
-  shown
 }
 
 fn fail_job(edit screen: Screen, job: Size) {
@@ -27,8 +19,8 @@ fn recap_of(count: Count, output: Str, errors: Str, window: Window? = none) -> T
   var screen = new_screen(count, window: window)
   for (source, text) in [(Source.error, errors), (Source.output, output)] {
     for piece in text.split(',') {
-      screen.push(0, source, piece.replace("^", "\u{1b}["))
-      _ = show(edit screen, 1.5s)
+      screen.push(0, source, escaped(piece))
+      _ = frames_after(edit screen, 1.5s)
     }
   }
 
@@ -37,7 +29,7 @@ fn recap_of(count: Count, output: Str, errors: Str, window: Window? = none) -> T
 
 fn last_words(edit screen: Screen) -> Text {
   fail_job(edit screen, 0)
-  _ = show(edit screen, 0s)
+  _ = frames_after(edit screen, 0s)
   text = screen.next_recap() else panic("it failed")
   expect text.starts_with("a * recap: failed\n") and screen.next_recap() is none
   text.lines()[1..].map(row => "{row[2..]}").join(" ")
@@ -89,7 +81,7 @@ test "a trace's last line that never ended brings the trace, whatever the other 
   window: Window? = each(none, Window { columns: 10, rows: 5 })
   var screen = new_screen(1, window: window)
   screen.push(0, :error, "one\nError\n f\n g")
-  _ = show(edit screen, 20ms)
+  _ = frames_after(edit screen, 20ms)
   screen.push(0, :output, each("", "half", "out\n".repeat(1000)))
   expect last_words(edit screen) == "! Error !  f ~  g"
 }

@@ -1,15 +1,10 @@
+import ./helpers { frames_after }
+
 const names: List<Name> = ["a", "b", "c"]
 
 fn new_screen() -> Screen { Screen.new(names, Options { wait: 200ms }) }
 
-// Returns all that's shown after this much time.
-fn Screen.after(edit self, elapsed: Duration) -> Text {
-  @pass_time(elapsed)
-  @catch_up()
-  var shown = ""
-  while @next_frame() is some(frame) { shown.add(frame) }
-  shown
-}
+fn Screen.after(edit self, elapsed: Duration) -> Text { frames_after(edit self, elapsed).join("") }
 
 test "another job's lines don't come between a trace's" {
   var screen = new_screen(), shown = ""

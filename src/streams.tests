@@ -1,6 +1,4 @@
-fn new_stream() -> Stream {
-  Stream.new(rows.labels(["a"], false)[0], :output, 200ms, :in_blocks)
-}
+import ./helpers { new_stream }
 
 fn Stream.blocks_at(edit self, now: Duration) -> List<Text> {
   @catch_up(now)
@@ -298,7 +296,7 @@ test "a trace with no silence of the wait is one block, wherever its writes end"
   frames: SlowFrames,
   previews: Previews,
 ) {
-  var stream = Stream.new(rows.labels(["a"], false)[0], :output, 200ms, previews), now = 0s
+  var stream = new_stream(previews: previews), now = 0s
   stream.push("Error\n", now)
   line = "  at f\n"
   for frame in frames {

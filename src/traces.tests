@@ -1,11 +1,10 @@
-import ./decoder { Glyph }
-import ./styles
+import ./helpers { cells_of }
 
 // Returns the number of lines in each group.
 fn group_sizes(text: Str) -> List<Int> {
   var sizes = List<Int>(), current: Trace? = none
   for line in text.lines() {
-    cells = line.char_list().map(char => Cell { glyph: Glyph(char), style: styles.plain })
+    cells = cells_of(line)
     current = if current is some(trace) { trace.continued_by(cells) } else { none }
     if current is none {
       current = begun_by(cells)

@@ -2,6 +2,7 @@
 import exec { ScriptStep }
 import server/scenarios { CommandResult, read_file, run_command, start_command, wait }
 import /src/fake_proc { Stat }
+import /src/helpers { escaped }
 import ./machine { script, with_tool }
 import ./traces { error_rows, long_traces }
 
@@ -48,9 +49,9 @@ test "a recap's line has the color that an earlier line set" {
   with_tool(() => {
     script("a", [:stdout("\u{1b}[31mred\n"), :sleep(500ms), :stdout("still\n")], code: 1)
     (line, note) = ("^0;36ma |^0m ^0;31m", "^0;36ma *^0m")
-    expect run_command("--color always --recap 1 a").stdout.replace("\u{1b}[", "^")
-      == "{line}red^0m\n{line}still^0m\n{note} exited with 1\n"
-        + "{note} recap: exited with 1\n{line}still^0m\n"
+    expect run_command("--color always --recap 1 a").stdout
+      == escaped("{line}red^0m\n{line}still^0m\n{note} exited with 1\n")
+        + escaped("{note} recap: exited with 1\n{line}still^0m\n")
   })
 }
 
