@@ -4,17 +4,13 @@ import subprocess
 import time
 from pathlib import Path
 
-from helpers import peak_memory_kb, start, take_number
+from helpers import peak_memory_kb, run_tests, running, start, take_number
 
 LONG = b"x" * 60_000
 
 
 def check_memory(name, runner):
-    try:
-        assert peak_memory_kb(runner.pid) < 32 << 10, (name, peak_memory_kb(runner.pid))
-    finally:
-        runner.terminate()
-        runner.communicate()
+    assert peak_memory_kb(runner.pid) < 32 << 10, (name, peak_memory_kb(runner.pid))
 
 
 def test_only_the_first_and_last_versions_are_shown():
@@ -39,9 +35,9 @@ def test_endless_displays_fit_in_memory():
     for name, frame in frames.items():
         Path("frames").write_bytes(frame * (1 + 1_000_000 // len(frame)))
         for options in [], ["--tty"]:
-            runner = start(*options, "--color=always", f"{name}: while cat frames; do :; done")
-            time.sleep(1)
-            check_memory(name, runner)
+            with running(*options, "--color=always", f"{name}: while cat frames; do :; done") as runner:
+                time.sleep(1)
+                check_memory(name, runner)
 
 
 def test_lines_that_were_long_are_not_kept():
@@ -49,23 +45,19 @@ def test_lines_that_were_long_are_not_kept():
     Path("long").write_bytes(LONG)
     draw = r"for _ in $(seq 100); do printf '\033[100A\n\033[100B\n'"
     draw += r"; cat long; sleep 0.03; printf '\r\033[K'; done"
-    runner = start("--wait=10ms", f"a: {draw}; echo 0 > drawn; sleep 60", stdout=subprocess.DEVNULL)
-    take_number("drawn")
-    check_memory("shortened", runner)
+    command = f"a: {draw}; echo 0 > drawn; sleep 60"
+    with running("--wait=10ms", command, stdout=subprocess.DEVNULL) as runner:
+        take_number("drawn")
+        check_memory("shortened", runner)
 
 
 def test_unfinished_line_is_heard_beside_displays():
     Path("frames").write_bytes(b"".join(b"\x1b[100F" + b"bar %d\n" % n * 100 for n in range(1000)))
     loud = "while cat frames; do :; done"
-    runner = start("--tty", f"a: {loud}", f"b: {loud} >&2", "c: sleep 0.5; printf half; sleep 60")
-    try:
+    quiet = "sleep 0.5; printf half; sleep 60"
+    with running("--tty", f"a: {loud}", f"b: {loud} >&2", f"c: {quiet}") as runner:
         # Each display gets 100 rows a second.
         assert any(runner.stdout.readline() == b"c ~ half\n" for _ in range(2000))
-    finally:
-        runner.terminate()
-        runner.communicate()
 
 
-for name, test in list(globals().items()):
-    if name.startswith("test_"):
-        test()
+run_tests(globals())

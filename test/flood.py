@@ -1,10 +1,9 @@
 #!/usr/bin/env python3
 """Floods the built program in each way, with a screen that can't keep up."""
-import subprocess
 import time
 from pathlib import Path
 
-from helpers import PROGRAM, peak_memory_kb
+from helpers import peak_memory_kb, run_tests, running, start
 
 FLOODS = {
     "lines": "yes a flood of lines",
@@ -20,8 +19,7 @@ def test_quiet_command_is_heard():
     """Counts bytes and not seconds, so that a slow machine gives the same answer."""
     quiet = "quiet: until [ -e speak ]; do sleep 0.02; done; echo hello; printf half"
     floods = [f"{name}: {line}" for name, line in FLOODS.items()]
-    runner = subprocess.Popen([PROGRAM, *floods, quiet], stdout=subprocess.PIPE)
-    try:
+    with running(*floods, quiet) as runner:
         runner.stdout.read(1 << 20)
         Path("speak").touch()
         while Path("braid-logs/quiet.out.log").read_text() != "hello\nhalf":
@@ -31,26 +29,19 @@ def test_quiet_command_is_heard():
         # The floods get a turn each, after what's already on its way. Two have 256 KiB blocks.
         assert b"quiet    | hello\nquiet    ~ half\n" in runner.stdout.read(1 << 20)
         assert peak_memory_kb(runner.pid) < 64 << 10
-    finally:
-        runner.terminate()
-        runner.communicate()
 
 
 def is_heard_beside(flood, speech, row):
     """Runs both in one command. Counts the screen's reads, of which the wait should take 20."""
     Path("spoken").unlink(missing_ok=True)
     command = f"f: {flood} & sleep 0.3; {speech}; touch spoken; wait"
-    runner = subprocess.Popen([PROGRAM, command], stdout=subprocess.PIPE, bufsize=0)
-    try:
+    with running(command) as runner:
         shown, reads = b"", 0
         while row not in shown and reads < 200:
             time.sleep(0.01)
-            shown = shown[-100:] + runner.stdout.read(16 << 10)
+            shown = shown[-100:] + runner.stdout.raw.read(16 << 10)
             reads += Path("spoken").exists()
         return row in shown
-    finally:
-        runner.terminate()
-        runner.communicate()
 
 
 def test_other_pipe_is_heard():
@@ -67,14 +58,10 @@ def test_report_is_whole_beside_floods():
     report = "".join(f"t ! {line}\n" for line in lines[:-1]) + f"t ~ {lines[-1]}\n"
     crash = "t: yes busy & sleep 0.3; cat crash >&2; wait"
     both = "w: yes out & yes error >&2"
-    runner = subprocess.Popen([PROGRAM, crash, both], stdout=subprocess.PIPE)
-    try:
+    with running(crash, both) as runner:
         first = next(row for row in runner.stdout if row.startswith((b"t !", b"t ~")))
         assert (first + runner.stdout.read(len(report) - len(first))).decode() == report
         assert peak_memory_kb(runner.pid) < 64 << 10
-    finally:
-        runner.terminate()
-        runner.communicate()
 
 
 def test_costliest_floods_fit_in_memory():
@@ -87,17 +74,13 @@ def test_costliest_floods_fit_in_memory():
         "sequence": (b"\x1b[", b"1;"),
         "title": (b"\x1b]0;", b"x"),
     }
-    for name, (start, repeated) in costly.items():
-        Path("start").write_bytes(start)
+    for name, (opening, repeated) in costly.items():
+        Path("start").write_bytes(opening)
         Path("rest").write_bytes(repeated * 100_000)
         flood = f"{name}: cat start; while cat rest; do :; done"
-        runner = subprocess.Popen([PROGRAM, "--color=always", flood], stdout=subprocess.PIPE)
-        try:
+        with running("--color=always", flood) as runner:
             time.sleep(1)
             assert peak_memory_kb(runner.pid) < 32 << 10, name
-        finally:
-            runner.terminate()
-            runner.communicate()
 
 
 def test_nothing_is_lost_or_split():
@@ -105,9 +88,10 @@ def test_nothing_is_lost_or_split():
     trace = "Error %d\\n  at f\\n  at g\\n"
     traces = f"awk 'BEGIN {{ for (i = 0; i < {count}; i++) printf \"{trace}\", i }}'"
     names = "abcd"
-    arguments = ["--wait=1m", *(f"{name}: {traces}" for name in names)]
-    rows = subprocess.run([PROGRAM, *arguments], stdout=subprocess.PIPE, check=True).stdout
-    rows = [row for row in rows.decode().splitlines() if not row.endswith("* exited with 0")]
+    runner = start("--wait=1m", *(f"{name}: {traces}" for name in names))
+    shown = runner.communicate()[0]
+    assert runner.returncode == 0
+    rows = [row for row in shown.decode().splitlines() if not row.endswith("* exited with 0")]
     seen = dict.fromkeys(names, 0)
     for at in range(0, len(rows), 3):
         name = rows[at][0]
@@ -121,8 +105,4 @@ def test_nothing_is_lost_or_split():
         assert Path(f"braid-logs/{name}.out.log").read_text() == written
 
 
-test_quiet_command_is_heard()
-test_other_pipe_is_heard()
-test_report_is_whole_beside_floods()
-test_costliest_floods_fit_in_memory()
-test_nothing_is_lost_or_split()
+run_tests(globals())

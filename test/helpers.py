@@ -1,4 +1,5 @@
 """Starts the built program and watches processes, for the scripts beside this file."""
+import contextlib
 import os
 import subprocess
 import time
@@ -7,11 +8,29 @@ from pathlib import Path
 PROGRAM = os.environ["PROGRAM"]
 
 
+def run_tests(script):
+    """Takes a script's globals, and calls each of its functions whose name begins with test_."""
+    for name, test in list(script.items()):
+        if name.startswith("test_"):
+            test()
+
+
 def start(*arguments, stdout=subprocess.PIPE):
     # It gets a group of its own, as it would from a shell.
     return subprocess.Popen(
         [PROGRAM, *arguments], stdout=stdout, stderr=subprocess.PIPE, preexec_fn=os.setpgrp
     )
+
+
+@contextlib.contextmanager
+def running(*arguments, **options):
+    """Starts braid, and stops it at the end of the block."""
+    runner = start(*arguments, **options)
+    try:
+        yield runner
+    finally:
+        runner.terminate()
+        runner.communicate()
 
 
 def wait_until(condition):

@@ -12,7 +12,7 @@ import sys
 import termios
 import time
 
-from helpers import PROGRAM, state, take_number, wait_until
+from helpers import PROGRAM, run_tests, state, take_number, wait_until
 
 CTRL_C, CTRL_BACKSLASH, CTRL_Z = b"\x03", b"\x1c", b"\x1a"
 FLOODS = ["a: exec yes " + "A" * 3000, "b: exec yes " + "B" * 3000]
@@ -201,6 +201,4 @@ def test_terminal_is_left_as_it_was_found():
             assert modes() == job.found
 
 
-for name, test in list(globals().items()):
-    if name.startswith("test_"):
-        test()
+run_tests(globals())

@@ -6,7 +6,7 @@ import signal
 import subprocess
 from pathlib import Path
 
-from helpers import PROGRAM, start
+from helpers import PROGRAM, run_tests, start
 
 # Its 100 lines are far more than a pipe holds.
 LONG_FAILURE = "a: for i in $(seq 100); do printf '%10000s\\n' $i; done; exit 4"
@@ -104,6 +104,4 @@ def test_stuck_recap_does_not_block_a_stop():
         assert runner.stderr.read() == b""
 
 
-for name, test in list(globals().items()):
-    if name.startswith("test_"):
-        test()
+run_tests(globals())

@@ -9,7 +9,7 @@ import sys
 import time
 from pathlib import Path
 
-from helpers import is_gone, start, state, take_number, wait_until
+from helpers import is_gone, run_tests, start, state, take_number, wait_until
 
 resource.setrlimit(resource.RLIMIT_CORE, (0, 0))  # SIGQUIT would dump cores.
 
@@ -244,6 +244,4 @@ def test_shells_with_job_control_do_not_notice_a_pause():
     assert runner.wait(timeout=20) == -signal.SIGTERM and is_gone(pid)
 
 
-for name, test in list(globals().items()):
-    if name.startswith("test_"):
-        test()
+run_tests(globals())

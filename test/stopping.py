@@ -9,7 +9,7 @@ import sys
 import time
 from pathlib import Path
 
-from helpers import PROGRAM, is_gone, start, state, take_number, wait_until
+from helpers import PROGRAM, is_gone, run_tests, start, state, take_number, wait_until
 
 
 def test_last_words_are_kept():
@@ -228,6 +228,4 @@ def test_reader_that_is_a_child_is_left_alone():
     assert shown == b"a * ended by SIGKILL\nfinished\n", shown
 
 
-for name, test in list(globals().items()):
-    if name.startswith("test_"):
-        test()
+run_tests(globals())

@@ -10,7 +10,7 @@ import sys
 import termios
 from pathlib import Path
 
-from helpers import PROGRAM, start, state, take_number, wait_until
+from helpers import PROGRAM, run_tests, start, state, take_number, wait_until
 
 
 def run(*arguments, **options):
@@ -164,6 +164,4 @@ def test_others_run_when_terminals_run_out():
     assert shown.count(" * couldn't start: ") == 20 - started
 
 
-for name, test in list(globals().items()):
-    if name.startswith("test_"):
-        test()
+run_tests(globals())
