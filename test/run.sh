@@ -46,3 +46,8 @@ test ! -e started
 # A command may clean the folder that its own logs are in.
 expect_exit 3 "$PROGRAM" 'a: echo one; rm -r braid-logs; echo two'
 grep -q '^a \* the log is incomplete: ' out
+
+expect_exit 3 "$PROGRAM" 'a: echo one; rm braid-logs/a.out.log; echo two'
+sed -i 's/incomplete: .*/incomplete/' out
+expect_screen 'a | one\na | two\na * the log is incomplete\na * exited with 0\n'
+test "$(cat err)" = 'braid: a log is incomplete'

@@ -186,6 +186,14 @@ def test_lost_screen_stops_the_commands():
     assert runner.returncode == 3
 
 
+def test_last_words_are_logged_after_the_reader_has_gone():
+    runner = start("a: trap 'echo bye; exit 0' TERM; for _ in $(seq 300); do echo up; sleep 0.1; done")
+    assert runner.stdout.readline() == b"a | up\n"
+    runner.stdout.close()
+    assert runner.wait(timeout=20) == 141
+    assert Path("braid-logs/a.out.log").read_text().endswith("up\nbye\n")
+
+
 def test_pause_and_continue():
     runner = start("a: echo $$ > pid; exec sleep 60")
     pid = take_number("pid")

@@ -138,3 +138,15 @@ test "a recap doesn't reach back for lines that only their timing joins" {
     expect recap_after([:stdout(written)], 3) == "a | two\na | three\na | four\n"
   })
 }
+
+test "a line that never ended comes last, even if that parts it from its trace" {
+  (count, between) = each((3, "a | out\n"), (1, ""))
+  with_tool(() => {
+    steps: List<ScriptStep> = [
+      :stderr("starting\nError\n  at f\n  at g"),
+      :sleep(1s),
+      :stdout("out\n"),
+    ]
+    expect recap_after(steps, count) == "a ! Error\na !   at f\n{between}a ~   at g\n"
+  })
+}

@@ -1,5 +1,6 @@
 // How lines are labeled and shown.
 import server/scenarios { CommandResult, read_file, run_command, start_command, wait }
+import /src/helpers { escaped }
 import ./machine { script, with_tool }
 
 with scenarios
@@ -52,5 +53,38 @@ test "a quiet command is heard in the middle of a flood" {
     expect result.stdout.find_bytes("shy  | hello\n") is some(at) and at < 100_000
     expect result.stdout.count("loud | x") == 3000
     expect read_file("here/loud.out.log") == flood
+  })
+}
+
+test "each kind of redraw leaves only its last text" {
+  drawn = "10%\r50%\r100%\nDownloading\rDone\nwait |\u{8}/\u{8}-\ngot \u{1b}710%\u{1b}820%\n"
+    + escaped("\u{1b}]0;title\u{7}^?25lplain\nleft^40Gright\n")
+  with_tool(() => {
+    script("a", [:stdout(drawn)])
+    expect run_command("--wait 5s a").stdout
+      == "a | 100%\na | Done\na | wait -\na | got 20%\na | plain\na | left right\n"
+        + "a * exited with 0\n"
+  })
+}
+
+test "a color lasts on its own pipe, and reaches no other" {
+  with_tool(() => {
+    red = escaped("^31mred\n")
+    script("a", [:stdout(red), :sleep(700ms), :stderr("error\n"), :sleep(1.4s), :stdout("still\n")])
+    script("b", [:sleep(1.4s), :stdout("plain\n")])
+    expect run_command("--color always a b").stdout
+      == escaped("^0;36ma |^0m ^0;31mred^0m\n^0;36ma !^0m error\n")
+        + escaped("^0;33mb |^0m plain\n^0;33mb *^0m exited with 0\n")
+        + escaped("^0;36ma |^0m ^0;31mstill^0m\n^0;36ma *^0m exited with 0\n")
+  })
+}
+
+test "a line that's too long is cut on the screen, and not in its log" {
+  full = "x".repeat(65_536)
+  with_tool(() => {
+    script("a", [:stdout("{full}\n{full}xxx\n")])
+    expect run_command("--wait 5s a").stdout
+      == "a | {full}\na + {full}\na | xxx\na * exited with 0\n"
+    expect read_file("braid-logs/a.out.log") == "{full}\n{full}xxx\n"
   })
 }

@@ -4,6 +4,18 @@ import ./machine { script, with_tool }
 
 with scenarios
 
+test "commands with no name are named after their programs" {
+  with_tool(() => {
+    script("PORT=80 /bin/echo one", [:stdout("one\n")])
+    script("sleep 0.7", [:sleep(700ms)])
+    script("sleep 1.4", [:sleep(1.4s)])
+
+    // Without the --, the simulator would take the first command for a variable of braid's own.
+    expect run_command("-- 'PORT=80 /bin/echo one' 'sleep 0.7' 'sleep 1.4'").stdout
+      == "echo    | one\necho    * exited with 0\nsleep   * exited with 0\nsleep-2 * exited with 0\n"
+  })
+}
+
 test "mistakes are reported before anything starts" {
   with_tool(() => {
     expect run_command("").exit_code == 2
