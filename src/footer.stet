@@ -4,6 +4,7 @@
 // resized terminal may have wrapped differently, and can never erase a finished line.
 import ./lines { Cell }
 import ./rows { Label }
+import ./windows { Window }
 
 // This erases downward from the second column. A tall footer begins at the window's top, and tmux
 // copies the whole screen to its history when that's erased from its very first cell.
@@ -12,8 +13,6 @@ const erase_below = "\r\u{1b}[K \u{1b}[J\r"
 // If a terminal finds a row wider than we do, it mustn't take two rows.
 const wrap_off = "\u{1b}[?7l"
 const wrap_on = "\u{1b}[?7h"
-
-pub data Window { columns: Int, rows: Int }
 
 // One stream's unfinished lines, from the top down.
 pub data Unfinished { label: read Label, lines: [List<Cell>] }

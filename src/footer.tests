@@ -2,7 +2,7 @@ import extra/tui
 import ./commands { Name }
 import ./helpers { cells_of, frames_after }
 import ./screen { Screen }
-import ./streams { Source }
+import ./sources { Source }
 
 // Lays out `count` copies of a line.
 fn laid_out(text: Str, count: Size, columns: Int, height: Int) -> Text {

@@ -2,7 +2,7 @@
 import file_details
 import io
 import ./commands { Name }
-import ./streams { Source }
+import ./sources { Source }
 
 // For proofs, `name` is the file's name in its folder, and `given` is all that was meant for it.
 pub type LogFile {

@@ -9,7 +9,7 @@ import ./logs
 import ./recaps
 import ./runner { Outcome }
 import ./screen { Screen }
-import ./writer
+import ./windows
 
 const exit_command_failed = 1
 const exit_not_started = 2
@@ -90,7 +90,7 @@ fn main() -> u8 {
   display = screen.Options {
     wait: options.wait,
     has_colors: has_colors(options.color),
-    window: writer.window_for_footer(),
+    window: windows.measure_for_footer(),
     recap_lines: options.recap,
   }
 

@@ -6,9 +6,9 @@ import sockets
 import system
 import unix
 import ./commands { Job }
-import ./footer { Window }
-import ./streams { Source }
+import ./sources { Source }
 import ./terminals
+import ./windows { Window }
 
 // One read is about as much as a turn shows, so that a flood's share of the loop is small too.
 const max_read_bytes = 16 << 10

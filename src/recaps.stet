@@ -1,6 +1,7 @@
 // Keeps a command's last lines as they were shown, to show them again at the end if it fails.
 import ./rows { Label }
-import ./streams { Block, Source, Stream }
+import ./sources { Source }
+import ./streams { Block, Stream }
 import ./traces
 
 pub type Count = Int where 1 <= it <= 100

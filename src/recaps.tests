@@ -1,7 +1,7 @@
-import ./footer { Window }
 import ./helpers { escaped, frames_after }
 import ./screen { Screen }
-import ./streams { Source }
+import ./sources { Source }
+import ./windows { Window }
 
 fn new_screen(count: Count, has_colors: Bool = false, window: Window? = none) -> Screen {
   Screen.new(["a", "b"], screen.Options { wait: 200ms, has_colors, window, recap_lines: count })

@@ -12,9 +12,10 @@ import ./members { Member }
 import ./processes { Ending, Orphans, Read, Running }
 import ./screen { Screen }
 import ./sessions { Sessions }
+import ./sources { Source }
 import ./stopping { Phase, Stop }
-import ./streams { Source }
 import ./terminals
+import ./windows
 import ./writer
 
 // How often to look for a change that the system can't announce.
@@ -127,7 +128,7 @@ fn Runner.start(edit self, job: Job) {
 
   index = @running.size
   @running.push(none)
-  size = terminals.size_within(writer.window(), @screen.label_columns(index))
+  size = terminals.size_within(windows.measure(), @screen.label_columns(index))
   @running[index] = processes.start(job, size) catch reason {
     return @end(index, :not_started(reason))
   }
@@ -350,7 +351,7 @@ fn Runner.end(edit self, job: Size, ending: Ending) {
 
 fn Runner.resize_terminals(edit self) {
   if not @running.any(entry => entry is some(process) and process.has_terminals()) { return }
-  window = writer.window() else return
+  window = windows.measure() else return
   var resized = List<exec.ChildId>()
   for job in 0..@running.size {
     size = terminals.size_within(window, @screen.label_columns(job))
@@ -371,7 +372,7 @@ fn Runner.show(edit self) {
     @outcome.screen_failure == old @outcome.screen_failure and Runner.begin_stop never called
   }
 
-  if @screen.is_terminal() and writer.window() is some(window) { @screen.resize(window) }
+  if @screen.is_terminal() and windows.measure() is some(window) { @screen.resize(window) }
   match writer.state() {
     :idle => if (@screen.next_frame() else @next_recap()) is some(frame) { writer.send(frame) }
     :writing => {}

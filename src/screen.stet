@@ -1,11 +1,13 @@
 // Decides what the screen shows next, from what the commands wrote and the time that has passed.
 // It does no input or output. Jobs are numbered in the order of their names.
 import ./commands { Name }
-import ./footer { Footer, Unfinished, Window }
+import ./footer { Footer, Unfinished }
 import ./recaps { Recap }
 import ./rows { Label }
-import ./streams { Source, Stream }
+import ./sources { Source }
+import ./streams { Stream }
 import ./turns { Block, Turns }
+import ./windows { Window }
 
 // A pipe with this much waiting for the screen isn't read until some of it has been shown.
 const max_waiting_bytes = 64 << 10
@@ -209,15 +211,16 @@ pub fn Screen.time_until_due(self) -> Duration? {
   var soonest: Duration? = none
   for job, feed in @feeds {
     for source in Source.all {
-      if @has_room(job, source) {
-        soonest = streams.earlier(soonest, feed.stream(source).due())
-      }
-
-      soonest = streams.earlier(soonest, @passes_flood_at(job, source))
+      if @has_room(job, source) { soonest = sooner(soonest, feed.stream(source).due()) }
+      soonest = sooner(soonest, @passes_flood_at(job, source))
     }
   }
 
   (try soonest) - @now
+}
+
+fn sooner(a: Duration?, b: Duration?) -> Duration? {
+  if a is some(first) and b is some(second) { min(first, second) } else { a else b }
 }
 
 // Returns the text to write next. Ask only when the last has been written, so that whoever has

@@ -11,6 +11,7 @@ import ./decoder { Action, Decoder }
 import ./displays { Display, Draft }
 import ./lines { Cell, Line }
 import ./rows { Label, Mark }
+import ./sources { Source }
 import ./styles { Style }
 import ./traces { Trace }
 
@@ -32,12 +33,6 @@ const flood_bytes = 8 << 10
 
 // A line that keeps changing, such as a progress bar, gets a new row no more often than this.
 const preview_interval = 1s
-
-pub type Source = output | error
-
-pub fn Source.other(self) -> Source {
-  if self is :output { :error } else { :output }
-}
 
 // Where an unfinished line is shown: in a block like any other line, or in a terminal's footer.
 pub type Previews = in_blocks | in_footer
@@ -701,10 +696,6 @@ fn Stream.preview_due(self) -> Duration? {
 pub fn Stream.due(self) -> Duration? {
   dues = [@run_due(), @group_due(), @lead_due(), @preview_due(), @display.redraw_due()]
   (try dues.filter_map(due => due).min()) + @unread_time
-}
-
-pub fn earlier(a: Duration?, b: Duration?) -> Duration? {
-  if a is some(first) and b is some(second) { min(first, second) } else { a else b }
 }
 
 // Releases whatever has waited long enough.

@@ -1,7 +1,7 @@
 // The terminals that a command writes to under --tty, in place of pipes.
 import exec
 import net
-import ./footer { Window }
+import ./windows { Window }
 
 const assumed_window = Window { columns: 80, rows: 24 }
 const min_columns = 20

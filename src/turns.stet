@@ -1,6 +1,6 @@
 // Shares the screen among the commands. Those that have something to show wait in line, and one
 // that has had its turn goes to the back.
-import ./streams { Source }
+import ./sources { Source }
 
 // A turn is this long at most, unless its first block is longer.
 const max_turn_bytes = 8 << 10
@@ -35,8 +35,6 @@ pub fn Turns.new(job_count: Size) -> Turns {
 
   Turns { backlogs: List.filled(job_count, Backlog {}) }
 }
-
-pub fn Turns.is_empty(self) -> Bool { @line.is_empty() }
 
 pub fn Turns.waiting_bytes(self, job: Size, source: Source) -> Int {
   // One pipe's flood never counts against the other.

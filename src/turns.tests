@@ -14,7 +14,7 @@ test "a quiet job waits for one turn of each flood" {
   turns.add(2, :output, "hi")
   expect turns.waiting_bytes(0, :output) == 20_480 and turns.waiting_bytes(0, :error) == 0
   expect turns.drain() == [(0, 8192), (1, 8192), (2, 2), (0, 8192), (1, 8192), (0, 4096), (1, 4096)]
-  expect turns.is_empty() and turns.waiting_bytes(0, :output) == 0
+  expect turns.line.is_empty() and turns.waiting_bytes(0, :output) == 0
 }
 
 test "a block longer than a turn isn't split" {

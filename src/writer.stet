@@ -2,8 +2,6 @@
 // keep the main loop from reading quiet commands or answering a signal.
 import io
 import tasks
-import unix
-import ./footer { Window }
 
 pub type State = idle | writing | failed(io.Error)
 
@@ -41,18 +39,6 @@ pub fn write_frames() {
 fn write(frame: Str) -> State {
   io.write_stdout(frame) catch e { return :failed(e) }
   :idle
-}
-
-// Returns none unless standard output is a terminal that can redraw.
-pub fn window_for_footer() -> Window? {
-  if Env.get("TERM") is some(kind) and kind == "dumb" { none } else { window() }
-}
-
-// Returns none unless standard output is a terminal that has a size.
-pub fn window() -> Window? {
-  if not Terminal.is_terminal(:output) { return none }
-  :ok(columns, rows) = Terminal.size(:output) else return none
-  if columns > 0 and rows > 0 { Window { columns, rows } } else { none }
 }
 
 pub fn state() -> State { Outbox.state() }
