@@ -5,14 +5,16 @@ import ./styles { Style }
 
 const tab_width = 8
 
-// An erased character becomes a space, which is shown once for each of the columns that it took.
-pub data Cell { glyph: Glyph, style: Style, erased_columns: Columns? = none }
+// A cell shows its glyph `copies` times. That's once, unless it's an erased character, which leaves
+// a space for each column that it took. `is_erased` makes even erasing a space count as a change.
+pub data Cell { glyph: Glyph, style: Style, copies: Columns = 1, is_erased: Bool = false }
+  where copies == 1 or glyph == ' '
 
 pub type Columns = u8 where it <= 2
 
 const blank = Cell { glyph: ' ', style: styles.plain }
 
-pub fn Cell.columns(self) -> Columns { @erased_columns else u8(unicode.char_width(@glyph)) }
+pub fn Cell.columns(self) -> Columns { @copies * u8(unicode.char_width(@glyph)) }
 
 // Commands move by a terminal's columns, of which a cell may stand for none, two or a whole gap.
 // So `ends` has the column after each cell, and `cursor` and `saved_cursor` are columns too.
@@ -110,7 +112,7 @@ fn Line.push(edit self, cell: Cell) {
 fn Line.erase_start(edit self) {
   edge = @ends.get(@ends.partition_point(end => end <= @cursor)) else @cursor
   while @erased < @cells.size and (@ends[@erased] <= edge or @cells[@erased] == blank) {
-    @cells[@erased] = Cell { ..blank, erased_columns: @cells[@erased].columns() }
+    @cells[@erased] = Cell { ..blank, copies: @cells[@erased].columns(), is_erased: true }
     @erased += 1
   }
 

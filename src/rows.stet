@@ -39,7 +39,8 @@ pub spec fn Label.says(self, name: [u8]) -> Bool {
 spec fn glyphs_of(cells: [Cell]) -> [u8] { cells.flat_map(cell => text_of(cell)) }
 
 spec fn text_of(cell: Cell) -> [u8] {
-  if cell.erased_columns is some(count) { "  ".bytes[..count] } else { "{cell.glyph}".bytes }
+  glyph = "{cell.glyph}".bytes
+  if cell.copies == 0 { [] } else if cell.copies == 1 { glyph } else { glyph + glyph }
 }
 
 // Whether these bytes show this name, this mark and all of these characters, and nothing else.
@@ -110,11 +111,7 @@ pub fn Label.row(self, mark: Mark, cells: [Cell]) -> Text {
       current = cell.style
     }
 
-    if cell.erased_columns is some(count) {
-      add_text(edit row, "  "[..count])
-    } else {
-      add_char(edit row, cell.glyph)
-    }
+    for _ in 0..cell.copies { add_char(edit row, cell.glyph) }
   }
 
   if current != styles.plain { add_sequence(edit row, styles.reset) }

@@ -1,4 +1,4 @@
-import ./helpers { new_stream }
+import ./helpers { escaped, new_stream }
 
 fn Stream.blocks_at(edit self, now: Duration) -> List<Text> {
   @catch_up(now)
@@ -90,6 +90,14 @@ test "an unfinished line isn't shown if it's blank or unchanged" {
   expect stream.blocks_at(4s) == []
   stream.close(4s)
   expect stream.blocks_at(4s) == []
+}
+
+test "erasing counts as a change, even if it was only a space" {
+  var stream = new_stream()
+  stream.push(" x", 0s)
+  expect stream.blocks_at(1s) == ["a ~  x\n"]
+  stream.push(escaped("\r^1K"), 1s)
+  expect stream.blocks_at(2s) == ["a ~  x\n"]
 }
 
 test "a long run is parted at 8 KiB, but not inside a trace" {
