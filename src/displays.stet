@@ -2,6 +2,7 @@
 //
 // Usually there's one such line, which its newline finishes. After a move up, lines are live: they
 // stay unfinished past their newlines, since the stream is likely to draw them again.
+import ./bounds
 import ./decoder { Action, Glyph }
 import ./lines { Cell, Line }
 import ./styles { Style }
@@ -51,21 +52,29 @@ pub type Display {
   claim every draft in @drafts {
     if draft.is_finished { draft.line.cells == [] }
   }
-  claim @reach <= 100
+  claim @reach <= bounds.reach
   claim if not @has_moved_up { @redraw is none and (@saved_height else 0) == 0 }
 
 // What holds between calls, whatever the stream has written.
 pub spec fn Display.fits(self) -> Bool {
-  @drafts.size <= (if @has_moved_up { 101 } else { 1 })
-    and cell_count(@drafts) - @drafts[@cursor()].line.cells.size <= 65_544
+  @drafts.size <= @max_lines()
+    and cell_count(@drafts) - @drafts[@cursor()].line.cells.size <= bounds.kept_cells
     and are_small(@drafts)
+}
+
+pub spec fn Display.max_lines(self) -> Int {
+  if @has_moved_up { bounds.display_lines } else { 1 }
+}
+
+pub spec fn Display.max_cells(self) -> Int {
+  if @has_moved_up { bounds.display_cells } else { bounds.line_cells }
 }
 
 pub spec fn Display.lowest(self) -> [Cell] { @drafts[@drafts.size - 1].line.cells }
 
 pub spec fn are_small(drafts: [Draft]) -> Bool {
-  preview_cells(drafts) <= 131_080 and every draft in drafts {
-    draft.line.cells.size <= 65_544 and draft.shown().size <= 65_544
+  preview_cells(drafts) <= bounds.preview_cells and every draft in drafts {
+    draft.line.cells.size <= bounds.line_cells and draft.shown().size <= bounds.line_cells
   }
 }
 
@@ -112,7 +121,7 @@ pub spec fn is_kept(before: [Draft], finished: [List<Cell>], after: [Draft]) -> 
 // line.
 pub spec fn adds_nothing(before: [Draft], finished: [List<Cell>], after: [Draft]) -> Bool {
   (if are_small(before) {
-    are_small(after) and every cells in finished { cells.size <= 65_544 }
+    are_small(after) and every cells in finished { cells.size <= bounds.line_cells }
   })
     and (every draft in after {
       draft.shown() == [] or any earlier in before { earlier.shown() == draft.shown() }
@@ -165,7 +174,9 @@ spec fn Display.leaves_others(self, before: Display, action: Action) -> Bool {
 // Returns the lines that the action has finished, from the top down.
 pub fn Display.apply(edit self, action: Action, style: Style, now: Duration) -> List<List<Cell>> {
   proved require @fits()
-  proved require if action is :print(_) | :tab { @drafts[@cursor()].line.cells.size < 65_536 }
+  proved require if action is :print(_) | :tab {
+    @drafts[@cursor()].line.cells.size < bounds.full_line
+  }
 
   // No move or newline loses a line, changes one or reorders them.
   claim if not is_writing(action) { is_kept(old @drafts, result, @drafts) }
@@ -178,10 +189,9 @@ pub fn Display.apply(edit self, action: Action, style: Style, now: Duration) -> 
   }
 
   claim @has_moved_up == (old @has_moved_up or action is :move_up(_) | :previous_line(_))
-  claim @fits()
-    and adds_nothing(old @drafts, result, @drafts)
-    and result.size <= if @has_moved_up { 101 } else { 1 }
-  claim result.sum(cells => cells.size) + cell_count(@drafts) <= cell_count(old @drafts) + 9
+  claim @fits() and adds_nothing(old @drafts, result, @drafts) and result.size <= @max_lines()
+  claim result.sum(cells => cells.size) + cell_count(@drafts)
+    <= cell_count(old @drafts) + bounds.action_cells
 
   if @changed is none { @changed = now }
   if action is :newline { return @finish(@newline()) }
@@ -215,7 +225,7 @@ fn Display.choose_line(edit self, action: Action, now: Duration) -> Size {
 
   claim @has_moved_up == (old @has_moved_up or action is :move_up(_) | :previous_line(_))
   claim adds_nothing(old @drafts, [], @drafts) and cell_count(@drafts) <= cell_count(old @drafts)
-  claim @drafts.size <= if @has_moved_up { 101 } else { 1 }
+  claim @drafts.size <= @max_lines()
   claim if result == 0 { @fits() } else { @fits_without(result) }
 
   match action {
@@ -235,7 +245,10 @@ fn Display.choose_line(edit self, action: Action, now: Duration) -> Size {
 fn Display.apply_to_line(edit self, action: Action, style: Style, now: Duration) {
   proved require action is not :newline
     and not (is_writing(action) and @drafts[@cursor()].is_finished)
-  proved require if action is :print(_) | :tab { @drafts[@cursor()].line.cells.size < 65_536 }
+  proved require if action is :print(_) | :tab {
+    @drafts[@cursor()].line.cells.size < bounds.full_line
+  }
+
   spec at = (old self).cursor()
   spec before = (old @drafts)[at]
   claim @drafts == (old @drafts).with_item_at(at, @drafts[at])
@@ -243,7 +256,7 @@ fn Display.apply_to_line(edit self, action: Action, style: Style, now: Duration)
     and @drafts[at].preview == before.preview
   claim cell_count(@drafts) - @drafts[at].line.cells.size
     == cell_count(old @drafts) - before.line.cells.size
-  claim @drafts[at].line.cells.size <= before.line.cells.size + 9
+  claim @drafts[at].line.cells.size <= before.line.cells.size + bounds.action_cells
   claim adds_nothing(old @drafts, [], @drafts)
   claim is_writing(action)
     or (@drafts[at].line.cells == before.line.cells and texts(@drafts) == texts(old @drafts))
@@ -281,7 +294,9 @@ fn Display.newline(edit self) -> Size {
 fn Display.move_up(edit self, distance: Size, now: Duration) -> Size {
   proved require are_small(@drafts)
   claim is_kept(old @drafts, [], @drafts) and @fits_without(result)
-  claim @drafts.size <= max(old @drafts.size, 101) and @has_moved_up and @redraw is not none
+  claim @drafts.size <= max(old @drafts.size, bounds.display_lines)
+    and @has_moved_up
+    and @redraw is not none
 
   @redraw = Redraw { at: now }
   @has_moved_up = proof_only(true)
@@ -340,8 +355,8 @@ fn Display.erase_below(edit self, now: Duration) {
 
 spec fn Display.fits_without(self, count: Int) -> Bool {
   0 <= count < @drafts.size
-    and @drafts.size - count <= 101
-    and cell_count(@drafts[count..]) <= 65_544
+    and @drafts.size - count <= bounds.display_lines
+    and cell_count(@drafts[count..]) <= bounds.kept_cells
 }
 
 // How many of the top drafts are out of reach, or have to go for the rest to fit. The lowest line

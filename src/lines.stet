@@ -1,5 +1,6 @@
 // The line that a command is writing, which it may redraw any number of times before it ends it.
 import unicode
+import ./bounds
 import ./decoder { Action, Glyph }
 import ./styles { Style }
 
@@ -45,7 +46,8 @@ pub fn Line.apply(edit self, action: Action, style: Style) {
     or (old @cells).is_prefix_of(@cells)
 
   // A tab after a gap adds the most.
-  claim @cells.size <= old @cells.size + if action is :print(_) | :tab { 9 } else { 0 }
+  claim @cells.size
+    <= old @cells.size + if action is :print(_) | :tab { bounds.action_cells } else { 0 }
 
   match action {
     :print(glyph) => @print(Cell { glyph, style })
@@ -85,7 +87,7 @@ inline fn Line.print(edit self, cell: Cell) {
 
 // It passes over the text that's there, and adds spaces from the line's end on.
 fn Line.tab(edit self, style: Style) {
-  claim (old @cells).is_prefix_of(@cells) and @cells.size <= old @cells.size + 9
+  claim (old @cells).is_prefix_of(@cells) and @cells.size <= old @cells.size + bounds.action_cells
 
   stop = @cursor - @cursor % tab_width + tab_width
   @cursor = min(max(@cursor, @width()), stop)

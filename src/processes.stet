@@ -5,6 +5,7 @@ import net
 import sockets
 import system
 import unix
+import ./bounds
 import ./commands { Job }
 import ./sources { Source }
 import ./terminals
@@ -119,7 +120,7 @@ pub fn Running.read(edit self, source: Source) -> Read {
     if outcome is :ok(_) { piece == into }
   }
 
-  claim piece.size <= 16 << 10
+  claim piece.size <= bounds.read_bytes
   claim if result is :bytes(_) { Net.read_some returned :ok(_) }
   claim @read_from(source) == (old self).read_from(source) + piece
   claim @read_from(source.other()) == (old self).read_from(source.other())

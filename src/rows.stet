@@ -1,4 +1,5 @@
 // Formats one row of the screen. All of a command's text reaches the screen through `Label.row`.
+import ./bounds
 import ./commands { Name }
 import ./decoder
 import ./lines { Cell }
@@ -8,9 +9,6 @@ import ./viewer { view }
 // Cyan, yellow, magenta, green and blue, and then their bright versions. Red would look like an
 // error.
 const name_colors: [u8; 10] = [6, 3, 5, 2, 4, 14, 11, 13, 10, 12]
-
-// The most that a character can add to a row: a color sequence, and four bytes of its own.
-pub const max_cell_bytes = 60
 
 // The mark stands between the name and the text, where no command can fake it.
 pub table Mark | symbol: Str {
@@ -57,7 +55,7 @@ pub spec fn Label.is_notice(self, row: [u8]) -> Bool {
 
 // The most bytes in a row of this many characters.
 pub spec fn Label.max_bytes(self, cell_count: Int) -> Int {
-  @name.size + 68 + max_cell_bytes * cell_count
+  @name.size + bounds.row_frame_bytes + bounds.cell_bytes * cell_count
 }
 
 // Returns a label for each name, all of one width.

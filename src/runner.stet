@@ -5,6 +5,7 @@ import io
 import sockets { SignalQueue }
 import tasks
 import unix
+import ./bounds
 import ./commands { Job }
 import ./keys { KeyGuard }
 import ./logs { JobLogs, LogFile }
@@ -275,7 +276,7 @@ fn Runner.tend(edit self, job: Size, phase: Phase?) {
 }
 
 fn Runner.read(edit self, job: Size, source: Source) {
-  proved require @screen.released_bytes(job, source) < 8 << 20
+  proved require @screen.released_bytes(job, source) < bounds.full_bytes
 
   // A piece goes to the screen once, as coming from the pipe that it was read from.
   claim before Screen.push(_, to_job, to_source, bytes) {

@@ -1,5 +1,6 @@
 // Decides what the screen shows next, from what the commands wrote and the time that has passed.
 // It does no input or output. Jobs are numbered in the order of their names.
+import ./bounds
 import ./commands { Name }
 import ./footer { Footer, Unfinished }
 import ./recaps { Recap }
@@ -55,19 +56,9 @@ pub type Screen {
   // The weight covers all that its stream holds. An ordinary flood stops far below this limit,
   // which allows for the longest lines with a different color for each character.
   claim every job, feed in @feeds {
-    @turns.waiting(job, :output) + feed.output.weight() <= memory_limit(feed.output)
-      and @turns.waiting(job, :error) + feed.error.weight() <= memory_limit(feed.error)
+    @turns.waiting(job, :output) + feed.output.weight() <= feed.output.max_weight()
+      and @turns.waiting(job, :error) + feed.error.weight() <= feed.error.max_weight()
   }
-
-// After a move up, this also allows for each byte of a read ending a hundred erased lines.
-spec fn memory_limit(stream: Stream) -> Int {
-  width = stream.label.name.size
-  if stream.has_moved_up() {
-    (150 << 20) + (1633 << 10) * width
-  } else {
-    (33 << 20) + (17 << 10) * width
-  }
-}
 
 // Whether these blocks are all that has been taken from each pipe, in order, with notes between.
 spec fn Feed.accounts_for(self, blocks: [Block]) -> Bool {
@@ -83,7 +74,7 @@ spec fn Feed.accounts_for(self, blocks: [Block]) -> Bool {
 spec fn Feed.is_caught_up(self) -> Bool {
   (@output.ready_bytes() == 0 or @error.held_back() != [])
     and (@error.ready_bytes() == 0 or @output.held_back() != [])
-    and max(@output.ready_bytes(), @error.ready_bytes()) < 64 << 10
+    and max(@output.ready_bytes(), @error.ready_bytes()) < bounds.slowed_bytes
 }
 
 spec fn text_from(source: Source, blocks: [Block]) -> [u8] {
@@ -136,14 +127,14 @@ pub fn Screen.resize(edit self, window: Window) {
 
 // Whether to read more from this pipe. It depends on no other pipe, even of the same job.
 pub fn Screen.has_room(self, job: Size, source: Source) -> Bool {
-  claim result == (@turns.waiting(job, source) < 64 << 10)
+  claim result == (@turns.waiting(job, source) < bounds.slowed_bytes)
 
   @turns.waiting_bytes(job, source) < max_waiting_bytes
 }
 
 // Whether this pipe mustn't be given more, even a command's last words.
 pub fn Screen.is_full(self, job: Size, source: Source) -> Bool {
-  claim result == (@released_bytes(job, source) >= 8 << 20)
+  claim result == (@released_bytes(job, source) >= bounds.full_bytes)
 
   @turns.waiting_bytes(job, source) + @feeds[job].stream(source).ready_bytes() >= full_bytes
 }
@@ -158,7 +149,8 @@ pub fn Screen.pass_time(edit self, elapsed: Duration) {
 }
 
 pub fn Screen.push(edit self, job: Size, source: Source, bytes: [u8]) {
-  proved require bytes.size <= 16 << 10 and @released_bytes(job, source) < 8 << 20
+  proved require bytes.size <= bounds.read_bytes
+    and @released_bytes(job, source) < bounds.full_bytes
 
   // The bytes go to that pipe's stream, and to no other.
   claim Stream.push.calls.size == 1

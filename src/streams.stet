@@ -7,6 +7,7 @@
 // `now` and a block's times are real. The waits are timed by the pipe's own clock, which only runs
 // while the pipe is being read. The rest of a line or a trace may be in the pipe the whole time
 // that it isn't, so that time mustn't count as silence.
+import ./bounds
 import ./decoder { Action, Decoder }
 import ./displays { Display, Draft }
 import ./lines { Cell, Line }
@@ -14,6 +15,8 @@ import ./rows { Label, Mark }
 import ./sources { Source }
 import ./styles { Style }
 import ./traces { Trace }
+
+part streams/memory
 
 // A command can write one endless line, or indented lines without end. These limits keep it from
 // holding the screen or filling memory. A Java stack overflow's 1,024 frames fit in one group.
@@ -116,85 +119,15 @@ pub type Stream {
 
   // However much the command writes, what's kept of its lines and what's held back have limits.
   claim @display.fits()
-  claim fit_footer(@footer_lines, @has_moved_up()) and fit_footer(@unended, @has_moved_up())
-  claim @held_back().size <= (256 << 10) + @max_row_bytes()
+  claim fit_display(@footer_lines, @display.max_cells())
+    and fit_display(@unended, @display.max_cells())
+  claim @held_back().size <= bounds.group_bytes + @max_row_bytes()
   claim if @group is some(group) {
-    group.block.text.size <= @max_row_bytes() and (@lead?.block.text.size else 0) < 256 << 10
+    group.block.text.size <= @max_row_bytes()
+      and (@lead?.block.text.size else 0) < bounds.group_bytes
   }
-
-pub spec fn Stream.max_row_bytes(self) -> Int { @label.max_bytes(65_544) }
 
 pub spec fn Stream.has_moved_up(self) -> Bool { @display.has_moved_up }
-
-spec fn fit_footer(shown: [List<Cell>], has_moved_up: Bool) -> Bool {
-  opaque
-  shown.size <= 101
-    and shown.sum(cells => cells.size) <= if has_moved_up { 131_088 } else { 65_544 }
-}
-
-// The most that one byte from the pipe can add to the rows: it may end one, and add a tab's spaces.
-// In a display, it may end a whole display's worth of erased lines.
-pub spec fn Stream.byte_cost(self) -> Int {
-  @label.max_bytes(9) + if @has_moved_up() { 101 * @label.max_bytes(0) } else { 0 }
-}
-
-// The most that the weight can be after one read, apart from the blocks that were ready before it.
-pub spec fn Stream.read_cost(self) -> Int {
-  if @has_moved_up() {
-    (142 << 20) + (1633 << 10) * @label.name.size
-  } else {
-    (25 << 20) + (17 << 10) * @label.name.size
-  }
-}
-
-// The bytes of the rows that are held, counting the unfinished lines' characters at their most.
-spec fn Stream.load(self) -> Int {
-  @held().size + rows.max_cell_bytes * displays.cell_count(@display.drafts)
-}
-
-// An empty lowest line will get no row.
-spec fn Stream.line_count(self) -> Int {
-  @display.drafts.size - if @display.lowest() == [] { 1 } else { 0 }
-}
-
-// The most that would be held if each unfinished line got its last row.
-spec fn Stream.final_load(self) -> Int { @load() + @line_count() * @label.max_bytes(0) }
-
-// The most that the lines which have changed can add by being shown.
-spec fn Stream.preview_cost(self) -> Int {
-  displays.changed_lines(@display.drafts) * @label.max_bytes(0)
-    + rows.max_cell_bytes * displays.changed_cells(@display.drafts)
-}
-
-// The most that can come to be held unless more is read. There may be another row if the pipe
-// closes in the middle of a character.
-pub spec fn Stream.weight(self) -> Int {
-  claim result >= @held().size
-
-  @final_load()
-    + @preview_cost()
-    + if @reader.partial_char.is_empty() { 0 } else { @byte_cost() + @max_row_bytes() }
-}
-
-spec fn Stream.max_line_bytes(self) -> Int {
-  rows.max_cell_bytes * if @has_moved_up() { 131_088 } else { 65_544 }
-}
-
-// The most that the load can be, apart from the blocks that are ready.
-spec fn Stream.max_carried(self) -> Int { (256 << 10) + @max_row_bytes() + @max_line_bytes() }
-
-// The most that the weight can exceed the load by.
-spec fn Stream.max_to_come(self) -> Int {
-  202 * @label.max_bytes(0) + @max_line_bytes() + @byte_cost() + @max_row_bytes()
-}
-
-proof fn weight_is_near_load(stream: Stream) {
-  claim stream.weight() <= stream.load() + stream.max_to_come()
-
-  overhead = stream.label.max_bytes(0)
-  prove stream.line_count() * overhead <= 101 * overhead
-  prove displays.changed_lines(stream.display.drafts) * overhead <= 101 * overhead
-}
 
 spec fn made_text(all: [Made], may_pass: Bool) -> [u8] {
   all.flat_map(made => if made.may_pass == may_pass { made.row } else { [] })
@@ -269,7 +202,7 @@ fn Stream.top(self) -> read Draft { @display.drafts[0] }
 pub fn Stream.push(edit self, bytes: [u8], now: Duration) {
   claim Decoder.decode.calls.size == 1
   claim before Decoder.decode(decoder, chunk, _) { decoder == old @reader and chunk == bytes }
-  claim if bytes.size <= 16 << 10 { @weight() <= (old self).ready_bytes() + @read_cost() }
+  claim if bytes.size <= bounds.read_bytes { @weight() <= (old self).ready_bytes() + @read_cost() }
 
   var reader = replace(edit @reader, Decoder.new())
   spec var actions = 0
@@ -280,8 +213,11 @@ pub fn Stream.push(edit self, bytes: [u8], now: Duration) {
     spec actions += 1
   })
 
-  prove actions <= bytes.size + 3
-  prove if bytes.size <= 16 << 10 { @load() <= (old self).load() + 16_387 * @byte_cost() }
+  prove actions <= bytes.size + (bounds.read_actions - bounds.read_bytes)
+  prove if bytes.size <= bounds.read_bytes {
+    @load() <= (old self).load() + bounds.read_actions * @byte_cost()
+  }
+
   @reader = reader
   prove (old self).load() <= (old self).ready_bytes() + @max_carried()
   prove @weight() <= @load() + @max_to_come() by { weight_is_near_load(self) }
@@ -334,7 +270,7 @@ fn Stream.end_display(edit self, now: Duration) {
     invariant @held().size
       <= (old self).held().size
         + min(at, (old self).line_count()) * @label.max_bytes(0)
-        + rows.max_cell_bytes * displays.cell_count((old @display.drafts)[..at])
+        + bounds.cell_bytes * displays.cell_count((old @display.drafts)[..at])
 
     if @display.drafts[at].has_unseen_text() { @release_unfinished(at, now) }
   }
@@ -347,7 +283,7 @@ fn Stream.end_display(edit self, now: Duration) {
 // No move or newline loses a line. Outside a display, a line gets one row, at its newline or when
 // it's too long to take more, and the next begins.
 spec fn Stream.follows(self, before: Stream, action: Action, style: Style) -> Bool {
-  is_cut = action is :print(_) | :tab and before.top().line.cells.size >= 65_536
+  is_cut = action is :print(_) | :tab and before.top().line.cells.size >= bounds.full_line
   (displays.is_writing(action) or @texts() == before.texts())
     and if before.display.is_plain() and @display.is_plain() {
       if action is :newline {
@@ -402,7 +338,7 @@ fn Stream.end_plain_line(edit self, now: Duration) {
 
 fn Stream.draw(edit self, action: Action, style: Style, now: Duration) {
   proved require if action is :print(_) | :tab {
-    @display.drafts[@display.cursor()].line.cells.size < 65_536
+    @display.drafts[@display.cursor()].line.cells.size < bounds.full_line
   }
 
   claim displays.is_writing(action) or @texts() == (old self).texts()
@@ -412,7 +348,12 @@ fn Stream.draw(edit self, action: Action, style: Style, now: Duration) {
 
   claim @load()
     <= (old self).load()
-      + if displays.is_writing(action) { 9 * rows.max_cell_bytes } else { @byte_cost() }
+      + if displays.is_writing(action) {
+        bounds.action_cells * bounds.cell_bytes
+      } else {
+        @byte_cost()
+      }
+
   claim if displays.is_writing(action) {
     @display.drafts.size == old @display.drafts.size
       and @has_moved_up() == (old self).has_moved_up()
@@ -439,7 +380,7 @@ fn Stream.cut_line(edit self, now: Duration) {
 
 fn Stream.end_lines(edit self, finished: [List<Cell>], now: Duration) {
   proved require finished == [] or displays.are_shown_in(@display.drafts, [])
-  proved require every cells in finished { cells.size <= 65_544 }
+  proved require every cells in finished { cells.size <= bounds.line_cells }
 
   // Each gets one row, with this pipe's mark.
   claim @made.size == old @made.size + finished.size and every at, cells in finished {
@@ -452,7 +393,7 @@ fn Stream.end_lines(edit self, finished: [List<Cell>], now: Duration) {
   claim @held().size
     <= (old self).held().size
       + finished.size * @label.max_bytes(0)
-      + rows.max_cell_bytes * finished.sum(cells => cells.size)
+      + bounds.cell_bytes * finished.sum(cells => cells.size)
   claim if finished == [] { identical(self, old self) }
   claim @display.is_as(old @display)
 
@@ -460,7 +401,7 @@ fn Stream.end_lines(edit self, finished: [List<Cell>], now: Duration) {
 }
 
 fn Stream.end_line(edit self, mark: Mark, cells: [Cell], now: Duration) {
-  proved require displays.are_shown_in(@display.drafts, []) and cells.size <= 65_544
+  proved require displays.are_shown_in(@display.drafts, []) and cells.size <= bounds.line_cells
   claim @last_made(mark, cells) and @made[..@made.size - 1] == old @made
   claim mark is :unfinished
     or finished_texts(@made) == finished_texts(old @made) + displays.unless_empty(cells)
@@ -599,7 +540,7 @@ fn Stream.release_live_lines(edit self, now: Duration) {
       and @group == old @group
     invariant text.size
         + displays.changed_lines(@display.drafts) * overhead
-        + rows.max_cell_bytes * displays.changed_cells(@display.drafts)
+        + bounds.cell_bytes * displays.changed_cells(@display.drafts)
       <= (old self).preview_cost()
 
     draft = @display.drafts[at]

@@ -1,4 +1,5 @@
 // A terminal's current color and attributes, which programs set by SGR sequences such as ESC[1;31m.
+import ./bounds
 import ./viewer
 
 // `basic` is one of the 16 colors that have codes of their own, of which 8 to 15 are bright.
@@ -94,7 +95,7 @@ fn rgb(red: Str, green: Str, blue: Str) -> Color? {
 
 // Returns the sequence that puts a terminal in exactly this style, whatever its style was before.
 pub fn Style.sequence(self) -> Text {
-  claim viewer.is_color_sequence(result) and result.size <= 56
+  claim viewer.is_color_sequence(result) and result.size <= bounds.sequence_bytes
   claim if self == plain { result == reset }
 
   var text = "\u{1b}[0"
