@@ -7,7 +7,7 @@ import ./recaps { Recap }
 import ./rows { Label }
 import ./sources { Source }
 import ./streams { Stream }
-import ./turns { Block, Turns }
+import ./turns { Entry, Turns }
 import ./windows { Window }
 
 // A pipe with this much waiting for the screen isn't read until some of it has been shown.
@@ -60,12 +60,12 @@ pub type Screen {
       and @turns.waiting(job, :error) + feed.error.weight() <= feed.error.max_weight()
   }
 
-// Whether these blocks are all that has been taken from each pipe, in order, with notes between.
-spec fn Feed.accounts_for(self, blocks: [Block]) -> Bool {
-  text_from(:output, blocks) == @output.given
-    and text_from(:error, blocks) == @error.given
-    and every block in blocks {
-      streams.ends_row(block.text) and (block.source is not none or @label.is_notice(block.text))
+// Whether these entries are all that has been taken from each pipe, in order, with notes between.
+spec fn Feed.accounts_for(self, entries: [Entry]) -> Bool {
+  text_from(:output, entries) == @output.given
+    and text_from(:error, entries) == @error.given
+    and every entry in entries {
+      streams.ends_row(entry.text) and (entry.source is not none or @label.is_notice(entry.text))
     }
 }
 
@@ -77,13 +77,13 @@ spec fn Feed.is_caught_up(self) -> Bool {
     and max(@output.ready_bytes(), @error.ready_bytes()) < bounds.slowed_bytes
 }
 
-spec fn text_from(source: Source, blocks: [Block]) -> [u8] {
-  blocks.flat_map(block => if block.source == source { block.text.bytes } else { [] })
+spec fn text_from(source: Source, entries: [Entry]) -> [u8] {
+  entries.flat_map(entry => if entry.source == source { entry.text.bytes } else { [] })
 }
 
-spec fn finished_lines(blocks: [Block]) -> [List<u8>] {
-  last = blocks.last() else return []
-  earlier = finished_lines(blocks[..blocks.size - 1])
+spec fn finished_lines(entries: [Entry]) -> [List<u8>] {
+  last = entries.last() else return []
+  earlier = finished_lines(entries[..entries.size - 1])
   if last.source is none { earlier } else { earlier + recaps.finished_lines(last.text) }
 }
 
@@ -172,7 +172,7 @@ pub fn Screen.close(edit self, job: Size, source: Source) {
 // Adds a row of the runner's own. If the job's pipes have closed, it follows all of their text.
 pub fn Screen.notice(edit self, job: Size, message: Str) {
   claim every Label.notice(_, said) returned row {
-    said == message and @turns.history(job).last() == Block { source: none, text: row }
+    said == message and @turns.history(job).last() == Entry { source: none, text: row }
   }
 
   claim Label.notice.calls.size == 1
