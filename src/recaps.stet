@@ -1,33 +1,31 @@
 // Keeps a command's last lines as they were shown, to show them again at the end if it fails.
+import ./blocks { Row }
 import ./rows { Label }
 import ./sources { Source }
-import ./streams { Block, Stream }
-import ./traces
 
 pub type Count = Int where 1 <= it <= 100
 
-// `text` has no newline. A continuation is in the same trace as its pipe's row before it.
-pub data Row { text: List<u8>, is_continuation: Bool }
-
 // `kept` has the finished rows, oldest first. If a pipe's latest block ends in a `~` row, the trace
-// above that is in `above_output` or `above_error`, since any number of the other pipe's rows may
-// follow. `ending` has the words that said how the command failed, if it has. For proofs, `all` has
-// every finished row so far.
+// above that is in `output_trace` or `error_trace`, since any number of the other pipe's rows may
+// push it out of `kept`. `ending` has the words that said how the command failed, if it has. For
+// proofs, `given` has every row so far.
 pub type Recap {
   pub readonly label: Label,
   count: Count,
   kept: List<Row> = [],
-  above_output: List<Row> = [],
-  above_error: List<Row> = [],
+  output_trace: List<Row> = [],
+  error_trace: List<Row> = [],
   ending: Text? = none,
-  all: ProofOnly<List<Row>> = proof_only([]),
+  given: ProofOnly<List<Row>> = proof_only([]),
 }
   // However much the command writes, only its last lines are kept, with the rest of their traces.
-  claim @kept == last_rows(@all, @count)
-  claim is_one_trace(@above_output) and every row in @above_output { @all.has(row) }
-  claim is_one_trace(@above_error) and every row in @above_error { @all.has(row) }
+  claim @kept == last_rows(finished(@given), @count)
+  claim is_one_trace(@output_trace) and every row in @output_trace { finished(@given).has(row) }
+  claim is_one_trace(@error_trace) and every row in @error_trace { finished(@given).has(row) }
 
-pub spec fn Recap.texts(self) -> [List<u8>] { @all.map(row => row.text) }
+pub spec fn Recap.given_text(self) -> [u8] { blocks.text_of(@given) }
+
+spec fn finished(all: [Row]) -> [Row] { all.filter(row => row.mark is not :unfinished) }
 
 // The last `count` rows, and as many more as it takes not to begin inside a trace.
 spec fn last_rows(all: [Row], count: Int) -> [Row] { all[trace_start(all, all.size - count)..] }
@@ -52,48 +50,38 @@ spec fn is_one_trace(trace: [Row]) -> Bool {
   every at in 1..trace.size { trace[at].is_continuation }
 }
 
-// A block's rows, apart from those with the `~` mark.
-pub spec fn finished_lines(text: [u8]) -> [List<u8>] {
-  text.line_list().filter(row => not rows.has_unfinished_mark(row))
-}
-
 // Whether this text is the note, and then the last of all the lines, with the unended ones last.
 pub spec fn Recap.is_shown_by(self, text: Str, output: [Row], error: [Row]) -> Bool {
   ending = @ending else return false
   lines = if @count <= error.size {
-    @above_error + error
+    @error_trace + error
   } else {
-    (if @count <= output.size + error.size { @above_output } else { @all }) + output + error
+    (if @count <= output.size + error.size { @output_trace } else { finished(@given) })
+      + output
+      + error
   }
 
-  text.bytes == @label.notice("recap: {ending}").bytes + with_newlines(last_rows(lines, @count))
+  text.bytes == @label.notice("recap: {ending}").bytes + blocks.text_of(last_rows(lines, @count))
 }
 
-spec fn with_newlines(lines: [Row]) -> [u8] { lines.flat_map(row => row.text + ['\n']) }
-
 pub fn Recap.new(label: Label, count: Count) -> Recap {
-  claim result.label == label and result.texts() == [] and not result.has_failed()
+  claim result.label == label and result.given_text() == [] and not result.has_failed()
 
   Recap { label, count }
 }
 
-// Takes a block of the command's rows, as it joins the line for the screen. A `~` row's line will
-// get another row, or be erased, or be one of those that never end.
-pub fn Recap.add_block(edit self, source: Source, block: Block) {
-  claim @texts() == (old self).texts() + finished_lines(block.text)
+// Takes a block's rows, as it joins the line for the screen. A `~` row isn't kept, since its line
+// will get another row, or be erased, or be one of those that never end.
+pub fn Recap.add_rows(edit self, source: Source, take added: List<Row>) {
+  claim @given_text() == (old self).given_text() + blocks.text_of(old added)
 
-  lines = block.text.bytes.lines()
-  finished = lines.filter(row => not rows.is_unfinished(row))
-  added = List.filled_by(finished.size, at => Row {
-    text: finished[at],
-    is_continuation: block.continuations[at],
-  })
+  @given = proof_only(@given + added)
+  has_unfinished = added.any(row => row.mark is :unfinished)
+  added.retain(row => row.mark is not :unfinished)
 
-  @all = proof_only(@all + added)
-
-  var above: List<Row> = if finished.size < lines.size { added } else { [] }
-  keep_last(edit above, 1)
-  if source is :output { @above_output = above } else { @above_error = above }
+  var trace: List<Row> = if has_unfinished { added } else { [] }
+  keep_last(edit trace, 1)
+  if source is :output { @output_trace = trace } else { @error_trace = trace }
 
   @kept.append(added)
   keep_last(edit @kept, @count)
@@ -103,56 +91,41 @@ pub fn Recap.note_failure(edit self, ending: Str) { @ending = ending }
 
 pub fn Recap.has_failed(self) -> Bool { @ending is not none }
 
-// The rows of a closed stream's lines that never ended.
-pub fn unended_rows(stream: Stream) -> List<Row> {
-  claim result.size == stream.unended.size and every at, row in result {
-    row.text + ['\n'] == stream.label.row(:unfinished, stream.unended[at]).bytes
-  }
-
-  var unended = List<Row>(), trace = stream.trace
-  for cells in stream.unended {
-    continued = trace.continued_by(cells)
-    trace = continued else traces.begun_by(cells)
-    var text = stream.label.row(:unfinished, cells).into_bytes()
-    _ = text.pop()
-    unended.push(Row { text, is_continuation: continued is not none })
-  }
-
-  unended
-}
-
 // `output` and `error` have each pipe's lines that never ended, which come last.
 pub fn Recap.into_text(take self, output: [Row], error: [Row]) -> Text {
   claim (old self).is_shown_by(result, output, error)
 
-  Recap { label, count, kept, above_output, above_error, ending, .. } = take self
+  Recap { label, count, kept, output_trace, error_trace, ending, .. } = take self
   words = ending else panic("only a command that failed has a recap")
-  var lines = if count <= error.size {
-    above_error
-  } else if count <= output.size + error.size {
-    above_output
+
+  // The first of the last `count` lines brings the rest of its trace. For a finished line, that's
+  // just above it in `kept`. For one that never ended, `kept` may end in the other pipe's rows, so
+  // its own pipe's trace takes the place of all that's above that pipe's unended lines.
+  begins_in_error = count <= error.size
+  begins_in_output = not begins_in_error and count <= output.size + error.size
+  var lines = if begins_in_error {
+    error_trace
+  } else if begins_in_output {
+    output_trace
   } else {
     kept
   }
 
-  if count > error.size { lines.extend(output) }
+  if not begins_in_error { lines.extend(output) }
   lines.extend(error)
-  proof dropped_rows_stay_dropped(old @all, output + error, count)
+  proof dropped_rows_stay_dropped(finished(old @given), output + error, count)
   keep_last(edit lines, count)
 
-  var text = label.notice("recap: {words}").into_bytes()
+  var text = label.notice("recap: {words}")
   add_lines(edit text, lines)
-  text.into_text() else panic("rows are UTF-8")
+  text
 }
 
 // Each line is freed as it's added, since a hundred of the longest can be large.
-fn add_lines(edit text: List<u8>, take lines: List<Row>) {
-  claim text == old text + with_newlines(old lines)
+fn add_lines(edit text: Text, take lines: List<Row>) {
+  claim text.bytes == (old text).bytes + blocks.text_of(old lines)
 
-  for line in take lines {
-    text.append(line.text)
-    text.push('\n')
-  }
+  for line in take lines { text.add(line.text) }
 }
 
 fn keep_last(edit lines: List<Row>, count: Count) {

@@ -19,14 +19,18 @@ pub table Mark | symbol: Str {
   notice       | "*"
 }
 
-const symbols = ascii_set("|!~+*")
-
 // `style` is none on a screen without colors.
 pub type Label { pub readonly name: Text, style: Style? }
-  claim viewer.is_text(@name)
+  claim viewer.is_text(@name) and has_no_symbol(@name)
 
 spec fn stays_in_row(bytes: [u8]) -> Bool {
   every byte in bytes { byte != '\n' and byte != '\r' }
+}
+
+pub spec fn ends_row(text: [u8]) -> Bool { text.last() == '\n' }
+
+pub spec fn is_one_line(text: [u8]) -> Bool {
+  ends_row(text) and stays_in_row(text[..text.size - 1])
 }
 
 // Whether the label is this name, with nothing after it but spaces.
@@ -80,8 +84,8 @@ pub fn Label.columns(self) -> Int { @name.size + " | ".size }
 // A row assumes the plain style and leaves the plain style, so rows can be shown in any order.
 pub fn Label.row(self, mark: Mark, cells: [Cell]) -> Text {
   // Whatever the command wrote, this is one whole line, so the next row can't land on it.
-  claim result.ends_with("\n") and stays_in_row(result.bytes[..result.size - 1])
-  claim @is_row(result, mark, cells)
+  claim is_one_line(result)
+  claim @is_row(result, mark, cells) and has_unfinished_mark(result) == (mark is :unfinished)
   claim result.size <= @max_bytes(cells.size)
 
   // It leaves no color behind, and has none on a screen without colors.
@@ -162,10 +166,4 @@ pub spec fn has_unfinished_mark(row: [u8]) -> Bool {
 
 spec fn has_no_symbol(bytes: [u8]) -> Bool {
   every byte in bytes { byte is not '|' | '!' | '~' | '+' | '*' }
-}
-
-pub fn is_unfinished(row: [u8]) -> Bool {
-  claim result == has_unfinished_mark(row)
-
-  row.find_in(symbols) is some(at) and row[at] == '~'
 }

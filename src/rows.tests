@@ -49,9 +49,12 @@ test "each character looks as it would if its command had the terminal to itself
     == styles_on_terminal(written)
 }
 
+const symbols = ascii_set("|!~+*")
+
 test "a row's text can't pass for its mark" {
   label = labels(["db", "worker"], each(false, true))[0]
   mark = each(Mark.all)
   text = [Cell { glyph: each('~', '|'), style: red }]
-  expect is_unfinished(label.row(mark, text)) == (mark is :unfinished)
+  row = label.row(mark, text)
+  expect row.find_in(symbols) is some(at) and row[at..].starts_with(mark.symbol)
 }

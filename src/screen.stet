@@ -42,9 +42,9 @@ pub type Screen {
   claim @turns.job_count() == @feeds.size
   claim every job, feed in @feeds { feed.accounts_for(@turns.history(job)) }
 
-  // Its recap is made from just the lines in its own turns, in their order.
+  // Its recap is made from just the pipes' rows in its own turns, in their order.
   claim every job, feed in @feeds {
-    if feed.recap is some(recap) { recap.texts() == finished_lines(@turns.history(job)) }
+    if feed.recap is some(recap) { recap.given_text() == piped_text(@turns.history(job)) }
   }
 
   claim every method {
@@ -65,7 +65,7 @@ spec fn Feed.accounts_for(self, entries: [Entry]) -> Bool {
   text_from(:output, entries) == @output.given
     and text_from(:error, entries) == @error.given
     and every entry in entries {
-      streams.ends_row(entry.text) and (entry.source is not none or @label.is_notice(entry.text))
+      rows.ends_row(entry.text) and (entry.source is not none or @label.is_notice(entry.text))
     }
 }
 
@@ -81,10 +81,8 @@ spec fn text_from(source: Source, entries: [Entry]) -> [u8] {
   entries.flat_map(entry => if entry.source == source { entry.text.bytes } else { [] })
 }
 
-spec fn finished_lines(entries: [Entry]) -> [List<u8>] {
-  last = entries.last() else return []
-  earlier = finished_lines(entries[..entries.size - 1])
-  if last.source is none { earlier } else { earlier + recaps.finished_lines(last.text) }
+spec fn piped_text(entries: [Entry]) -> [u8] {
+  entries.flat_map(entry => if entry.source is none { [] } else { entry.text.bytes })
 }
 
 // The bytes of a pipe's rows that are no longer held back, and haven't had their turn.
@@ -238,11 +236,7 @@ pub fn Screen.next_recap(edit self) -> Text? {
         and every earlier in 0..job { not (old @feeds)[earlier].is_owed_recap() } {
       result is some(text)
         and feed.recap is some(recap)
-        and recap.is_shown_by(
-          text,
-          recaps.unended_rows(feed.output),
-          recaps.unended_rows(feed.error),
-        )
+        and recap.is_shown_by(text, feed.output.unended, feed.error.unended)
         and @feeds[job].recap is none
     } else {
       @feeds[job] == feed
@@ -251,10 +245,7 @@ pub fn Screen.next_recap(edit self) -> Text? {
 
   job = try @feeds.find_where(feed => feed.is_owed_recap())
   edit feed = @feeds[job]
-  (try feed.recap.take()).into_text(
-    recaps.unended_rows(feed.output),
-    recaps.unended_rows(feed.error),
-  )
+  (try feed.recap.take()).into_text(feed.output.unended, feed.error.unended)
 }
 
 // Returns the text that erases the footer, if there is one. The next frame draws it again.
@@ -289,7 +280,7 @@ fn Screen.queue_ready_blocks(edit self, job: Size) {
     invariant @released_bytes(job, :error) == (old self).released_bytes(job, :error)
 
     block = @feeds[job].stream(source).next_block() else panic("only a ready block goes first")
-    if edit @feeds[job].recap is some(recap) { recap.add_block(source, block) }
+    if edit @feeds[job].recap is some(recap) { recap.add_rows(source, block.rows()) }
     @turns.add(job, source, block.text)
   }
 }

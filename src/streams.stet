@@ -7,6 +7,7 @@
 // `now` and a block's times are real. The waits are timed by the pipe's own clock, which only runs
 // while the pipe is being read. The rest of a line or a trace may be in the pipe the whole time
 // that it isn't, so that time mustn't count as silence.
+import ./blocks { Block, Row }
 import ./bounds
 import ./decoder { Action, Decoder }
 import ./displays { Display, Draft }
@@ -40,18 +41,8 @@ const preview_interval = 1s
 // Where an unfinished line is shown: in a block like any other line, or in a terminal's footer.
 pub type Previews = in_blocks | in_footer
 
-// `due` is when its first row has had its usual wait. Once it's released, `continuations` says for
-// each finished row whether it's in the same group as the row above.
-pub data Block { text: Text, began: Duration, due: Duration, continuations: List<Bool> = [] }
-
 // `is_steady` says that one of its lines came from a steady talker.
-type Group {
-  block: Block,
-  continuation_count: Size = 0,
-  opened: Duration,
-  grew: Duration,
-  is_steady: Bool,
-}
+type Group { block: Block, opened: Duration, grew: Duration, is_steady: Bool }
 
 // `bytes` counts the rows since it was last parted.
 type Run { began: Duration, grew: Duration, bytes: Int = 0 }
@@ -62,7 +53,6 @@ type Lead { block: Block, due: Duration }
 // The blocks that have been released, oldest first.
 type Ready { blocks: Deque<Block> = Deque(), bytes: Int = 0 }
   claim @bytes == @text().size
-  claim every block in @blocks { ends_row(block.text) }
 
 // A row that was made from a line, with the line's mark and characters.
 pub spec data Made { mark: Mark, cells: List<Cell>, row: List<u8>, may_pass: Bool = false }
@@ -71,7 +61,7 @@ pub spec data Made { mark: Mark, cells: List<Cell>, row: List<u8>, may_pass: Boo
 pub spec data Released { text: List<u8>, may_pass: Bool = false }
 
 // `footer_lines` stay until their finished lines are released, so that they don't vanish in
-// between. `unended` has the lines that its close left as `~` rows. `trace` is the kind that the
+// between. `unended` has the `~` rows that its close left lines in. `trace` is the kind that the
 // last finished line is in, and outlasts a cut, so that the rest of a trace is still one group. For
 // proofs, `made` has every row so far, `released` every block, and `given` the text of every block
 // that has been taken.
@@ -84,8 +74,8 @@ pub type Stream {
   reader: Decoder = Decoder.new(),
   display: Display = Display.new(),
   pub readonly footer_lines: List<List<Cell>> = [],
-  pub readonly unended: List<List<Cell>> = [],
-  pub readonly trace: Trace = :other,
+  pub readonly unended: List<Row> = [],
+  trace: Trace = :other,
   run: Run? = none,
   lead: Lead? = none,
   group: Group? = none,
@@ -106,12 +96,10 @@ pub type Stream {
   claim every method { (old @made).is_prefix_of(@made) }
   claim every method except [next_block] { @given == old @given }
 
-  // Each shows its line under this pipe's name, and a block never ends inside one.
+  // Each shows its line under this pipe's name.
   claim every made in @made { @label.is_row(made.row, made.mark, made.cells) }
   claim @mark is :output | :error
   claim every method { @label == old @label and @mark == old @mark }
-  claim if @lead is some(lead) { ends_row(lead.block.text) }
-  claim if @group is some(group) { ends_row(group.block.text) }
 
   // An unfinished line only counts as shown if only other lines' `~` rows have come since.
   claim displays.are_shown_in(@display.drafts, latest_previews(@made))
@@ -120,7 +108,8 @@ pub type Stream {
   // However much the command writes, what's kept of its lines and what's held back have limits.
   claim @display.fits()
   claim fit_display(@footer_lines, @display.max_cells())
-    and fit_display(@unended, @display.max_cells())
+  claim @unended.size <= bounds.display_lines
+    and blocks.text_of(@unended).size <= @empty_display_bytes() + @max_draft_bytes()
   claim @held_back().size <= bounds.group_bytes + @max_row_bytes()
   claim if @group is some(group) {
     group.block.text.size <= @max_row_bytes()
@@ -162,8 +151,6 @@ proof fn after_row(all: [Made], made: Made) {
 spec fn Stream.texts(self) -> [List<Cell>] {
   finished_texts(@made) + displays.texts(@display.drafts)
 }
-
-pub spec fn ends_row(text: [u8]) -> Bool { text.last() == '\n' }
 
 spec fn Ready.text(self) -> [u8] { @blocks.items().flat_map(block => block.text.bytes) }
 
@@ -250,7 +237,9 @@ fn Stream.end_display(edit self, now: Duration) {
     lines.is_blank(draft.line.cells) or latest_previews(@made).has(draft.line.cells)
   }
 
-  claim every cells in @unended { latest_previews(@made).has(cells) }
+  claim every row in @unended {
+    any cells in latest_previews(@made) { @label.is_row(row.text, :unfinished, cells) }
+  }
 
   spec last_line = (old self).top().line.cells
   claim (old self).has_moved_up() or lines.is_blank(last_line) or @last_made(:unfinished, last_line)
@@ -275,9 +264,24 @@ fn Stream.end_display(edit self, now: Duration) {
     if @display.drafts[at].has_unseen_text() { @release_unfinished(at, now) }
   }
 
-  @unended = displays.visible_lines(@display.drafts)
+  @unended = unended_rows(@label, @trace, displays.visible_lines(@display.drafts))
   @display.clear()
   @footer_lines.clear()
+}
+
+// Unlike their rows on the screen, these follow on from one another as finished lines would.
+fn unended_rows(label: Label, take trace: Trace, unended: [List<Cell>]) -> List<Row> {
+  claim result.size == unended.size
+    and every at, row in result { label.is_row(row.text, :unfinished, unended[at]) }
+  claim blocks.text_of(result).size
+    <= unended.size * label.max_bytes(0) + bounds.cell_bytes * unended.sum(cells => cells.size)
+
+  var made = List<Row>()
+  for cells in unended {
+    made.push(Row.new(label, :unfinished, cells, trace.follow(cells)))
+  }
+
+  made
 }
 
 // No move or newline loses a line. Outside a display, a line gets one row, at its newline or when
@@ -408,9 +412,9 @@ fn Stream.end_line(edit self, mark: Mark, cells: [Cell], now: Duration) {
   claim @held().size <= (old self).held().size + @label.max_bytes(cells.size)
   claim @display.is_as(old @display) and displays.are_shown_in(@display.drafts, [])
 
-  row = @label.row(mark, cells)
-  spec made = Made { mark, cells, row: row.bytes }
-  row_bytes = row.size  // Reading this later would copy every row.
+  var row = Row.new(@label, mark, cells, @trace.follow(cells))
+  spec made = Made { mark, cells, row: row.text.bytes }
+  row_bytes = row.text.size  // Reading this later would copy every row.
   clock = @clock(now)
 
   // Continuations can chain one run to the next without end, so those get no more than the wait.
@@ -418,19 +422,17 @@ fn Stream.end_line(edit self, mark: Mark, cells: [Cell], now: Duration) {
 
   run_began = @run?.began else clock
   is_steady = clock - run_began > min(max_report_time, @wait / 2)
-  continued = @trace.continued_by(cells)
-  @trace = continued else traces.begun_by(cells)
-  if continued is not none
+  if row.is_continuation
       and edit @group is some(group)
-      and group.block.text.size + row.size <= max_group_bytes {
-    group.block.text.add(row)
-    group.continuation_count += 1
+      and group.block.text.size + row_bytes <= max_group_bytes {
+    group.block.push(row)
     group.grew = clock
     group.is_steady = group.is_steady or is_steady
   } else {
     if @run_has_room() { @move_group_to_lead() } else { @release_group() }
+    row.is_continuation = false
     @group = Group {
-      block: Block { text: row, began: now, due: now + @wait },
+      block: Block.new(row, now, now + @wait),
       opened: clock,
       grew: clock,
       is_steady,
@@ -450,21 +452,14 @@ fn Stream.run_has_room(self) -> Bool {
 }
 
 fn Stream.move_group_to_lead(edit self) {
-  var group = @group.take() else return
+  group = @group.take() else return
   if edit @lead is some(lead) {
-    lead.block.text.add(group.block.text)
-    lead.block.note_group(group.continuation_count)
+    lead.block.append(group.block)
   } else {
     // Only the group's lines in this run count, so a report that follows an old line isn't overdue.
     since = max(group.opened, @run?.began else group.opened)
-    group.block.note_group(group.continuation_count)
     @lead = Lead { block: group.block, due: since + @wait }
   }
-}
-
-fn Block.note_group(edit self, continuation_count: Size) {
-  @continuations.push(false)
-  @continuations.grow_by(continuation_count, true)
 }
 
 // Releases the lead too, in the same block.
@@ -531,14 +526,14 @@ fn Stream.release_live_lines(edit self, now: Duration) {
   claim @held().size + @preview_cost() <= (old self).held().size + (old self).preview_cost()
 
   clock = @clock(now)
-  var text = ""
+  var block: Block? = none
   spec overhead = @label.max_bytes(0)
   for at in 0..@display.drafts.size {
     invariant @label == old @label
       and @ready == old @ready
       and @lead == old @lead
       and @group == old @group
-    invariant text.size
+    invariant (block?.text.size else 0)
         + displays.changed_lines(@display.drafts) * overhead
         + bounds.cell_bytes * displays.changed_cells(@display.drafts)
       <= (old self).preview_cost()
@@ -546,24 +541,25 @@ fn Stream.release_live_lines(edit self, now: Duration) {
     draft = @display.drafts[at]
     if not (draft_due(draft, @wait) is some(due) and due <= clock) { continue }
     if draft.has_unseen_text() {
-      row = @label.row(:unfinished, draft.line.cells)
+      row = Row.new(@label, :unfinished, draft.line.cells, false)
       spec made = Made {
         mark: :unfinished,
         cells: draft.line.cells,
-        row: row.bytes,
+        row: row.text.bytes,
         may_pass: true,
       }
 
       @made = proof_only(@made + [made])
-      text.add(row)
+      if edit block is some(begun) { begun.push(row) } else { block = Block.new(row, now, now) }
       @display.note_preview(at, clock)
     }
 
     @display.note_seen(at)
   }
 
-  @released = proof_only(@released + [Released { text: text.bytes, may_pass: true }])
-  if not text.is_empty() { @ready.push(Block { text, began: now, due: now }) }
+  passing = block else return
+  @released = proof_only(@released + [Released { text: passing.text.bytes, may_pass: true }])
+  @ready.push(passing)
 }
 
 // The row may join the group, so release that next.
@@ -575,17 +571,17 @@ fn Stream.release_unfinished(edit self, at: Size, now: Duration) {
   claim latest_previews(@made) == latest_previews(old @made) + [cells]
   claim @held().size <= (old self).held().size + @label.max_bytes(cells.size)
 
-  row = @label.row(:unfinished, @display.drafts[at].line.cells)
-  spec made = Made { mark: :unfinished, cells: @display.drafts[at].line.cells, row: row.bytes }
+  row = Row.new(@label, :unfinished, @display.drafts[at].line.cells, @tail_began(at) is not none)
+  spec made = Made { mark: :unfinished, cells: @display.drafts[at].line.cells, row: row.text.bytes }
   clock = @clock(now)
-  if @tail_began(at) is not none
+  if row.is_continuation
       and edit @group is some(group)
-      and group.block.text.size + row.size <= max_group_bytes {
-    group.block.text.add(row)
+      and group.block.text.size + row.text.size <= max_group_bytes {
+    group.block.push(row)
   } else {
     @release_group()
-    @released = proof_only(@released + [Released { text: row.bytes }])
-    @ready.push(Block { text: row, began: now, due: now })
+    @released = proof_only(@released + [Released { text: row.text.bytes }])
+    @ready.push(Block.new(row, now, now))
   }
 
   prove released_text(@released, false) + @held_back() == made_text(@made, false) + made.row
@@ -683,7 +679,7 @@ pub fn Stream.is_holding_flood(self) -> Bool {
 pub fn Stream.next_block(edit self) -> Block? {
   claim (result is none) == ((old self).ready_bytes() == 0) and @made == old @made
   claim if result is some(block) {
-    @given == old @given + block.text.bytes and ends_row(block.text)
+    @given == old @given + block.text.bytes
   } else {
     @given == old @given
   }
@@ -696,7 +692,6 @@ pub fn Stream.next_block(edit self) -> Block? {
 }
 
 fn Ready.push(edit self, take block: Block) {
-  proved require ends_row(block.text)
   claim @text() == (old self).text() + (old block).text.bytes
 
   @bytes += block.text.size
@@ -705,7 +700,7 @@ fn Ready.push(edit self, take block: Block) {
 
 fn Ready.pop(edit self) -> Block? {
   claim if result is some(block) {
-    (old self).text() == block.text.bytes + @text() and ends_row(block.text)
+    (old self).text() == block.text.bytes + @text()
   } else {
     @text() == [] and (old self).text() == []
   }

@@ -17,8 +17,15 @@ const joiners: [(Str, Trace)] = [
   ("goroutine ", :go),
 ]
 
+// Moves on past this line, and returns whether it continued the group.
+pub fn Trace.follow(edit self, line: [Cell]) -> Bool {
+  continued = @continued_by(line)
+  self = continued else begun_by(line)
+  continued is not none
+}
+
 // The kind of group that this line would begin.
-pub fn begun_by(line: [Cell]) -> Trace { announced_by(line) else joined_as(line) else :other }
+fn begun_by(line: [Cell]) -> Trace { announced_by(line) else joined_as(line) else :other }
 
 // Returns what the group becomes with this line, or none if the line isn't part of it.
 pub fn Trace.continued_by(self, line: [Cell]) -> Trace? {
