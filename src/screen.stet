@@ -27,8 +27,8 @@ pub data Options {
 
 // `recap` is none without --recap, and once it has been shown.
 type Feed { label: Label, output: Stream, error: Stream, recap: Recap? }
-  claim @output.label == @label and @output.mark == :output
-  claim @error.label == @label and @error.mark == :error
+  claim @output.label() == @label and @output.mark == :output
+  claim @error.label() == @label and @error.mark == :error
   claim if @recap is some(recap) { recap.label == @label }
 
 pub type Screen {

@@ -12,6 +12,7 @@ import ./bounds
 import ./decoder { Action, Decoder }
 import ./displays { Display, Draft }
 import ./lines { Cell, Line }
+import ./makers { RowMaker, finished_texts, latest_previews, made_text }
 import ./rows { Label, Mark }
 import ./sources { Source }
 import ./styles { Style }
@@ -54,19 +55,16 @@ type Lead { block: Block, due: Duration }
 type Ready { blocks: Deque<Block> = Deque(), bytes: Int = 0 }
   claim @bytes == @text().size
 
-// A row that was made from a line, with the line's mark and characters.
-pub spec data Made { mark: Mark, cells: List<Cell>, row: List<u8>, may_pass: Bool = false }
-
 // A block that was released. One that `may_pass` didn't wait for the rows that were held back.
 pub spec data Released { text: List<u8>, may_pass: Bool = false }
 
 // `footer_lines` stay until their finished lines are released, so that they don't vanish in
 // between. `unended` has the `~` rows that its close left lines in. `trace` is the kind that the
 // last finished line is in, and outlasts a cut, so that the rest of a trace is still one group. For
-// proofs, `made` has every row so far, `released` every block, and `given` the text of every block
+// proofs, `released` has every block, and `given` the text of every block
 // that has been taken.
 pub type Stream {
-  pub readonly label: Label,
+  maker: RowMaker,
   pub readonly mark: Mark,
   wait: Duration,
   previews: Previews,
@@ -80,30 +78,28 @@ pub type Stream {
   lead: Lead? = none,
   group: Group? = none,
   ready: Ready = Ready {},
-  pub readonly made: ProofOnly<List<Made>> = proof_only([]),
   released: ProofOnly<List<Released>> = proof_only([]),
   pub readonly given: ProofOnly<List<u8>> = proof_only([]),
 }
   // No row is lost, repeated or reordered: they've been taken or are still held, in the order made.
   // But a live line's `~` row may pass those that are held back.
   claim @given + @ready.text() == @released.flat_map(block => block.text)
-  claim released_text(@released, false) + @held_back() == made_text(@made, false)
-  claim released_text(@released, true) == made_text(@made, true)
-  claim every made in @made {
+  claim released_text(@released, false) + @held_back() == made_text(@maker.made, false)
+  claim released_text(@released, true) == made_text(@maker.made, true)
+  claim every made in @maker.made {
     if made.may_pass { made.mark == :unfinished and @has_moved_up() }
   }
   claim every method { @has_moved_up() or not (old self).has_moved_up() }
-  claim every method { (old @made).is_prefix_of(@made) }
+  claim every method { (old @maker.made).is_prefix_of(@maker.made) }
   claim every method except [next_block] { @given == old @given }
 
-  // Each shows its line under this pipe's name.
-  claim every made in @made { @label.is_row(made.row, made.mark, made.cells) }
+  // They all have this pipe's name and mark.
   claim @mark is :output | :error
-  claim every method { @label == old @label and @mark == old @mark }
+  claim every method { @label() == (old self).label() and @mark == old @mark }
 
   // An unfinished line only counts as shown if only other lines' `~` rows have come since.
-  claim displays.are_shown_in(@display.drafts, latest_previews(@made))
-  claim @has_moved_up() or @top().shown() == [] or @last_made(:unfinished, @top().shown())
+  claim displays.are_shown_in(@display.drafts, latest_previews(@maker.made))
+  claim @has_moved_up() or @top().shown() == [] or @maker.last_made(:unfinished, @top().shown())
 
   // However much the command writes, what's kept of its lines and what's held back have limits.
   claim @display.fits()
@@ -116,40 +112,17 @@ pub type Stream {
       and (@lead?.block.text.size else 0) < bounds.group_bytes
   }
 
-pub spec fn Stream.has_moved_up(self) -> Bool { @display.has_moved_up }
+pub spec fn Stream.label(self) -> Label { @maker.label }
 
-spec fn made_text(all: [Made], may_pass: Bool) -> [u8] {
-  all.flat_map(made => if made.may_pass == may_pass { made.row } else { [] })
-}
+pub spec fn Stream.has_moved_up(self) -> Bool { @display.has_moved_up }
 
 spec fn released_text(blocks: [Released], may_pass: Bool) -> [u8] {
   blocks.flat_map(block => if block.may_pass == may_pass { block.text } else { [] })
 }
 
-// The lines of the `~` rows that no other kind of row has followed.
-spec fn latest_previews(all: [Made]) -> [List<Cell>] {
-  made = all.last() else return []
-  if made.mark == :unfinished { latest_previews(all[..all.size - 1]) + [made.cells] } else { [] }
-}
-
-spec fn finished_texts(all: [Made]) -> [List<Cell>] {
-  all.flat_map(made => if made.mark == :unfinished {
-    []
-  } else {
-    displays.unless_empty(made.cells)
-  })
-}
-
-proof fn after_row(all: [Made], made: Made) {
-  claim every may_pass: Bool {
-    made_text(all + [made], may_pass)
-      == made_text(all, may_pass) + if made.may_pass == may_pass { made.row } else { [] }
-  }
-}
-
 // Every line so far that isn't empty: the finished ones, and then the others from the top down.
 spec fn Stream.texts(self) -> [List<Cell>] {
-  finished_texts(@made) + displays.texts(@display.drafts)
+  finished_texts(@maker.made) + displays.texts(@display.drafts)
 }
 
 spec fn Ready.text(self) -> [u8] { @blocks.items().flat_map(block => block.text.bytes) }
@@ -162,20 +135,18 @@ pub spec fn Stream.held_back(self) -> [u8] {
 
 pub spec fn Stream.held(self) -> [u8] { @ready.text() + @held_back() }
 
-spec fn Stream.last_made(self, mark: Mark, cells: [Cell]) -> Bool {
-  @made.last() is some(made) and made.mark == mark and made.cells == cells
-}
-
 // Whether the only row that has been made since `before` is of the line as it was then.
 spec fn Stream.made_line_of(self, before: Stream, mark: Mark) -> Bool {
-  @last_made(mark, before.top().line.cells) and @made[..@made.size - 1] == before.made
+  @maker.last_made(mark, before.top().line.cells)
+    and @maker.made[..@maker.made.size - 1] == before.maker.made
 }
 
 pub fn Stream.new(label: Label, source: Source, wait: Duration, previews: Previews) -> Stream {
-  claim result.label == label and result.mark == if source is :output { :output } else { :error }
-  claim result.made == [] and result.given == [] and result.weight() == 0
+  claim result.label() == label and result.mark == if source is :output { :output } else { :error }
+  claim result.maker.made == [] and result.given == [] and result.weight() == 0
 
-  Stream { label, mark: if source is :output { :output } else { :error }, wait, previews }
+  mark: Mark = if source is :output { :output } else { :error }
+  Stream { maker: RowMaker.new(label), mark, wait, previews }
 }
 
 // Leaves out of the waits a time during which the pipe wasn't read.
@@ -194,7 +165,8 @@ pub fn Stream.push(edit self, bytes: [u8], now: Duration) {
   var reader = replace(edit @reader, Decoder.new())
   spec var actions = 0
   reader.decode(bytes, (action, style) => {
-    invariant @label == old @label and @load() <= (old self).load() + actions * @byte_cost()
+    invariant @label() == (old self).label()
+      and @load() <= (old self).load() + actions * @byte_cost()
 
     @apply(action, style, now)
     spec actions += 1
@@ -214,7 +186,7 @@ pub fn Stream.push(edit self, bytes: [u8], now: Duration) {
 pub fn Stream.close(edit self, now: Duration) {
   // Nothing stays held back, and the last rows are those that the unfinished lines end in.
   claim @held_back() == [] and Stream.end_display called
-  claim every Stream.end_display(ended, _) returned _ { @made == ended.made }
+  claim every Stream.end_display(ended, _) returned _ { @maker.made == ended.maker.made }
   claim @weight() <= (old self).weight()
 
   var reader = replace(edit @reader, Decoder.new())
@@ -234,37 +206,39 @@ fn Stream.end_redraw(edit self, now: Duration) {
 fn Stream.end_display(edit self, now: Duration) {
   // Each line with no end is shown and marked, after every finished one.
   claim every draft in old @display.drafts {
-    lines.is_blank(draft.line.cells) or latest_previews(@made).has(draft.line.cells)
+    lines.is_blank(draft.line.cells) or latest_previews(@maker.made).has(draft.line.cells)
   }
 
   claim every row in @unended {
-    any cells in latest_previews(@made) { @label.is_row(row.text, :unfinished, cells) }
+    any cells in latest_previews(@maker.made) { @label().is_row(row.text, :unfinished, cells) }
   }
 
   spec last_line = (old self).top().line.cells
-  claim (old self).has_moved_up() or lines.is_blank(last_line) or @last_made(:unfinished, last_line)
+  claim (old self).has_moved_up()
+    or lines.is_blank(last_line)
+    or @maker.last_made(:unfinished, last_line)
   claim @final_load() <= (old self).final_load() and @preview_cost() == 0
 
   for at in 0..@display.drafts.size {
-    invariant @display.is_as(old @display) and @label == old @label
+    invariant @display.is_as(old @display) and @label() == (old self).label()
     invariant every done in 0..at {
       cells = (old @display.drafts)[done].line.cells
-      lines.is_blank(cells) or latest_previews(@made).has(cells)
+      lines.is_blank(cells) or latest_previews(@maker.made).has(cells)
     }
 
     invariant at == 0
       or @has_moved_up()
       or lines.is_blank(last_line)
-      or @last_made(:unfinished, last_line)
+      or @maker.last_made(:unfinished, last_line)
     invariant @held().size
       <= (old self).held().size
-        + min(at, (old self).line_count()) * @label.max_bytes(0)
+        + min(at, (old self).line_count()) * @label().max_bytes(0)
         + bounds.cell_bytes * displays.cell_count((old @display.drafts)[..at])
 
     if @display.drafts[at].has_unseen_text() { @release_unfinished(at, now) }
   }
 
-  @unended = unended_rows(@label, @trace, displays.visible_lines(@display.drafts))
+  @unended = unended_rows(@maker.label, @trace, displays.visible_lines(@display.drafts))
   @display.clear()
   @footer_lines.clear()
 }
@@ -295,7 +269,7 @@ spec fn Stream.follows(self, before: Stream, action: Action, style: Style) -> Bo
       } else if is_cut {
         @made_line_of(before, :cut) and @top().line == Line.new().after(action, style)
       } else {
-        @made == before.made and @top().line == before.top().line.after(action, style)
+        @maker.made == before.maker.made and @top().line == before.top().line.after(action, style)
       }
     }
 }
@@ -333,7 +307,7 @@ fn Stream.apply_any(edit self, action: Action, style: Style, now: Duration) {
 fn Stream.end_plain_line(edit self, now: Duration) {
   proved require @display.is_plain()
   claim @made_line_of(old self, @mark) and @top().line.is_new()
-  claim @texts() == (old self).texts() and @load() <= (old self).load() + @label.max_bytes(0)
+  claim @texts() == (old self).texts() and @load() <= (old self).load() + @label().max_bytes(0)
 
   line = @display.take_line()
   @end_line(@mark, line.cells, now)
@@ -347,7 +321,7 @@ fn Stream.draw(edit self, action: Action, style: Style, now: Duration) {
 
   claim displays.is_writing(action) or @texts() == (old self).texts()
   claim if (old @display).is_plain() and @display.is_plain() and action is not :newline {
-    @made == old @made and @top().line == (old self).top().line.after(action, style)
+    @maker.made == old @maker.made and @top().line == (old self).top().line.after(action, style)
   }
 
   claim @load()
@@ -374,7 +348,7 @@ fn Stream.cut_line(edit self, now: Duration) {
     and @top().line == Line.new()
     and @has_moved_up() == (old self).has_moved_up()
   claim @display.drafts.size <= old @display.drafts.size
-  claim @load() <= (old self).load() + old @display.drafts.size * @label.max_bytes(0)
+  claim @load() <= (old self).load() + old @display.drafts.size * @label().max_bytes(0)
   claim if (old @display).is_plain() { @display.is_plain() and @made_line_of(old self, :cut) }
 
   @end_lines(@display.finish_above_cursor(), now)
@@ -387,16 +361,16 @@ fn Stream.end_lines(edit self, finished: [List<Cell>], now: Duration) {
   proved require every cells in finished { cells.size <= bounds.line_cells }
 
   // Each gets one row, with this pipe's mark.
-  claim @made.size == old @made.size + finished.size and every at, cells in finished {
-    made = @made[old @made.size + at]
+  claim @maker.made.size == old @maker.made.size + finished.size and every at, cells in finished {
+    made = @maker.made[old @maker.made.size + at]
     made.mark == @mark and made.cells == cells
   }
 
-  claim finished_texts(@made)
-    == finished_texts(old @made) + finished.flat_map(cells => displays.unless_empty(cells))
+  claim finished_texts(@maker.made)
+    == finished_texts(old @maker.made) + finished.flat_map(cells => displays.unless_empty(cells))
   claim @held().size
     <= (old self).held().size
-      + finished.size * @label.max_bytes(0)
+      + finished.size * @label().max_bytes(0)
       + bounds.cell_bytes * finished.sum(cells => cells.size)
   claim if finished == [] { identical(self, old self) }
   claim @display.is_as(old @display)
@@ -406,14 +380,13 @@ fn Stream.end_lines(edit self, finished: [List<Cell>], now: Duration) {
 
 fn Stream.end_line(edit self, mark: Mark, cells: [Cell], now: Duration) {
   proved require displays.are_shown_in(@display.drafts, []) and cells.size <= bounds.line_cells
-  claim @last_made(mark, cells) and @made[..@made.size - 1] == old @made
+  claim @maker.last_made(mark, cells) and @maker.made[..@maker.made.size - 1] == old @maker.made
   claim mark is :unfinished
-    or finished_texts(@made) == finished_texts(old @made) + displays.unless_empty(cells)
-  claim @held().size <= (old self).held().size + @label.max_bytes(cells.size)
+    or finished_texts(@maker.made) == finished_texts(old @maker.made) + displays.unless_empty(cells)
+  claim @held().size <= (old self).held().size + @label().max_bytes(cells.size)
   claim @display.is_as(old @display) and displays.are_shown_in(@display.drafts, [])
 
-  var row = Row.new(@label, mark, cells, @trace.follow(cells))
-  spec made = Made { mark, cells, row: row.text.bytes }
+  var row = @maker.make(mark, cells, @trace.follow(cells))
   row_bytes = row.text.size  // Reading this later would copy every row.
   clock = @clock(now)
 
@@ -439,9 +412,6 @@ fn Stream.end_line(edit self, mark: Mark, cells: [Cell], now: Duration) {
     }
   }
 
-  prove released_text(@released, false) + @held_back() == made_text(@made, false) + made.row
-  proof after_row(@made, made)
-  @made = proof_only(@made + [made])
   @run = Run { began: run_began, grew: clock, bytes: (@run?.bytes else 0) + row_bytes }
 }
 
@@ -502,9 +472,12 @@ fn Stream.fill_footer(edit self) {
 
 fn Stream.show_preview(edit self, now: Duration) {
   proved require if @previews is :in_blocks and @display.is_plain() { @top().changed is not none }
-  claim @display.is_as(old @display) and finished_texts(@made) == finished_texts(old @made)
+  claim @display.is_as(old @display)
+    and finished_texts(@maker.made) == finished_texts(old @maker.made)
   claim @held().size + @preview_cost() <= (old self).held().size + (old self).preview_cost()
-  claim if @display.is_plain() { @made == old @made or @made_line_of(old self, :unfinished) }
+  claim if @display.is_plain() {
+    @maker.made == old @maker.made or @made_line_of(old self, :unfinished)
+  }
 
   is_plain = @display.is_plain()
   if @previews is :in_footer {
@@ -522,14 +495,15 @@ fn Stream.show_preview(edit self, now: Duration) {
 // These go ahead of what's held back, or a display would cut each trace that's written above it.
 fn Stream.release_live_lines(edit self, now: Duration) {
   proved require @has_moved_up()
-  claim @display.is_as(old @display) and finished_texts(@made) == finished_texts(old @made)
+  claim @display.is_as(old @display)
+    and finished_texts(@maker.made) == finished_texts(old @maker.made)
   claim @held().size + @preview_cost() <= (old self).held().size + (old self).preview_cost()
 
   clock = @clock(now)
   var block: Block? = none
-  spec overhead = @label.max_bytes(0)
+  spec overhead = @label().max_bytes(0)
   for at in 0..@display.drafts.size {
-    invariant @label == old @label
+    invariant @label() == (old self).label()
       and @ready == old @ready
       and @lead == old @lead
       and @group == old @group
@@ -541,15 +515,7 @@ fn Stream.release_live_lines(edit self, now: Duration) {
     draft = @display.drafts[at]
     if not (draft_due(draft, @wait) is some(due) and due <= clock) { continue }
     if draft.has_unseen_text() {
-      row = Row.new(@label, :unfinished, draft.line.cells, false)
-      spec made = Made {
-        mark: :unfinished,
-        cells: draft.line.cells,
-        row: row.text.bytes,
-        may_pass: true,
-      }
-
-      @made = proof_only(@made + [made])
+      row = @maker.make(:unfinished, draft.line.cells, false, may_pass: true)
       if edit block is some(begun) { begun.push(row) } else { block = Block.new(row, now, now) }
       @display.note_preview(at, clock)
     }
@@ -565,14 +531,16 @@ fn Stream.release_live_lines(edit self, now: Duration) {
 // The row may join the group, so release that next.
 fn Stream.release_unfinished(edit self, at: Size, now: Duration) {
   proved require at < @display.drafts.size
-  claim @display.is_as(old @display) and finished_texts(@made) == finished_texts(old @made)
+  claim @display.is_as(old @display)
+    and finished_texts(@maker.made) == finished_texts(old @maker.made)
   spec cells = old @display.drafts[at].line.cells
-  claim @last_made(:unfinished, cells) and @made[..@made.size - 1] == old @made
-  claim latest_previews(@made) == latest_previews(old @made) + [cells]
-  claim @held().size <= (old self).held().size + @label.max_bytes(cells.size)
+  claim @maker.last_made(:unfinished, cells)
+    and @maker.made[..@maker.made.size - 1] == old @maker.made
+  claim latest_previews(@maker.made) == latest_previews(old @maker.made) + [cells]
+  claim @held().size <= (old self).held().size + @label().max_bytes(cells.size)
 
-  row = Row.new(@label, :unfinished, @display.drafts[at].line.cells, @tail_began(at) is not none)
-  spec made = Made { mark: :unfinished, cells: @display.drafts[at].line.cells, row: row.text.bytes }
+  is_tail = @tail_began(at) is not none
+  row = @maker.make(:unfinished, @display.drafts[at].line.cells, is_tail)
   clock = @clock(now)
   if row.is_continuation
       and edit @group is some(group)
@@ -584,9 +552,6 @@ fn Stream.release_unfinished(edit self, at: Size, now: Duration) {
     @ready.push(Block.new(row, now, now))
   }
 
-  prove released_text(@released, false) + @held_back() == made_text(@made, false) + made.row
-  proof after_row(@made, made)
-  @made = proof_only(@made + [made])
   @display.note_preview(at, clock)
 }
 
@@ -642,7 +607,7 @@ pub fn Stream.catch_up(edit self, now: Duration) {
   claim @texts() == (old self).texts()
   claim if (old @display).is_plain() {
     @top().line == (old self).top().line
-      and (@made == old @made or @made_line_of(old self, :unfinished))
+      and (@maker.made == old @maker.made or @made_line_of(old self, :unfinished))
   }
 
   claim @weight() <= (old self).weight()
@@ -677,7 +642,7 @@ pub fn Stream.is_holding_flood(self) -> Bool {
 }
 
 pub fn Stream.next_block(edit self) -> Block? {
-  claim (result is none) == ((old self).ready_bytes() == 0) and @made == old @made
+  claim (result is none) == ((old self).ready_bytes() == 0) and @maker.made == old @maker.made
   claim if result is some(block) {
     @given == old @given + block.text.bytes
   } else {

@@ -12,11 +12,11 @@ spec fn Stream.line_count(self) -> Int {
 }
 
 // The most that would be held if each unfinished line got its last row.
-spec fn Stream.final_load(self) -> Int { @load() + @line_count() * @label.max_bytes(0) }
+spec fn Stream.final_load(self) -> Int { @load() + @line_count() * @label().max_bytes(0) }
 
 // The most that the lines which have changed can add by being shown.
 spec fn Stream.preview_cost(self) -> Int {
-  displays.changed_lines(@display.drafts) * @label.max_bytes(0)
+  displays.changed_lines(@display.drafts) * @label().max_bytes(0)
     + bounds.cell_bytes * displays.changed_cells(@display.drafts)
 }
 
@@ -31,20 +31,22 @@ pub spec fn Stream.weight(self) -> Int {
 }
 
 // The limit on the weight and the rows that are in line for the screen, together.
-pub spec fn Stream.max_weight(self) -> Int { bounds.pipe_bytes(@label.name.size, @has_moved_up()) }
+pub spec fn Stream.max_weight(self) -> Int {
+  bounds.pipe_bytes(@label().name.size, @has_moved_up())
+}
 
-spec fn Stream.max_row_bytes(self) -> Int { @label.max_bytes(bounds.line_cells) }
+spec fn Stream.max_row_bytes(self) -> Int { @label().max_bytes(bounds.line_cells) }
 
 // What the unfinished lines' characters can take in rows.
 spec fn Stream.max_draft_bytes(self) -> Int { bounds.cell_bytes * @display.max_cells() }
 
 // The rest of a row for each line of the tallest display.
-spec fn Stream.empty_display_bytes(self) -> Int { bounds.display_lines * @label.max_bytes(0) }
+spec fn Stream.empty_display_bytes(self) -> Int { bounds.display_lines * @label().max_bytes(0) }
 
 // The most that one byte from the pipe can add to the rows: it may end one, and add a tab's spaces.
 // In a display, it may end a whole display's worth of erased lines.
 spec fn Stream.byte_cost(self) -> Int {
-  @label.max_bytes(bounds.action_cells) + if @has_moved_up() { @empty_display_bytes() } else { 0 }
+  @label().max_bytes(bounds.action_cells) + if @has_moved_up() { @empty_display_bytes() } else { 0 }
 }
 
 // The most that the weight can be after one read, apart from the blocks that were ready before it.
@@ -67,7 +69,7 @@ spec fn Stream.max_to_come(self) -> Int {
 proof fn weight_is_near_load(stream: Stream) {
   claim stream.weight() <= stream.load() + stream.max_to_come()
 
-  overhead = stream.label.max_bytes(0)
+  overhead = stream.label().max_bytes(0)
   prove stream.line_count() * overhead <= stream.empty_display_bytes()
   prove displays.changed_lines(stream.display.drafts) * overhead <= stream.empty_display_bytes()
 }
