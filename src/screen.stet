@@ -62,8 +62,8 @@ pub type Screen {
 
 // Whether these entries are all that has been taken from each pipe, in order, with notes between.
 spec fn Feed.accounts_for(self, entries: [Entry]) -> Bool {
-  text_from(:output, entries) == @output.given
-    and text_from(:error, entries) == @error.given
+  text_from(:output, entries) == @output.holder.given
+    and text_from(:error, entries) == @error.holder.given
     and every entry in entries {
       rows.ends_row(entry.text) and (entry.source is not none or @label.is_notice(entry.text))
     }
@@ -72,9 +72,9 @@ spec fn Feed.accounts_for(self, entries: [Entry]) -> Bool {
 // A released block is only kept out of line by lines that the other pipe is holding back, and then
 // only while less than 64 KiB is.
 spec fn Feed.is_caught_up(self) -> Bool {
-  (@output.ready_bytes() == 0 or @error.held_back() != [])
-    and (@error.ready_bytes() == 0 or @output.held_back() != [])
-    and max(@output.ready_bytes(), @error.ready_bytes()) < bounds.slowed_bytes
+  (@output.holder.ready_bytes() == 0 or @error.holder.held_back() != [])
+    and (@error.holder.ready_bytes() == 0 or @output.holder.held_back() != [])
+    and max(@output.holder.ready_bytes(), @error.holder.ready_bytes()) < bounds.slowed_bytes
 }
 
 spec fn text_from(source: Source, entries: [Entry]) -> [u8] {
@@ -88,7 +88,7 @@ spec fn piped_text(entries: [Entry]) -> [u8] {
 // The bytes of a pipe's rows that are no longer held back, and haven't had their turn.
 pub spec fn Screen.released_bytes(self, job: Int, source: Source) -> Int {
   feed = @feeds.get(job) else return 0
-  @turns.waiting(job, source) + feed.stream(source).ready_bytes()
+  @turns.waiting(job, source) + feed.stream(source).holder.ready_bytes()
 }
 
 pub spec fn Screen.job_count(self) -> Int { @feeds.size }
@@ -134,7 +134,7 @@ pub fn Screen.has_room(self, job: Size, source: Source) -> Bool {
 pub fn Screen.is_full(self, job: Size, source: Source) -> Bool {
   claim result == (@released_bytes(job, source) >= bounds.full_bytes)
 
-  @turns.waiting_bytes(job, source) + @feeds[job].stream(source).ready_bytes() >= full_bytes
+  @turns.waiting_bytes(job, source) + @feeds[job].stream(source).holder.ready_bytes() >= full_bytes
 }
 
 pub fn Screen.pass_time(edit self, elapsed: Duration) {
@@ -294,21 +294,21 @@ fn Feed.stream(self, source: Source) -> edit Stream {
 // A job's blocks are shown in the order that they began, so one may have to wait for a group that
 // the other pipe is holding back. A flood doesn't, since it would pile up.
 fn Screen.goes_first(self, job: Size, source: Source) -> Bool {
-  stream = @feeds[job].stream(source)
-  other = @feeds[job].stream(source.other())
-  block = stream.oldest_ready() else return false
+  own = @feeds[job].stream(source).holder
+  other = @feeds[job].stream(source.other()).holder
+  block = own.oldest_ready() else return false
   if other.oldest_ready() is some(rival) { return block.began <= rival.began }
   held = other.holding_since() else return true
   block.began <= held
-    or stream.ready_bytes() >= max_waiting_bytes
+    or own.ready_bytes() >= max_waiting_bytes
     or @passes_flood_at(job, source) is some(due) and due <= @now
 }
 
 // A flood can hold its group back for as long as the screen is behind, so the other pipe's block
 // waits for it no longer than its own usual wait. Returns none unless a block is behind a flood.
 fn Screen.passes_flood_at(self, job: Size, source: Source) -> Duration? {
-  block = try @feeds[job].stream(source).oldest_ready()
+  block = try @feeds[job].stream(source).holder.oldest_ready()
   other = source.other()
-  is_flooding = not @has_room(job, other) or @feeds[job].stream(other).is_holding_flood()
+  is_flooding = not @has_room(job, other) or @feeds[job].stream(other).holder.is_holding_flood()
   if is_flooding { block.due } else { none }
 }

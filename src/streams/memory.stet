@@ -3,7 +3,7 @@ part of streams
 
 // The bytes of the rows that are held, counting the unfinished lines' characters at their most.
 spec fn Stream.load(self) -> Int {
-  @held().size + bounds.cell_bytes * displays.cell_count(@display.drafts)
+  @holder.held().size + bounds.cell_bytes * displays.cell_count(@display.drafts)
 }
 
 // An empty lowest line will get no row.
@@ -23,7 +23,7 @@ spec fn Stream.preview_cost(self) -> Int {
 // The most that can come to be held unless more is read. There may be another row if the pipe
 // closes in the middle of a character.
 pub spec fn Stream.weight(self) -> Int {
-  claim result >= @held().size
+  claim result >= @holder.held().size
 
   @final_load()
     + @preview_cost()
