@@ -16,20 +16,13 @@ import ./sources { Source }
 import ./styles { Style }
 import ./traces { Trace }
 
-part streams/memory
+part streams/footer_lines, streams/memory, streams/previews
 
 // A command can write one endless line, which mustn't hold the screen or fill memory.
 const max_line_size = 65_536
 
-// A line that keeps changing, such as a progress bar, gets a new row no more often than this.
-const preview_interval = 1s
-
-// Where an unfinished line is shown: in a block like any other line, or in a terminal's footer.
-pub type Previews = in_blocks | in_footer
-
-// `footer_lines` stay until their finished lines are released, so that they don't vanish in
-// between. `unended` has the `~` rows that its close left lines in. `trace` is the kind that the
-// last finished line is in, and outlasts a cut, so that the rest of a trace is still one group.
+// `unended` has the `~` rows that its close left lines in. `trace` is the kind that the last
+// finished line is in, and outlasts a cut, so that the rest of a trace is still one group.
 pub type Stream {
   maker: RowMaker,
   pub readonly mark: Mark,
@@ -146,61 +139,6 @@ fn Stream.end_redraw(edit self, now: Duration) {
   claim @final_load() <= (old self).final_load() and @preview_cost() <= (old self).preview_cost()
 
   @end_lines(@display.end_redraw(), now)
-}
-
-fn Stream.end_display(edit self, now: Duration) {
-  // Each line with no end is shown and marked, after every finished one.
-  claim every draft in old @display.drafts {
-    lines.is_blank(draft.line.cells) or latest_previews(@maker.made).has(draft.line.cells)
-  }
-
-  claim every row in @unended {
-    any cells in latest_previews(@maker.made) { @label().is_row(row.text, :unfinished, cells) }
-  }
-
-  spec last_line = (old self).top().line.cells
-  claim (old self).has_moved_up()
-    or lines.is_blank(last_line)
-    or @maker.last_made(:unfinished, last_line)
-  claim @final_load() <= (old self).final_load() and @preview_cost() == 0
-
-  for at in 0..@display.drafts.size {
-    invariant @display.is_as(old @display) and @label() == (old self).label()
-    invariant every done in 0..at {
-      cells = (old @display.drafts)[done].line.cells
-      lines.is_blank(cells) or latest_previews(@maker.made).has(cells)
-    }
-
-    invariant at == 0
-      or @has_moved_up()
-      or lines.is_blank(last_line)
-      or @maker.last_made(:unfinished, last_line)
-    invariant @holder.held().size
-      <= (old @holder).held().size
-        + min(at, (old self).line_count()) * @label().max_bytes(0)
-        + bounds.cell_bytes * displays.cell_count((old @display.drafts)[..at])
-
-    if @display.drafts[at].has_unseen_text() { @release_unfinished(at, now) }
-  }
-
-  @unended = unended_rows(@maker.label, @trace, displays.visible_lines(@display.drafts))
-  @display.clear()
-  @footer_lines.clear()
-}
-
-// Unlike their rows on the screen, these follow on from one another as finished lines would.
-fn unended_rows(label: Label, take trace: Trace, unended: [List<Cell>]) -> List<Row> {
-  claim result.size == unended.size
-    and every at, row in result { label.is_row(row.text, :unfinished, unended[at]) }
-  claim blocks.text_of(result).size
-    <= unended.size * label.max_bytes(0) + bounds.cell_bytes * unended.sum(cells => cells.size)
-
-  var made = List<Row>()
-  for cells in unended {
-    made.push(Row.new(label, :unfinished, cells, trace.follow(cells)))
-  }
-
-  made
 }
 
 // No move or newline loses a line. Outside a display, a line gets one row, at its newline or when
@@ -336,122 +274,9 @@ fn Stream.end_line(edit self, mark: Mark, cells: [Cell], now: Duration) {
   if has_released { @refresh_footer() }
 }
 
-// The lines that were just released leave the footer. A display that's changing waits for its next
-// redraw, since it may be half drawn now.
-fn Stream.refresh_footer(edit self) {
-  if @footer_lines.is_empty() { return }
-  if @display.changed is none {
-    @footer_lines = displays.visible_lines(@display.drafts)
-  } else if @display.is_plain() {
-    @footer_lines.clear()
-  }
-}
-
-fn Stream.fill_footer(edit self) {
-  claim @display.is_as(old @display)
-  claim every at, draft in @display.drafts { draft.preview == old @display.drafts[at].preview }
-
-  @footer_lines = displays.visible_lines(@display.drafts)
-  @display.note_all_seen()
-}
-
-fn Stream.show_preview(edit self, now: Duration) {
-  proved require if @previews is :in_blocks and @display.is_plain() { @top().changed is not none }
-  claim @display.is_as(old @display)
-    and finished_texts(@maker.made) == finished_texts(old @maker.made)
-  claim @holder.held().size + @preview_cost()
-    <= (old @holder).held().size + (old self).preview_cost()
-  claim if @display.is_plain() {
-    @maker.made == old @maker.made or @made_line_of(old self, :unfinished)
-  }
-
-  is_plain = @display.is_plain()
-  if @previews is :in_footer {
-    @fill_footer()
-  } else if is_plain {
-    if @top().has_unseen_text() { @release_unfinished(0, now) }
-    @display.note_all_seen()
-  } else {
-    @release_live_lines(now)
-  }
-
-  if is_plain { @holder.release_group() }
-}
-
-// These go ahead of what's held back, or a display would cut each trace that's written above it.
-fn Stream.release_live_lines(edit self, now: Duration) {
-  proved require @has_moved_up()
-  claim @display.is_as(old @display)
-    and finished_texts(@maker.made) == finished_texts(old @maker.made)
-  claim @holder.held().size + @preview_cost()
-    <= (old @holder).held().size + (old self).preview_cost()
-
-  clock = @clock(now)
-  var block: Block? = none
-  spec overhead = @label().max_bytes(0)
-  for at in 0..@display.drafts.size {
-    invariant @label() == (old self).label() and @holder == old @holder
-    invariant (block?.text.size else 0)
-        + displays.changed_lines(@display.drafts) * overhead
-        + bounds.cell_bytes * displays.changed_cells(@display.drafts)
-      <= (old self).preview_cost()
-
-    draft = @display.drafts[at]
-    if not (draft_due(draft, @wait) is some(due) and due <= clock) { continue }
-    if draft.has_unseen_text() {
-      row = @maker.make(:unfinished, draft.line.cells, false, may_pass: true)
-      if edit block is some(begun) { begun.push(row) } else { block = Block.new(row, now, now) }
-      @display.note_preview(at, clock)
-    }
-
-    @display.note_seen(at)
-  }
-
-  if block is some(passing) { @holder.pass(passing) }
-}
-
-// The row may join the group, so release that next.
-fn Stream.release_unfinished(edit self, at: Size, now: Duration) {
-  proved require at < @display.drafts.size
-  claim @display.is_as(old @display)
-    and finished_texts(@maker.made) == finished_texts(old @maker.made)
-  spec cells = old @display.drafts[at].line.cells
-  claim @maker.last_made(:unfinished, cells)
-    and @maker.made[..@maker.made.size - 1] == old @maker.made
-  claim latest_previews(@maker.made) == latest_previews(old @maker.made) + [cells]
-  claim @holder.held().size <= (old @holder).held().size + @label().max_bytes(cells.size)
-
-  is_tail = @tail_began(at) is not none
-  row = @maker.make(:unfinished, @display.drafts[at].line.cells, is_tail)
-  @holder.add_unfinished(row, now)
-  @display.note_preview(at, @clock(now))
-}
-
-// When an unfinished line began, if it belongs with the group that's being held back.
-fn Stream.tail_began(self, at: Size) -> Duration? {
-  changed = try @display.drafts[at].changed
-  cells = @display.drafts[at].line.cells
-  @holder.tail_began(changed, not cells.is_empty() and @trace.continued_by(cells) is not none)
-}
-
-fn draft_due(draft: Draft, wait: Duration) -> Duration? {
-  due = (try draft.changed) + wait
-  if draft.preview is some(preview) { max(due, preview.at + preview_interval) } else { due }
-}
-
-// Live lines give the group one more wait, so that they seldom have to go ahead of it.
-fn Stream.preview_due(self) -> Duration? {
-  due = match @previews {
-    :in_footer => (try @display.changed) + @wait
-    :in_blocks => try @display.drafts.filter_map(draft => draft_due(draft, @wait)).min()
-  }
-
-  if @display.is_plain() or not @holder.has_group() { due } else { due + @wait }
-}
-
 // Returns the time at which `catch_up` will next have something to do, if the pipe is read.
 pub fn Stream.due(self) -> Duration? {
-  dues = [@holder.due(@tail_began(0)), @preview_due(), @display.redraw_due()]
+  dues = [@display.redraw_due(), @plain_line_due(), @holder.due(@tail_began(0)), @live_lines_due()]
   (try dues.filter_map(due => due).min()) + @unread_time
 }
 
@@ -467,17 +292,15 @@ pub fn Stream.catch_up(edit self, now: Duration) {
 
   claim @weight() <= (old self).weight()
 
+  // The order matters. A plain line's `~` row can only join a group that's still held back, and
+  // live lines mustn't pass one that's due.
   clock = @clock(now)
   @holder.end_silent_run(clock)
   if @display.redraw_due() is some(due) and due <= clock { @end_redraw(now) }
-
-  // An unfinished line takes the group with it. Live lines come last, so as not to pass one that's
-  // due.
-  is_plain = @display.is_plain()
-  if is_plain and @preview_due() is some(due) and due <= clock { @show_preview(now) }
+  if @plain_line_due() is some(due) and due <= clock { @show_plain_line(now) }
   has_released = @holder.release_due(@tail_began(0), clock)
   if has_released { @refresh_footer() }
-  if not is_plain and @preview_due() is some(due) and due <= clock { @show_preview(now) }
+  if @live_lines_due() is some(due) and due <= clock { @show_live_lines(now) }
 }
 
 pub fn Stream.next_block(edit self) -> Block? {
