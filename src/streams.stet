@@ -157,13 +157,19 @@ spec fn Stream.follows(self, before: Stream, action: Action, style: Style) -> Bo
     }
 }
 
+// It follows the action, at no more than a byte's cost, and a character makes no display taller.
+spec fn Stream.has_applied(self, before: Stream, action: Action, style: Style) -> Bool {
+  @follows(before, action, style)
+    and @load() <= before.load() + @byte_cost()
+    and @reader == before.reader
+    and if action is :print(_) {
+      @display.drafts.size <= before.display.drafts.size
+        and @has_moved_up() == before.has_moved_up()
+    }
+}
+
 inline fn Stream.apply(edit self, action: Action, style: Style, now: Duration) {
-  claim @follows(old self, action, style)
-  claim @load() <= (old self).load() + @byte_cost() and @reader == old @reader
-  claim if action is :print(_) {
-    @display.drafts.size <= old @display.drafts.size
-      and @has_moved_up() == (old self).has_moved_up()
-  }
+  claim @has_applied(old self, action, style)
 
   // Nearly every action is a character in a plain display, so that has a short path.
   if action is :print(glyph) and @display.is_plain() and @top().line.cells.size < max_line_size {
@@ -174,12 +180,7 @@ inline fn Stream.apply(edit self, action: Action, style: Style, now: Duration) {
 }
 
 fn Stream.apply_any(edit self, action: Action, style: Style, now: Duration) {
-  claim @follows(old self, action, style)
-  claim @load() <= (old self).load() + @byte_cost() and @reader == old @reader
-  claim if action is :print(_) {
-    @display.drafts.size <= old @display.drafts.size
-      and @has_moved_up() == (old self).has_moved_up()
-  }
+  claim @has_applied(old self, action, style)
 
   if action is :newline and @display.is_plain() { return @end_plain_line(now) }
   is_full = @display.drafts[@display.cursor()].line.cells.size >= max_line_size
