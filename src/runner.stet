@@ -10,12 +10,13 @@ import ./commands { Job }
 import ./keys { KeyGuard }
 import ./logs { JobLogs, LogFile }
 import ./members { Member }
-import ./processes { Ending, Orphans, Read, Running }
+import ./processes { Ending, Read, Running }
 import ./screen { Screen }
 import ./sessions { Sessions }
 import ./sources { Source }
-import ./stopping { Phase, Stop }
+import ./stopping { Stop }
 import ./terminals
+import ./timetables { Phase }
 import ./windows
 import ./writer
 
@@ -38,9 +39,7 @@ pub data Outcome {
 
 type Break = over | paused
 
-// `running` has none for a job that has ended. `sessions` are those that the stop covers, and
-// `stopped` keeps the shells that have ended during it, whose numbers still name their sessions.
-// `paused` are those that Ctrl-Z has paused.
+// `running` has none for a job that has ended. `paused` are the sessions that Ctrl-Z has paused.
 type Runner {
   jobs: ProofOnly<List<Job>>,
   running: List<Running?> = [],
@@ -49,10 +48,7 @@ type Runner {
   key_guard: KeyGuard,
   grace: Duration,
   stop: Stop? = none,
-  sessions: Sessions? = none,
   paused: Sessions? = none,
-  stopped: List<Running> = [],
-  orphans: Orphans? = none,
   is_recapping: Bool = false,
   outcome: Outcome = Outcome {},
 }
@@ -106,7 +102,7 @@ pub fn run(jobs: [Job], take logs: List<JobLogs>, take screen: Screen, grace: Du
 
   // Nor is there another way to signal a process by its number, or to kill a session.
   claim never uses ProcessControl except [Member.signal, Member.signal_group, processes.pause_self]
-  claim never uses Sessions.kill except [Runner.tend_sessions]
+  claim never uses Sessions.kill except [Stop.begin_round]
 
   var runner = Runner { jobs: proof_only(jobs), logs, screen, key_guard: KeyGuard.new(), grace }
   sockets.receive_signals([:int, :term, :hup, :quit, :winch, :cont], signals => {
@@ -119,7 +115,7 @@ pub fn run(jobs: [Job], take logs: List<JobLogs>, take screen: Screen, grace: Du
     tasks.cancel_when(() => runner.run_with_pauses(signals), () => writer.write_frames())
   })
 
-  for process in runner.stopped { process.release_number() }
+  if runner.stop is some(stop) { stop.release_numbers() }
 
   runner.outcome
 }
@@ -155,7 +151,7 @@ fn Runner.run_to_break(edit self, signals: SignalQueue, pauses: SignalQueue) -> 
 }
 
 fn Runner.pause(edit self) {
-  covered = copy @sessions else @running_sessions()
+  covered = if @stop is some(stop) { copy stop.sessions } else { stopping.sessions_of(@running) }
   covered.pause()
   @paused = covered
   tasks.limit_waits(time_to_erase, () => @erase_footer())
@@ -164,7 +160,7 @@ fn Runner.pause(edit self) {
 fn Runner.resume(edit self) {
   covered = @paused.take() else return
   covered.resume()
-  if edit @stop is some(stop) { stop.resume(Clock.monotonic()) }
+  if edit @stop is some(stop) { stop.resume() }
 }
 
 fn Runner.erase_footer(edit self) {
@@ -182,10 +178,9 @@ fn Runner.run_rounds(edit self, signals: SignalQueue, pauses: SignalQueue) -> Br
     @screen.pass_time(now - last_round)
     last_round = now
 
-    phase: Phase? = if edit @stop is some(stop) { stop.begin_round(now) } else { none }
-    if phase is some(current) { @tend_sessions(current) }
+    phase: Phase = if edit @stop is some(stop) { stop.begin_round(now) } else { :running }
     for job in 0..@running.size { @tend(job, phase) }
-    if phase is some(:killing) and @orphans is some(orphans) { orphans.kill() }
+    if @stop is some(stop) { stop.end_round(phase) }
     @resize_terminals()
     @screen.catch_up()
     @key_guard.raise()
@@ -197,14 +192,10 @@ fn Runner.run_rounds(edit self, signals: SignalQueue, pauses: SignalQueue) -> Br
   }
 }
 
-fn Runner.is_over(edit self, phase: Phase?) -> Bool {
-  if phase is some(:leaving) { return true }
+fn Runner.is_over(edit self, phase: Phase) -> Bool {
+  if phase is :leaving { return true }
   if not @have_all_ended() or writer.state() is :writing { return false }
-  if phase is not some(:asking | :killing) { return true }
-
-  // The orphans come last, since a process that ends in a session may leave one.
-  if edit @sessions is some(covered) and covered.may_be_running() { return false }
-  not (@orphans is some(orphans) and orphans.are_running())
+  not (phase.awaits_processes and edit @stop is some(stop) and stop.has_processes())
 }
 
 fn Runner.have_all_ended(self) -> Bool { @running.all(process => process is none) }
@@ -213,62 +204,33 @@ fn Runner.handle(edit self, signal: unix.SignalKind) {
   // These only have to end the wait, since each round looks at the terminal's size and mode.
   if signal is :winch | :cont { return }
   if @outcome.signal is none { @outcome.signal = signal }
-  if edit @stop is some(stop) {
-    stop.repeat(signal, Clock.monotonic())
-  } else {
-    @begin_stop(signal)
-  }
+  if edit @stop is some(stop) { stop.repeat(signal) } else { @begin_stop(signal) }
 }
 
 fn Runner.begin_stop(edit self, signal: unix.SignalKind) {
-  @orphans = Orphans.adopt()
-  for entry in @running {
-    if entry is some(process) { process.hold_number() }
-  }
-
-  var covered = @running_sessions()
-  covered.ask(signal)
-  @sessions = covered
-  @stop = Stop.new(signal, Clock.monotonic(), @grace)
+  @stop = Stop.begin(signal, @running, @grace)
 }
 
-fn Runner.running_sessions(self) -> Sessions {
-  Sessions.new(@running.filter_map(process => process?.id()))
-}
-
-fn Runner.tend_sessions(edit self, phase: Phase) {
-  // The sessions are killed in every round after the grace period, and in none before.
-  claim Sessions.kill called == (phase is not :asking and old @sessions is not none)
-
-  edit covered = @sessions else return
-  if phase is not :asking {
-    covered.kill()
-  } else if @stop is some(stop) and stop.is_half_over() {
-    covered.ask_the_deaf()
-  }
-}
-
-fn Runner.tend(edit self, job: Size, phase: Phase?) {
+fn Runner.tend(edit self, job: Size, phase: Phase) {
   // Until the commands are being killed, a pipe is only read if the screen has room for it.
   claim before Runner.read(runner, read_job, source) {
-    runner.screen.has_room(read_job, source) or phase is some(:killing | :abandoning | :leaving)
+    runner.screen.has_room(read_job, source) or phase is :killing | :abandoning | :leaving
   }
 
   // Nothing is kept from the screen until the command is about to be given up on.
-  claim before Runner.log_rest(_, _, _) { phase is some(:abandoning | :leaving) }
+  claim before Runner.log_rest(_, _, _) { phase is :abandoning | :leaving }
 
-  is_giving_up = phase is some(:abandoning | :leaving)
-  is_past_grace = phase is not none and phase is not some(:asking)
   for source in Source.all {
     // A process that can't be killed may flood for as long as its pipe is read.
-    may_read = not @screen.is_full(job, source) and (is_past_grace or @screen.has_room(job, source))
-    if is_giving_up { @log_rest(job, source) } else if may_read { @read(job, source) }
+    may_read =
+      not @screen.is_full(job, source) and (phase.is_past_grace or @screen.has_room(job, source))
+    if phase.is_giving_up { @log_rest(job, source) } else if may_read { @read(job, source) }
   }
 
   process = @running[job] else return
   if process.ending() is some(ending) {
     @end(job, ending)
-  } else if is_giving_up {
+  } else if phase.is_giving_up {
     for source in Source.all { @screen.close(job, source) }
     @report_incomplete_log(job, "its pipes are still open")
     @end(job, :abandoned)
@@ -339,7 +301,7 @@ fn Runner.end(edit self, job: Size, ending: Ending) {
   claim Screen.note_failure called == (ending is not :exited(0) and old @stop is none)
   claim before Screen.note_failure(_, failed_job, _) { failed_job == job }
 
-  if @running[job].take() is some(process) and @stop is not none { @stopped.push(process) }
+  if @running[job].take() is some(process) and edit @stop is some(stop) { stop.keep_ended(process) }
   for source in Source.all {
     @logs[job].of(source).check() catch e { @report_incomplete_log(job, "{e}") }
   }

@@ -1,97 +1,68 @@
-// The timetable for stopping: ask the commands, kill them, and then give up on whatever is stuck.
+// One stop: the processes that it covers, and how far it has got with them.
 import unix
+import ./processes { Orphans, Running }
+import ./sessions { Sessions }
+import ./timetables { Phase, Timetable }
 
-// One key press can arrive twice, when a parent such as npm passes it on.
-const echo_time = 200ms
-const time_to_die = 1s
-const time_to_show = 3s
-
-// After the grace period, a slow round counts as no more than this, so that no phase is skipped.
-const max_round_time = 100ms
-
-// - `asking`: the commands have been signaled, and may clean up.
-// - `killing`: they are killed, and their pipes are emptied even if the screen is behind.
-// - `abandoning`: what's left in a pipe is only logged. One that's still open after that is held by
-//   a process that's out of reach.
-// - `leaving`: the screen is stuck.
-pub type Phase = asking | killing | abandoning | leaving
-
-// `first_ctrl_c` may have begun the stop, or come during it. `overtime` is the time that has
-// counted since the grace period ended.
+// `ended` keeps the shells that have ended during it, whose numbers still name their sessions.
+// `orphans` is none without /proc.
 pub type Stop {
-  first_ctrl_c: MonotonicTime?,
-  last_round: MonotonicTime,
-  grace: Duration,
-  grace_left: Duration,
-  overtime: Duration = 0s,
-}
-  claim @grace_left <= 0s or @overtime == 0s
-
-  // However long the runner is held up, it kills for nine rounds before it gives up on anything.
-  claim every method except [begin_round] { @overtime == old @overtime }
-  claim every method { @overtime <= old @overtime + 100ms }
-
-  // Nothing but a signal counts as a Ctrl-C.
-  claim every method except [repeat] { @first_ctrl_c == old @first_ctrl_c }
-
-pub fn Stop.new(signal: unix.SignalKind, now: MonotonicTime, grace: Duration) -> Stop {
-  claim result.grace_left == grace and result.overtime == 0s
-  claim result.first_ctrl_c == if signal is :int { now } else { none }
-
-  first_ctrl_c = if signal is :int { now } else { none }
-  Stop { first_ctrl_c, last_round: now, grace, grace_left: grace }
+  timetable: Timetable,
+  pub readonly sessions: Sessions,
+  orphans: Orphans?,
+  ended: List<Running> = [],
 }
 
-// A second Ctrl-C ends the grace period. Supervisors and terminals repeat other signals by
-// themselves.
-pub fn Stop.repeat(edit self, signal: unix.SignalKind, now: MonotonicTime) {
-  spec is_second = signal is :int and old @first_ctrl_c is some(first) and now - first >= 200ms
-  claim @grace_left == if is_second { 0s } else { old @grace_left }
-  claim @first_ctrl_c == (old @first_ctrl_c else if signal is :int { now } else { none })
+// Asks every process of the commands that are still running.
+pub fn Stop.begin(signal: unix.SignalKind, running: [Running?], grace: Duration) -> Stop {
+  orphans = Orphans.adopt()
+  for entry in running {
+    if entry is some(process) { process.hold_number() }
+  }
 
-  if signal is not :int { return }
-  pressed = @first_ctrl_c else now
-  @first_ctrl_c = pressed
-  if now - pressed >= echo_time { @grace_left = 0s }
+  var sessions = sessions_of(running)
+  sessions.ask(signal)
+  Stop { timetable: Timetable.new(signal, Clock.monotonic(), grace), sessions, orphans }
 }
 
-// Leaves out the time since the last round, in which the commands were paused and couldn't clean
-// up.
-pub fn Stop.resume(edit self, now: MonotonicTime) { @last_round = now }
+pub fn sessions_of(running: [Running?]) -> Sessions {
+  Sessions.new(running.filter_map(process => process?.id()))
+}
 
+pub fn Stop.repeat(edit self, signal: unix.SignalKind) {
+  @timetable.repeat(signal, Clock.monotonic())
+}
+
+pub fn Stop.resume(edit self) { @timetable.resume(Clock.monotonic()) }
+
+// Signals the sessions as the timetable says.
 pub fn Stop.begin_round(edit self, now: MonotonicTime) -> Phase {
-  // Killing begins when the grace period has been used up, and goes on for a second of overtime.
-  claim (result is :asking) == (old @grace_left > max(now - old @last_round, 0s))
-  claim (result is :abandoning | :leaving) == (@overtime >= 1s)
+  // The sessions are killed in every round after the grace period, and in none before.
+  claim Sessions.kill called == (result is not :asking)
+  claim Timetable.begin_round returned result
 
-  elapsed = max(now - @last_round, 0s)
-  @last_round = now
-  if @grace_left > 0s { @grace_left -= elapsed } else { @overtime += min(elapsed, max_round_time) }
-  if @grace_left > 0s { return :asking }
-  if @overtime < time_to_die { return :killing }
-  if @overtime < time_to_show { :abandoning } else { :leaving }
+  phase = @timetable.begin_round(now)
+  if phase.is_past_grace {
+    @sessions.kill()
+  } else if @timetable.is_half_over() {
+    @sessions.ask_the_deaf()
+  }
+
+  phase
 }
 
-pub fn Stop.is_half_over(self) -> Bool { @grace_left <= @grace / 2 }
-
-test "only a second Ctrl-C cuts the grace period short" {
-  start = Clock.monotonic()
-  var stop = Stop.new(:int, start, 5s)
-  stop.repeat(:int, start + 50ms)
-  stop.repeat(:term, start + 1s)
-
-  var left_alone = copy stop, phases = List<Phase>()
-  for tick in 0..=800 { phases.push(left_alone.begin_round(start + 10ms * tick)) }
-  expect Phase.all.map(phase => phases.find(phase) else -1) == [0, 500, 600, 800]
-
-  stop.repeat(:int, start + 2s)
-  expect stop.begin_round(start + 2s) == :killing
+pub fn Stop.end_round(self, phase: Phase) {
+  if phase is :killing and @orphans is some(orphans) { orphans.kill() }
 }
 
-test "a pause doesn't count toward half of the grace period" {
-  start = Clock.monotonic()
-  var stop = Stop.new(:int, start, 4s)
-  stop.resume(start + 1h)
-  expect stop.begin_round(start + 1h + 1999ms) == :asking and not stop.is_half_over()
-  expect stop.begin_round(start + 1h + 2s) == :asking and stop.is_half_over()
+pub fn Stop.keep_ended(edit self, take process: Running) { @ended.push(process) }
+
+// The orphans come last, since a process that ends in a session may leave one.
+pub fn Stop.has_processes(edit self) -> Bool {
+  @sessions.may_be_running() or (@orphans is some(orphans) and orphans.are_running())
+}
+
+// Call this when the sessions will be signaled no more.
+pub fn Stop.release_numbers(self) {
+  for process in @ended { process.release_number() }
 }
