@@ -37,7 +37,8 @@ pub data Outcome {
   signal: unix.SignalKind? = none,
 }
 
-type Break = over | paused
+// What came during a wait: a signal, Ctrl-Z, both or neither.
+data Wakeup { signal: unix.SignalKind?, is_pause: Bool }
 
 // `running` has none for a job that has ended. `paused` are the sessions that Ctrl-Z has paused.
 type Runner {
@@ -84,7 +85,7 @@ pub fn run(jobs: [Job], take logs: List<JobLogs>, take screen: Screen, grace: Du
   proved require are_for(jobs, logs, screen) and every pair in logs { pair.are_new() }
 
   // The outcome is the one that the rounds left.
-  claim every Runner.run_with_pauses(ran, _) returned _ { result == ran.outcome }
+  claim every Runner.run_to_end(ran, _) returned _ { result == ran.outcome }
 
   // There's no other way from a pipe to a file or the screen.
   claim never uses network.io except [Running.read]
@@ -112,7 +113,7 @@ pub fn run(jobs: [Job], take logs: List<JobLogs>, take screen: Screen, grace: Du
       runner.start(job)
     }
 
-    tasks.cancel_when(() => runner.run_with_pauses(signals), () => writer.write_frames())
+    tasks.cancel_when(() => runner.run_to_end(signals), () => writer.write_frames())
   })
 
   if runner.stop is some(stop) { stop.release_numbers() }
@@ -132,22 +133,35 @@ fn Runner.start(edit self, job: Job) {
 }
 
 // Ctrl-Z is caught while the terminal's mode is changed. In between, it has its usual effect.
-fn Runner.run_with_pauses(edit self, signals: SignalQueue) {
-  while sockets.receive_signals([:tstp], pauses => @run_to_break(signals, pauses)) is :paused {
+fn Runner.run_to_end(edit self, signals: SignalQueue) {
+  while sockets.receive_signals([:tstp], pauses => @run_until_paused(signals, pauses)) {
     processes.pause_self()
   }
 }
 
-fn Runner.run_to_break(edit self, signals: SignalQueue, pauses: SignalQueue) -> Break {
+// Returns false if the run was over first.
+fn Runner.run_until_paused(edit self, signals: SignalQueue, pauses: SignalQueue) -> Bool {
   // However it ends, the terminal's mode is put back.
   claim after KeyGuard.raise(_) returned _ { KeyGuard.lower called }
 
   @key_guard.raise()
   @resume()
-  reason = @run_rounds(signals, pauses)
-  if reason is :paused { @pause() }
+  var last_round = Clock.monotonic(), is_paused = false
+  while not is_paused {
+    now = Clock.monotonic()
+    @screen.pass_time(now - last_round)
+    last_round = now
+
+    phase = @do_round(now)
+    if @is_over(phase) { break }
+    wakeup = @wait(signals, pauses)
+    if wakeup.signal is some(signal) { @handle(signal) }
+    is_paused = wakeup.is_pause
+  }
+
+  if is_paused { @pause() }
   @key_guard.lower()
-  reason
+  is_paused
 }
 
 fn Runner.pause(edit self) {
@@ -171,25 +185,16 @@ fn Runner.erase_footer(edit self) {
   }
 }
 
-fn Runner.run_rounds(edit self, signals: SignalQueue, pauses: SignalQueue) -> Break {
-  var last_round = Clock.monotonic()
-  loop {
-    now = Clock.monotonic()
-    @screen.pass_time(now - last_round)
-    last_round = now
-
-    phase: Phase = if edit @stop is some(stop) { stop.begin_round(now) } else { :running }
-    for job in 0..@running.size { @tend(job, phase) }
-    if @stop is some(stop) { stop.end_round(phase) }
-    @resize_terminals()
-    @screen.catch_up()
-    @key_guard.raise()
-    @show()
-    if @is_over(phase) { return :over }
-    (signal, is_paused) = @wait(signals, pauses)
-    if signal is some(kind) { @handle(kind) }
-    if is_paused { return :paused }
-  }
+// Returns the phase that the round was in.
+fn Runner.do_round(edit self, now: MonotonicTime) -> Phase {
+  phase: Phase = if edit @stop is some(stop) { stop.begin_round(now) } else { :running }
+  for job in 0..@running.size { @tend(job, phase) }
+  if @stop is some(stop) { stop.end_round(phase) }
+  @resize_terminals()
+  @screen.catch_up()
+  @key_guard.raise()
+  @show()
+  phase
 }
 
 fn Runner.is_over(edit self, phase: Phase) -> Bool {
@@ -357,8 +362,7 @@ fn Runner.next_recap(edit self) -> Text? {
   recap
 }
 
-// Returns the signal that ended the wait, if one did, and whether Ctrl-Z came.
-fn Runner.wait(self, signals: SignalQueue, pauses: SignalQueue) -> (unix.SignalKind?, Bool) {
+fn Runner.wait(self, signals: SignalQueue, pauses: SignalQueue) -> Wakeup {
   var pipes = List<exec.Awaited>(), exits = List<exec.ChildId>()
   for job, entry in @running {
     process = entry else continue
@@ -370,6 +374,9 @@ fn Runner.wait(self, signals: SignalQueue, pauses: SignalQueue) -> (unix.SignalK
     }
   }
 
+  // Nothing announces a stop's next phase, or that its processes have gone. Nor does a shell signal
+  // a running job that it brings to the foreground, and a write that's stuck then needs the key
+  // guard.
   is_writing = writer.state() is :writing
   must_poll = @stop is not none or (is_writing and @key_guard.is_in_background())
   time_limit = if must_poll { poll_interval } else { @screen.time_until_due() else forever }
@@ -381,7 +388,7 @@ fn Runner.wait(self, signals: SignalQueue, pauses: SignalQueue) -> (unix.SignalK
     () => pauses.next(),
   )
 
-  (signal, pause is not none)
+  Wakeup { signal, is_pause: pause is not none }
 }
 
 fn wait_for_pipes(pipes: [exec.Awaited]) {
