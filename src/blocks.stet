@@ -23,51 +23,54 @@ fn Row.shape(self) -> Shape {
   Shape { size: u32(@text.size), mark: @mark, is_continuation: @is_continuation }
 }
 
+spec fn Shape.is_of(self, row: Row) -> Bool {
+  @size == row.text.size and @mark == row.mark and @is_continuation == row.is_continuation
+}
+
 // The rows share one text, since a flood of short ones would otherwise take many times the memory.
-// `due` is when the first has had its usual wait. For proofs, `all` has the rows as they were
-// added.
+// Most blocks begin as a single row, so the first shape is kept out of the list, to save allocating
+// one for each line. `due` is when the first row has had its usual wait. For proofs, `all` has the
+// rows as they were added.
 pub type Block {
   pub readonly text: Text,
-  shapes: List<Shape>,
+  first_shape: Shape,
+  later_shapes: List<Shape> = [],
   pub readonly began: Duration,
   pub readonly due: Duration,
   all: ProofOnly<List<Row>>,
 }
   claim @text.bytes == text_of(@all) and rows.ends_row(@text)
-  claim @shapes.size == @all.size and every at, row in @all {
-    shape = @shapes[at]
-    shape.size == row.text.size
-      and shape.mark == row.mark
-      and shape.is_continuation == row.is_continuation
-  }
+  claim @all.size == 1 + @later_shapes.size and @first_shape.is_of(@all[0])
+  claim every at, shape in @later_shapes { shape.is_of(@all[1 + at]) }
 
 pub fn Block.new(take row: Row, began: Duration, due: Duration) -> Block {
   claim result.text == (old row).text
 
-  Block { shapes: [row.shape()], all: proof_only([row]), text: row.text, began, due }
+  Block { first_shape: row.shape(), all: proof_only([row]), text: row.text, began, due }
 }
 
 pub fn Block.push(edit self, row: Row) {
   claim @text.bytes == (old @text).bytes + row.text.bytes
 
   @text.add(row.text)
-  @shapes.push(row.shape())
+  @later_shapes.push(row.shape())
   @all = proof_only(@all + [row])
 }
 
-pub fn Block.append(edit self, later: Block) {
-  claim @text.bytes == (old @text).bytes + later.text.bytes
+pub fn Block.append(edit self, other: Block) {
+  claim @text.bytes == (old @text).bytes + other.text.bytes
 
-  @text.add(later.text)
-  @shapes.extend(later.shapes)
-  @all = proof_only(@all + later.all)
+  @text.add(other.text)
+  @later_shapes.push(other.first_shape)
+  @later_shapes.extend(other.later_shapes)
+  @all = proof_only(@all + other.all)
 }
 
 pub fn Block.rows(self) -> List<Row> {
   claim result == @all and text_of(result) == @text.bytes
 
   var unpacked = List<Row>(), start = 0
-  for at, shape in @shapes {
+  for at, shape in [@first_shape] + @later_shapes {
     invariant unpacked == @all[..at] and start == text_of(@all[..at]).size
 
     text = @text[start..start + shape.size]

@@ -93,6 +93,7 @@ pub fn Label.row(self, mark: Mark, cells: [Cell]) -> Text {
   claim if @style is none { view(result).text == result.bytes }
 
   var row = "", current = styles.plain
+  row.reserve(@columns() + cells.size + 1)
   if @style is some(style) { add_sequence(edit row, style.sequence()) }
   add_text(edit row, @name)
   add_char(edit row, ' ')

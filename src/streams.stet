@@ -270,8 +270,9 @@ fn Stream.end_line(edit self, mark: Mark, cells: [Cell], now: Duration) {
   claim @holder.held().size <= (old @holder).held().size + @label().max_bytes(cells.size)
   claim @display.is_as(old @display) and displays.are_shown_in(@display.drafts, [])
 
+  clock = @clock(now)
   row = @maker.make(mark, cells, @trace.follow(cells))
-  has_released = @holder.add_finished(row, now, @clock(now))
+  has_released = @holder.add_finished(row, now, clock)
   if has_released { @refresh_footer() }
 }
 

@@ -59,10 +59,11 @@ fn Stream.add_unfinished(edit self, at: Size, now: Duration) {
   claim latest_previews(@maker.made) == latest_previews(old @maker.made) + [cells]
   claim @holder.held().size <= (old @holder).held().size + @label().max_bytes(cells.size)
 
+  clock = @clock(now)
   is_tail = @tail_began(at) is not none
   row = @maker.make(:unfinished, @display.drafts[at].line.cells, is_tail)
   @holder.add_unfinished(row, now)
-  @display.note_preview(at, @clock(now))
+  @display.note_preview(at, clock)
 }
 
 // When an unfinished line began, if it belongs with the group that's being held back.
