@@ -9,7 +9,7 @@ pub type Row { pub readonly text: Text, pub readonly mark: Mark, pub is_continua
 
 pub fn Row.new(label: Label, mark: Mark, cells: [Cell], is_continuation: Bool) -> Row {
   claim result.mark == mark and label.is_row(result.text, mark, cells)
-  claim result.text.size <= label.max_bytes(cells.size)
+  claim result.text == label.row(mark, cells) and result.text.size <= label.max_bytes(cells.size)
 
   Row { text: label.row(mark, cells), mark, is_continuation }
 }

@@ -414,6 +414,9 @@ fn live_lines(drafts: [Draft]) -> List<List<Cell>> {
 // The lines that aren't blank.
 pub fn visible_lines(drafts: [Draft]) -> List<List<Cell>> {
   claim result.sum(cells => cells.size) <= cell_count(drafts) and result.size <= drafts.size
+  claim every cells in result {
+    not lines.is_blank(cells) and any draft in drafts { draft.line.cells == cells }
+  }
 
   var visible = List<List<Cell>>()
   for at, draft in drafts {

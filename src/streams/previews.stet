@@ -100,6 +100,8 @@ fn Stream.pass_live_lines(edit self, now: Duration) {
   spec overhead = @label().max_bytes(0)
   for at in 0..@display.drafts.size {
     invariant @label() == (old self).label() and @holder == old @holder
+    invariant made_text(@maker.made, true)
+      == @holder.received(true) + if block is some(begun) { begun.text.bytes } else { [] }
     invariant (block?.text.size else 0)
         + displays.changed_lines(@display.drafts) * overhead
         + bounds.cell_bytes * displays.changed_cells(@display.drafts)
@@ -119,15 +121,18 @@ fn Stream.pass_live_lines(edit self, now: Duration) {
   if block is some(passing) { @holder.pass(passing) }
 }
 
-// The pipe has closed, so the lines that are still unfinished never will be.
+// The pipe has closed, so the lines that are still unfinished will never end.
 fn Stream.end_display(edit self, now: Duration) {
   // Each line with no end is shown and marked, after every finished one.
   claim every draft in old @display.drafts {
     lines.is_blank(draft.line.cells) or latest_previews(@maker.made).has(draft.line.cells)
   }
 
-  claim every row in @unended {
-    any cells in latest_previews(@maker.made) { @label().is_row(row.text, :unfinished, cells) }
+  // The rows that it keeps for a recap are of those same lines.
+  spec shown = displays.visible_lines(old @display.drafts)
+  claim @unended.size == shown.size and every at, cells in shown {
+    latest_previews(@maker.made).has(cells)
+      and @unended[at].text == @maker.label.row(:unfinished, cells)
   }
 
   spec last_line = (old self).top().line.cells
@@ -136,6 +141,7 @@ fn Stream.end_display(edit self, now: Duration) {
     or @maker.last_made(:unfinished, last_line)
   claim @final_load() <= (old self).final_load() and @preview_cost() == 0
 
+  @unended = unended_rows(@maker.label, @trace, displays.visible_lines(@display.drafts))
   for at in 0..@display.drafts.size {
     invariant @display.is_as(old @display) and @label() == (old self).label()
     invariant every done in 0..at {
@@ -155,7 +161,6 @@ fn Stream.end_display(edit self, now: Duration) {
     if @display.drafts[at].has_unseen_text() { @add_unfinished(at, now) }
   }
 
-  @unended = unended_rows(@maker.label, @trace, displays.visible_lines(@display.drafts))
   @display.clear()
   @footer_lines.clear()
 }
@@ -163,7 +168,7 @@ fn Stream.end_display(edit self, now: Duration) {
 // Unlike their rows on the screen, these follow on from one another as finished lines would.
 fn unended_rows(label: Label, take trace: Trace, unended: [List<Cell>]) -> List<Row> {
   claim result.size == unended.size
-    and every at, row in result { label.is_row(row.text, :unfinished, unended[at]) }
+    and every at, row in result { row.text == label.row(:unfinished, unended[at]) }
   claim blocks.text_of(result).size
     <= unended.size * label.max_bytes(0) + bounds.cell_bytes * unended.sum(cells => cells.size)
 
