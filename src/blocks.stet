@@ -4,7 +4,7 @@ import ./rows { Label, Mark }
 
 // A continuation belongs with its pipe's row before it, as a trace's frame does.
 pub type Row { pub readonly text: Text, pub readonly mark: Mark, pub is_continuation: Bool }
-  // It's one whole line, and has the `~` mark just if it says so.
+  // It's one whole line, and its text has the `~` mark exactly if `mark` says so.
   claim rows.is_one_line(@text) and rows.has_unfinished_mark(@text) == (@mark is :unfinished)
 
 pub fn Row.new(label: Label, mark: Mark, cells: [Cell], is_continuation: Bool) -> Row {

@@ -36,9 +36,11 @@ pub const row_frame_bytes = sequence_bytes + 3 + 2 * 4 + 1
 // The rows in a group, or in the groups that are held back ahead of the latest.
 pub const group_bytes = 256 << 10
 
-// Each byte of a read is at most one action, and so are up to three that the last read left over.
+// Each byte of a read is at most one action, and so is each byte of a character that the last read
+// ended inside.
 pub const read_bytes = 16 << 10
-pub const read_actions = read_bytes + 3
+pub const partial_char_bytes = 3
+pub const read_actions = read_bytes + partial_char_bytes
 
 // A pipe with this much waiting for the screen is only read after the grace period, and one with
 // `full_bytes` only for its log.

@@ -110,7 +110,7 @@ pub fn Stream.push(edit self, bytes: [u8], now: Duration) {
     spec actions += 1
   })
 
-  prove actions <= bytes.size + (bounds.read_actions - bounds.read_bytes)
+  prove actions <= bytes.size + bounds.partial_char_bytes
   prove if bytes.size <= bounds.read_bytes {
     @load() <= (old self).load() + bounds.read_actions * @byte_cost()
   }

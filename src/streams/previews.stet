@@ -73,7 +73,7 @@ fn Stream.tail_began(self, at: Size) -> Duration? {
   @holder.tail_began(changed, not cells.is_empty() and @trace.continued_by(cells) is not none)
 }
 
-// They give the group one more wait, so that they seldom have to go ahead of it.
+// Live lines give the group one more wait, so that they seldom have to go ahead of it.
 fn Stream.live_lines_due(self) -> Duration? {
   if @display.is_plain() { return none }
   due = try @change_due()
@@ -165,7 +165,7 @@ fn Stream.end_display(edit self, now: Duration) {
   @footer_lines.clear()
 }
 
-// Unlike their rows on the screen, these follow on from one another as finished lines would.
+// For a recap, each of these continues the trace above it just as it would if it had ended.
 fn unended_rows(label: Label, take trace: Trace, unended: [List<Cell>]) -> List<Row> {
   claim result.size == unended.size
     and every at, row in result { row.text == label.row(:unfinished, unended[at]) }
