@@ -113,6 +113,8 @@ pub fn Recap.into_text(take self, output: [Row], error: [Row]) -> Text {
 
   if not begins_in_error { lines.extend(output) }
   lines.extend(error)
+
+  // So `kept` gives the same lines as all the finished rows would.
   proof dropped_rows_stay_dropped(finished(old @given), output + error, count)
   keep_last(edit lines, count)
 

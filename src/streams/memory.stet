@@ -71,6 +71,8 @@ proof fn weight_is_near_load(stream: Stream) {
 
   overhead = stream.label().max_bytes(0)
   prove stream.line_count() * overhead <= stream.empty_display_bytes()
+
+  // The `~` rows are the second display's worth.
   prove displays.changed_lines(stream.display.drafts) * overhead <= stream.empty_display_bytes()
 }
 

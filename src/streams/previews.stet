@@ -99,7 +99,6 @@ fn Stream.pass_live_lines(edit self, now: Duration) {
   var block: Block? = none
   spec overhead = @label().max_bytes(0)
   for at in 0..@display.drafts.size {
-    invariant @label() == (old self).label() and @holder == old @holder
     invariant made_text(@maker.made, true)
       == @holder.received(true) + if block is some(begun) { begun.text.bytes } else { [] }
     invariant (block?.text.size else 0)
