@@ -23,6 +23,7 @@ README.md's list of limits says where braid is known to fall short of these.
 - A command has ended when its shell has exited and both its pipes have closed. A process that it leaves with its output redirected runs on.
 - `--pipes` takes the names that braid makes up too. An unknown name is refused, even without `--tty`.
 - "My window" is the terminal on braid's standard output, even if TERM is `dumb`. SIGWINCH goes to each process in the command's session, and only if the terminals' size has changed.
+- A command that changes its terminal's modes, as by `stty sane`, may add carriage returns to its own log. If its first process opens one of its terminals again to read, Linux makes that its controlling terminal. It's never mine.
 
 **Rows**
 - Everything that's shown goes to standard output, including the commands' errors.
@@ -73,12 +74,12 @@ README.md's list of limits says where braid is known to fall short of these.
 - For a second after `--grace`, pipes are read until 8 MiB of their rows are waiting. What's left in one then, up to Linux's usual limit of 1 MiB, goes only to its log, and a note says so.
 - On a stuck screen, braid ends about 5 s after `--grace`, or 10 s if it has an error to report and standard error is stuck too. Rows and recaps that are still waiting 3 s after `--grace` are never shown, and nothing says so.
 - A pause by Ctrl-Z doesn't count toward `--grace`. After `--grace`, neither does time in which braid is held up count toward giving up.
-- braid sets `noflsh` on any terminal that's its standard output, even if TERM is `dumb` or it isn't braid's controlling terminal. After `fg`, it does so before its next write, or within 10 ms if one is under way.
-- If braid itself gets SIGKILL, only each command's shell is killed with it.
+- braid sets `noflsh` on any terminal that's its standard output, even if TERM is `dumb` or it isn't braid's controlling terminal. After `fg`, it does so before its next write, or within 10 ms if one is under way. It can't put the mode back if my shell has taken the terminal back first.
 
 **Recaps**
 - A command that couldn't start has failed, and gets a recap.
 - Blank finished lines count toward a recap's N, and so do the lines that never ended. Those include a display's live lines that end as `~` rows, from the top down.
 - A line that never ended is in the trace above it only if its last `~` row was shown with that trace. At a terminal's bottom it isn't, once it has had its wait. If it's the first of the N, its trace comes straight before it, without the other pipe's lines that came since.
 - During a stop, the recaps come once every command has its note. A signal that comes while they're being written still ends braid by that signal.
+- Apart from its N rows, what's kept for a recap is at most 256 KiB of rows, or one line, for each trace.
 - If the screen is lost during the recaps, standard error says that they're incomplete, unless the reader just went away.
