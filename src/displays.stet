@@ -512,8 +512,8 @@ pub fn Display.print(edit self, glyph: Glyph, style: Style, now: Duration) {
 
 // After `take_line`, this completes a newline in a plain display. It reuses the line's memory.
 pub fn Display.scroll(edit self, take spare: Line) {
-  spare.clear()
   @drafts[0].line = spare
+  @drafts[0].line.clear()  // Clearing it before the move slows a flood of blank lines.
   @reach = min(@reach + 1, max_reach)
 }
 

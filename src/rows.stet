@@ -10,6 +10,9 @@ import ./viewer { view }
 // error.
 const name_colors: [u8; 10] = [6, 3, 5, 2, 4, 14, 11, 13, 10, 12]
 
+// Reserving room for the row of a line this short costs more than it saves.
+const short_line = 8
+
 // The mark stands between the name and the text, where no command can fake it.
 pub table Mark | symbol: Str {
   output       | "|"
@@ -93,7 +96,7 @@ pub fn Label.row(self, mark: Mark, cells: [Cell]) -> Text {
   claim if @style is none { view(result).text == result.bytes }
 
   var row = "", current = styles.plain
-  row.reserve(@columns() + cells.size + 1)
+  if cells.size > short_line { row.reserve(@columns() + cells.size + 1) }
   if @style is some(style) { add_sequence(edit row, style.sequence()) }
   add_text(edit row, @name)
   add_char(edit row, ' ')
@@ -119,7 +122,7 @@ pub fn Label.row(self, mark: Mark, cells: [Cell]) -> Text {
     if cell.copies >= 2 { add_char(edit row, cell.glyph) }
   }
 
-  if current != styles.plain { add_sequence(edit row, styles.reset) }
+  if @style is not none and current != styles.plain { add_sequence(edit row, styles.reset) }
   row.push('\n')
   row
 }
